@@ -1,0 +1,52 @@
+# Notes
+
+A *return* is one branch's sales and days open for one month. The brief also uses that word for
+refusing one, which the app calls *sending it back*.
+
+## Open questions
+
+- **May an accepted return ever be corrected?** Its branch can't touch it. We let an area manager
+  reopen it, with a reason. It then counts as missing until it's handed in and accepted again.
+- **Do the "full totals" include a guess for missing branches?** We say no. A total is the sum of
+  the month's accepted returns, and always says how many branches it covers.
+- **Where does a branch with no accepted sales go on the list to chase?** Its size is unknown, so
+  we put it last and say so. We don't show it as zero.
+- **Is there more than one area?** We assume one to a server. Every area manager sees all of it.
+
+## Rules that always hold
+
+Who may see and do what:
+
+- A visitor sees nothing. People get an account only by invitation.
+- A branch manager sees only the branches that they manage now, and nothing of any other.
+- Only a branch's own managers hand in its figures.
+- Only an area manager accepts, sends back or reopens a return, compares months, chases branches,
+  or changes the branches and the area.
+- Nobody accepts figures that they handed in themselves.
+- An admin is an area manager who can also give out roles.
+
+Returns:
+
+- A branch has at most one return for a month, and only hands it in once that month has ended.
+- A return that's waiting or accepted never has more days open than its branch traded that month.
+- A branch manager can't change a return once it's accepted.
+- A decision never changes the figures, and is only made on the ones that the area manager saw.
+- No return is ever deleted, and its history is only added to.
+
+Comparisons:
+
+- Like for like uses only the branches that are accepted in both months.
+- A missing return is never treated as zero sales, nor as an opening or a closure.
+- The parts of the bridge add up to the difference between the two totals, to the penny.
+- The list to chase puts first the branch with the largest last accepted sales.
+
+## Other rules that people will notice
+
+- A return is *missing* until it's accepted, so also while it's waiting or sent back.
+- A branch owes a return for each month that it traded in, from the area's first month on.
+- A month ends at midnight in the area's time zone.
+- A branch that was shut all month hands in zero sales and zero days. That's a real zero.
+- Sales can't be negative, and there are none without a day open.
+- A return can be corrected while it's waiting. Sending one back takes a reason.
+- The bridge runs from the earlier month to the later, whichever was picked first.
+- "Last accepted sales" are those of the branch's latest accepted month, whenever it was accepted.
