@@ -1,6 +1,7 @@
 // These tests break each rule in `State.rules` on purpose. The mutations never do, so nothing else
 // would notice if a rule were weakened or removed.
 import ../share/trading { day_of }
+import ./area { london }
 
 // Ann manages Quay, and Bo manages no branch. Max and Meg are area managers.
 fn rank_of(user_id: Str) -> Int {
@@ -12,7 +13,7 @@ fn quay() -> Branch {
 }
 
 fn with_quay() -> State {
-  var current = State {}
+  var current = State { area: london() }
   current.branches.insert("quay", quay())
   current
 }
@@ -36,4 +37,9 @@ test "only an area manager changes the branches" {
   taken = Branch { ..quay(), manager_ids: ["bo"] }
   expect is_allowed(with_quay(), user, db => db.branches.put("quay", taken)) == (user == "max")
   expect is_allowed(with_quay(), user, db => db.branches.remove("quay")) == (user == "max")
+}
+
+test "only an area manager changes the area" {
+  user = each("ann", "max")
+  expect is_allowed(with_quay(), user, db => db.area = london("2026-01")) == (user == "max")
 }

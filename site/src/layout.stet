@@ -60,6 +60,9 @@ view AccountMenu(me: account.Me) {
       <Avatar name={me.name}/><span class="wide-only">{me.name}</span>
     }
     <menus.MenuLink href="/account">"Your account"</menus.MenuLink>
+    if me.is_area_manager {
+      <menus.MenuLink href="/settings">"Area settings"</menus.MenuLink>
+    }
     <menus.MenuItem on.click={Server.sign_out("/")}>"Sign out"</menus.MenuItem>
   </menus.Menu>
 }

@@ -1,0 +1,68 @@
+import test_tabs
+import server/scenarios { TestClient }
+import ../share/trading { day_of, month_of }
+import ./account { joined, signed_in }
+import ./main { play }
+
+pub fn london(first_month: Str = "2026-12") -> Area {
+  Area { currency: "GBP", time_zone: "Europe/London", first_month: month_of(first_month) }
+}
+
+// Returns the admin. Scenes start on 1 March 2027, so December, January and February are due.
+pub fn set_up_area(area: Area = london()) -> TestClient {
+  admin = signed_in("admin")
+  _ = admin.send(Server.area.save(Edit.of(admin.send(Server.area.settings()), some(shown(area)))))
+  admin
+}
+
+test "an area manager sets the area up, and can change it later" with scenarios, test_tabs {
+  play(() => {
+    admin = signed_in("admin")
+    tab = admin.open_tab("/settings")
+    tab.type("First month to collect", "December 2026")
+    tab.type("Currency", "GBP")
+    tab.type("Time zone", "lond")
+    tab.click("Europe/London")
+    tab.click("Save")
+    expect admin.send(Server.area.settings()) == shown(london())
+
+    tab.visit("/settings")
+    tab.type("First month to collect", "March 2027")
+    tab.type("Currency", "pounds")
+    tab.click("Save")
+    expect tab.is_visible("Enter three capital letters, such as GBP.")
+    tab.type("Currency", "GBP")
+    tab.click("Save")
+    expect admin.send(Server.area.settings()) == shown(london("2027-03"))
+  })
+}
+
+test "bad settings are refused, and so is a branch manager" with scenarios {
+  play(() => {
+    for bad in [
+      london("1999-12"),
+      london("2027-04"),
+      Area { ..london(), time_zone: "Mars/Olympus" },
+    ] {
+      expect set_up_area(bad) fails e and e.kind is :invalid
+    }
+
+    saving = Server.area.save(Edit.of(none, some(shown(london()))))
+    expect joined("ann").send(saving) fails e and e.kind is :forbidden
+  })
+}
+
+test "a month ends at midnight in the area's own time zone" {
+  midnight_in_london = day_of("2027-03-01").start_of_day()
+  expect london().last_month(midnight_in_london - 1s) == month_of("2027-01")
+  expect london().last_month(midnight_in_london) == month_of("2027-02")
+  denver = Area { ..london(), time_zone: "America/Denver" }
+  expect denver.last_month(midnight_in_london + 6h) == month_of("2027-01")
+  expect denver.last_month(midnight_in_london + 7h) == month_of("2027-02")
+}
+
+test "nothing is due until the first month has ended" {
+  now = day_of("2027-03-01").start_of_day()
+  expect london("2027-03").months_due(now).is_empty()
+  expect london("2027-02").months_due(now) == [month_of("2027-02")]
+}
