@@ -4,6 +4,7 @@
 @palette { color: #27508f; gray: cool }
 
 .short-form { max-width: 30rem }
+.field-pair { display: grid; grid-template-columns: repeat(auto-fit, minmax(10rem, 1fr)); gap: 1rem }
 
 .sign-in { width: 100%; max-width: 24rem; margin-inline: auto }
 .signed-out { visibility: hidden }

@@ -3,6 +3,7 @@ import server/scenarios { anonymous }
 import server/two_worlds
 import ./account { joined, signed_in }
 import ./area { set_up_area }
+import ./branches { long_open }
 import ./main { play }
 import ./people { invited }
 
@@ -37,18 +38,24 @@ const only_for_admins = """
   /_calls/people/set_disabled
   """
 
-// This is called for each of two users, on one server. If the test can't make an export work, it
-// prints a line to add here, and a release waits for that.
+const only_for_area_managers: List<Text> = [
+  "/_calls/area/*",
+  "/_calls/branches/* except /_calls/branches/list",
+  "/_calls/people/*",
+]
+
+// This is called for each of two branch managers, on one server.
 fn set_up_users(name: Str) -> Customer {
-  (user, signed_out, admin) = (joined(name), joined("old-{name}"), set_up_area())
+  (admin, (manager, manager_id), signed_out) = (set_up_area(), invited(name), joined("old-{name}"))
   expect signed_out.post("/_calls/sign_out", "").status() == 204
-  ((clerk, _), (leaver, leaver_id)) =
-    (invited("clerk-{name}", :area_manager), invited("left-{name}", :area_manager))
+  (area_manager, _) = invited("area-{name}", :area_manager)
+  (leaver, leaver_id) = invited("left-{name}")
+  _ = admin.send(Server.branches.add(long_open(name, [manager_id, leaver_id])))
   Customer {
-    people: [user],
-    staff: [copy admin, copy clerk],  // They may see every user's data.
-    staff_only: ["/_calls/area/*", "/_calls/people/*"],
-    refused: [(signed_out, "/_calls/account/me"), (clerk, only_for_admins)],
+    people: [manager],
+    staff: [copy admin, copy area_manager],  // They may see every branch.
+    staff_only: only_for_area_managers,
+    refused: [(signed_out, "/_calls/account/me"), (area_manager, only_for_admins)],
     leavers: [(leaver, admin.new_call(Server.people.set_disabled(leaver_id, true)))],
   }
 }

@@ -1,17 +1,95 @@
 // The area's branches, and who manages each.
-import server/backend { User }
+import calls { Edit, Seen }
+import time { Date }
+import unicode
+import server/backend { Staff, Tx, User }
 import ../share/trading { Trading }
 import ./access
 import ./account
-import ./state { State }
+import ./state { Branch, BranchName, State }
 
-pub data ListedBranch { key id: Text, name: Text, trading: Trading, managers: List<Text> }
+pub data Details {
+  name: BranchName,
+  opened: Date,
+  closed: Date? = none,
+  manager_ids: List<Text> = [],
+}
+
+pub data ListedBranch { key id: Text, details: Details, managers: List<Text> }
+
+fn details_of(branch: Branch) -> Details {
+  Trading { opened, closed } = branch.trading
+  Details { name: branch.name, opened, closed, manager_ids: branch.manager_ids }
+}
+
+pub fn listed(db: State, id: Str, branch: Branch) -> ListedBranch {
+  managers = branch.manager_ids.map(manager_id => account.name_of(db, manager_id))
+  ListedBranch { id, details: details_of(branch), managers }
+}
 
 export query list(user: User, db: State) -> List<ListedBranch> {
-  access.branches(db, user).map(((id, branch)) => ListedBranch {
-    id,
-    name: branch.name,
-    trading: branch.trading,
-    managers: branch.manager_ids.map(manager_id => account.name_of(db, manager_id)),
-  })
+  access.branches(db, user).map(((id, branch)) => listed(db, id, branch))
+}
+
+export mutation add(_: Staff, edit db: State, edit tx: Tx, details: Details) -> Text {
+  if db.area is none {
+    fail calls.invalid("Set up the area before you add a branch.")
+  }
+
+  id = tx.new_id()
+  branch = checked(db, tx, id, details)
+  db.branches.insert(id, branch)
+  id
+}
+
+export mutation update(
+  staff: Staff,
+  edit db: State,
+  edit tx: Tx,
+  id: Text,
+  change: Edit<Details>,
+) -> Details {
+  saved = access.branch(db, User.of_staff(staff), id)
+  branch = checked(db, tx, id, change.over(details_of(saved)))
+  db.branches.put(id, branch)
+  details_of(branch)
+}
+
+// For a branch that was added by mistake. One that has shut gets a closing date instead.
+export mutation remove(staff: Staff, edit db: State, id: Text, seen: Seen<Details>) {
+  seen.check_unchanged(details_of(access.branch(db, User.of_staff(staff), id)))
+  db.branches.remove(id)
+}
+
+// Returns the branch to save under `id`, or says what's wrong with its details.
+fn checked(db: State, tx: Tx, id: Str, details: Details) -> Branch {
+  Details { name, opened, closed, manager_ids } = details
+  if is_name_taken(db, id, name) {
+    fail calls.invalid("Another branch has that name.", field: "name")
+  }
+
+  if closed is some(last_day) and last_day < opened {
+    fail calls.invalid("A branch can't close before it opens.", field: "closed")
+  }
+
+  if manager_ids.any(manager_id => tx.members.get(manager_id) is none) {
+    fail calls.invalid("One of those managers no longer has an account.")
+  }
+
+  var distinct_ids = List<Text>()
+  for manager_id in Set.of(manager_ids) { distinct_ids.push(manager_id) }
+  Branch { name, trading: Trading { opened, closed }, manager_ids: distinct_ids }
+}
+
+fn is_name_taken(db: State, id: Str, name: Str) -> Bool {
+  wanted = unicode.name_key(name)
+  db.branches.all()
+    .to_list()
+    .any(((other_id, other)) => other_id != id and unicode.name_key(other.name) == wanted)
+}
+
+pub fn remove_manager(edit db: State, manager_id: Str) {
+  for id in db.branches.all().keys() {
+    _ = db.branches.update(id, branch => branch.manager_ids.retain(other => other != manager_id))
+  }
 }

@@ -1,11 +1,101 @@
-import test_tabs
-import server/scenarios { anonymous }
+import test_tabs { css }
+import server/scenarios { TestClient, anonymous }
+import ../share/trading { day_of }
 import ./account { signed_in }
+import ./area { set_up_area }
 import ./main { play }
+import ./people { invited }
+
+pub fn long_open(name: Str, manager_ids: List<Text> = []) -> Details {
+  Details { name, opened: day_of("2019-04-01"), manager_ids }
+}
+
+pub fn change_branch(admin: TestClient, id: Str, change: fn(edit Details)) {
+  was = (admin.send(Server.branches.list()).first_where(it => it.id == id)
+    else panic("not listed")).details
+  var changed = copy was
+  change(edit changed)
+  _ = admin.send(Server.branches.update(id, Edit.of(was, changed)))
+}
+
+fn names_seen(client: TestClient) -> List<Text> {
+  client.send(Server.branches.list()).map(branch => Text(branch.details.name))
+}
 
 test "a new server has no branches, and doesn't tell a visitor so" with scenarios, test_tabs {
   play(() => {
-    expect signed_in("admin").open_tab("/").is_visible("There are no branches yet.")
+    expect signed_in("admin").open_tab("/branches").is_visible("There are no branches yet.")
     expect anonymous().send(Server.branches.list()) fails e and e.kind is :signed_out
+  })
+}
+
+test "an area manager adds a branch, closes it and removes it" with scenarios, test_tabs {
+  play(() => {
+    (admin, (ann, _)) = (set_up_area(), invited("ann"))
+    tab = admin.open_tab("/branches")
+    tab.click("Add branch")
+    tab.type("Branch name", "Quay")
+    tab.type("First day of trading", "2019-04-01")
+    tab.type("Managers", "ann")
+    tab.click("ann (ann@example.com)")
+    tab.click("Save")
+    expect names_seen(ann) == ["Quay"]
+
+    tab.click("Edit Quay")
+    tab.type("Last day of trading", "2019-03-31")
+    tab.click("Save")
+    expect tab.is_visible("A branch can't close before it opens.")
+    tab.type("Last day of trading", "2027-01-15")
+    tab.click("Save")
+    expect tab.texts(css("tbody td"))[..4] == ["Quay", "ann", "Apr 1, 2019", "Jan 15, 2027"]
+
+    tab.click("Edit Quay")
+    tab.click("Remove branch")
+    tab.click("Remove")
+    expect names_seen(admin).is_empty()
+  })
+}
+
+test "a manager sees just the branches that they manage now, and can't change them" with scenarios {
+  play(() => {
+    (admin, (ann, ann_id)) = (set_up_area(), invited("ann"))
+    hers = long_open("Quay", [ann_id])
+    quay = admin.send(Server.branches.add(hers))
+    mill = admin.send(Server.branches.add(long_open("Mill")))
+    expect names_seen(ann) == ["Quay"]
+
+    taking = Edit.of(long_open("Mill"), long_open("Mill", [ann_id]))
+    expect ann.send(Server.branches.update(mill, taking)) fails e and e.kind is :forbidden
+    expect ann.send(Server.branches.add(long_open("Own"))) fails e and e.kind is :forbidden
+    expect ann.send(Server.branches.remove(quay, Seen.of(hers))) fails e and e.kind is :forbidden
+
+    change_branch(admin, quay, branch => branch.manager_ids.clear())
+    expect names_seen(ann).is_empty()
+  })
+}
+
+test "a branch needs an area, a name of its own and managers who exist" with scenarios {
+  play(() => {
+    adding = Server.branches.add(long_open("Quay"))
+    expect signed_in("admin").send(adding) fails e and e.message.contains("Set up the area")
+    admin = set_up_area()
+    _ = admin.send(adding)
+    expect admin.send(Server.branches.add(long_open(" QUAY"))) fails e
+      and e.message == "Another branch has that name."
+    expect admin.send(Server.branches.add(long_open("Mill", ["nobody"]))) fails e
+      and e.kind is :invalid
+  })
+}
+
+test "withdrawing an invitation takes that manager off their branches" with scenarios {
+  play(() => {
+    admin = set_up_area()
+    admin.send(Server.people.invite("Ann", "ann@example.com", :branch_manager))
+    ann_id = (admin.send(Server.people.list()).first_where(it => it.is_invited)
+      else panic("not listed")).id
+    _ = admin.send(Server.branches.add(long_open("Quay", [ann_id, ann_id])))
+    expect admin.send(Server.branches.list())[0].managers == ["Ann"]
+    admin.send(Server.people.withdraw(ann_id))
+    expect admin.send(Server.branches.list())[0].managers.is_empty()
   })
 }

@@ -1,13 +1,68 @@
 // Every branch that the user may see.
-import ../../src/branches
+import fields
+import icons { Icon }
+import locale
+import time { Date }
+import extra/data_table
+import ../../src/account
+import ../../src/branches { ListedBranch }
+import ./branch_form { EditBranchDialog, NewBranchDialog }
 import ./layout { Shell }
 
-view BranchesScreen() at "/" in Shell {
+view BranchesScreen() at "/branches" in Shell {
   live listed = await Server.branches.list()
+  live me = await Server.account.me()
+  var is_adding = false
+  var editing_id: Text? = none
 
-  <h1>"Branches"</h1>
-  if @listed.is_empty() { <p class="empty">"There are no branches yet."</p> }
-  <ul class="list">
-    for branch in @listed { <li>{branch.name}</li> }
-  </ul>
+  <title>"Branches"</title>
+  <header>
+    <h1>"Branches"</h1>
+    if @me.is_area_manager {
+      <button class="primary" on.click={@is_adding = true}>
+        <Icon name={icons.plus}/>"Add branch"
+      </button>
+    }
+  </header>
+  <BranchTable listed={@listed} may_edit={@me.is_area_manager} on.edit={@editing_id = value}/>
+  if @is_adding { <NewBranchDialog on.close={@is_adding = false}/> }
+  if @listed.first_where(branch => branch.id == @editing_id) is some(branch) {
+    <EditBranchDialog branch={branch} on.close={@editing_id = none}/>
+  }
+}
+
+data BranchRow { id: Text, name: Text, managers: Text, opened: Date, closed: Date? }
+BranchRow is fields.Fields
+
+fn row_for(branch: ListedBranch) -> BranchRow {
+  branches.Details { name, opened, closed, .. } = branch.details
+  BranchRow { id: branch.id, name, managers: branch.managers.join(", "), opened, closed }
+}
+
+view BranchTable(listed: List<ListedBranch>, may_edit: Bool, on.edit: Text) {
+  live columns = [
+    data_table.column("name", "Branch"),
+    data_table.column("managers", "Managed by"),
+    data_table.column("opened", "Opened"),
+    data_table.column("closed", "Closed"),
+    data_table.actions_column("Edit"),
+  ]
+  live table = data_table.table(listed.map(row_for), row => row.id, @columns, default_sort: "name")
+
+  <data_table.Table table={@table} label="All branches" empty="There are no branches yet.">
+    view cell(row, field) {
+      match field {
+        "managers" if row.managers.is_empty() => <span class="badge warning">"No manager"</span>
+        "opened" => "{locale.date(row.opened)}"
+        "closed" => if row.closed is some(day) { "{locale.date(day)}" }
+        "actions" => if may_edit {
+          <button class="ghost icon small" aria-label="Edit {row.name}" on.click={on.edit(row.id)}>
+            <Icon name={icons.pencil}/>
+          </button>
+        }
+        else => "{@table.cell_text(row, field)}"
+      }
+    }
+  </data_table.Table>
+  if @table.page_count > 1 { <data_table.Footer table={@table}/> }
 }

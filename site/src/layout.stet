@@ -45,13 +45,16 @@ pub view Shell(children: view()) in Layout {
 }
 
 view Sections() {
-  live section = router.segments().first() else ""
-
   <nav>
-    <a href="/people" aria-current={if @section == "people" { "page" }}>
-      <Icon name={icons.users}/>"People"
+    <a href="/branches" aria-current={current_if("branches")}>
+      <Icon name={icons.store}/>"Branches"
     </a>
+    <a href="/people" aria-current={current_if("people")}><Icon name={icons.users}/>"People"</a>
   </nav>
+}
+
+fn current_if(section: Str) -> Literal? {
+  if router.segments().first() == section { "page" } else { none }
 }
 
 view AccountMenu(me: account.Me) {
