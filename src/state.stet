@@ -3,10 +3,13 @@
 import time { YearMonth }
 import tzdata
 import server/members
+import server/private_rows { Private }
 import server/saved_state
 import server/store
 import ../share/trading { Trading }
+import ./return_rules
 import ./roles { Role }
+import ./sales_return { Return }
 
 // A form shows the message that follows each `where`.
 pub type UserName = Text
@@ -38,11 +41,17 @@ pub type BranchName = Text
 
 pub data Branch { name: BranchName, trading: Trading, manager_ids: List<Text> = [] }
 
+// A branch's id and a month.
+pub type ReturnKey = (Text, YearMonth)
+
 pub type State {
   // By user id. Show these to others, and not email addresses.
   pub names: store.Table<Text, UserName> = store.Table(),
   pub area: Area? = none,
   pub branches: store.Table<Text, Branch> = store.Table(),  // by id
+
+  // Each row's owner is its branch, and only access.stet and the rules can look inside.
+  pub returns: store.Table<ReturnKey, Private<Return>> = store.Table(),
 }
 
 pub State is store.Tables
@@ -68,7 +77,7 @@ pub State is saved_state.Stored {
   // This runs after every change, whichever mutation, job or sign-up made it. If a rule is broken,
   // nothing is saved. `proved require` shows that no mutation can break it.
   fn rules(before: State, after: State, edit tx: saved_state.Tx) {
-    State { names, area, branches } = after
+    State { names, area, branches, returns } = after
     is_area_manager = tx.role >= Role.area_manager.rank()
 
     only_own_name = names.all_changes(before.names, (member_id, _, _) => member_id == tx.user_id)
@@ -83,5 +92,71 @@ pub State is saved_state.Stored {
       branches.all_changes(before.branches, (_, _, _) => is_area_manager),
     )
     proved require kept_branches
+
+    is_by_own_manager = returns.all_changes(before.returns, (key, was, now) => {
+      not return_rules.is_handing_in(opened(was), opened(now)) or before.manages(tx.user_id, key.0)
+    })
+
+    kept_authors =
+      tx.keeps_rule("only a branch's own managers hand in its figures", is_by_own_manager)
+    proved require kept_authors
+
+    is_by_area_manager = returns.all_changes(before.returns, (_, _, now) => {
+      is_area_manager or not return_rules.is_deciding(opened(now))
+    })
+
+    kept_deciders = tx.keeps_rule("only an area manager decides on a return", is_by_area_manager)
+    proved require kept_deciders
+
+    respects_acceptance = returns.all_changes(before.returns, (_, was, now) => {
+      return_rules.respects_acceptance(opened(was), opened(now), is_area_manager)
+    })
+
+    kept_accepted = tx.keeps_rule("accepted figures can't be changed", respects_acceptance)
+    proved require kept_accepted
+
+    is_checked = returns.all_changes(before.returns, (_, was, now) => {
+      return_rules.is_checked_by_another(opened(was), opened(now), tx.user_id)
+    })
+
+    kept_checking = tx.keeps_rule("nobody accepts their own figures", is_checked)
+    proved require kept_checking
+
+    is_recorded = returns.all_changes(before.returns, (_, was, now) => {
+      return_rules.adds_to_history(opened(was), opened(now), tx.user_id)
+    })
+
+    kept_history = tx.keeps_rule("a return's history is only added to", is_recorded)
+    proved require kept_history
+
+    has_ended = returns.all_changes(before.returns, (key, _, now) => {
+      opened(now)?.status != :waiting
+        or (area is some(set_up) and key.1 < set_up.this_month(tx.now))
+    })
+
+    tx.guard_rule("a month is only handed in once it has ended", has_ended)
+
+    // This can be broken by saving a return, or by changing its branch.
+    fits_dates = returns.all_changes(before.returns, (key, _, _) => after.fits_branch(key))
+      and branches.all_changes(before.branches, (id, _, _) => {
+        returns.all().under(id).keys().all(key => after.fits_branch(key))
+      })
+
+    tx.guard_rule("a return fits the days that its branch traded", fits_dates)
   }
+}
+
+fn opened(stored: Private<Return>?) -> Return? {
+  row = try stored
+  row.read(private_rows.read_as(row.owner))
+}
+
+fn State.manages(self, user_id: Str, branch_id: Str) -> Bool {
+  @branches.get(branch_id) is some(branch) and branch.manager_ids.has(user_id)
+}
+
+fn State.fits_branch(self, key: ReturnKey) -> Bool {
+  (branch_id, month) = key
+  saved = opened(@returns.get(key)) else return true
+  @branches.get(branch_id) is some(branch) and saved.fits(branch.trading.days_in(month))
 }

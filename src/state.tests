@@ -1,7 +1,9 @@
 // These tests break each rule in `State.rules` on purpose. The mutations never do, so nothing else
 // would notice if a rule were weakened or removed.
-import ../share/trading { day_of }
+import ../share/figures { DaysOpen, Figures, Sales }
+import ../share/trading { day_of, month_of }
 import ./area { london }
+import ./sales_return { Entry, Status }
 
 // Ann manages Quay, and Bo manages no branch. Max and Meg are area managers.
 fn rank_of(user_id: Str) -> Int {
@@ -42,4 +44,92 @@ test "only an area manager changes the branches" {
 test "only an area manager changes the area" {
   user = each("ann", "max")
   expect is_allowed(with_quay(), user, db => db.area = london("2026-01")) == (user == "max")
+}
+
+// ## Returns
+
+fn entry_of(sales: Sales, days_open: DaysOpen = 20) -> Entry {
+  Entry { figures: Figures { sales, days_open } }
+}
+
+fn january(db: State) -> Return? { opened(db.returns.get(("quay", month_of("2027-01")))) }
+
+fn put(edit db: State, saved: Return, month: Str = "2027-01") {
+  db.returns.put(("quay", month_of(month)), Private("quay", saved))
+}
+
+// Moves January's return to `status`, with none of the mutations' checks.
+fn force(edit db: State, user_id: Str, status: Status, new_entry: Entry? = none) {
+  at = Moment.epoch()
+  fresh = sales_return.handed_in(january(db), entry_of(100), user_id, at)
+  var saved = if status is :waiting { fresh } else { january(db) else fresh }
+  if status is :accepted { saved.accept(user_id, at) }
+  if status is :sent_back { saved.send_back("Check it.", user_id, at) }
+  if new_entry is some(entry) { saved.entry = entry }
+  put(edit db, saved)
+}
+
+// Ann has handed in January, and Max has made any decision.
+fn with_return(status: Status) -> State {
+  var db = with_quay()
+  force(edit db, "ann", :waiting)
+  if status is not :waiting { force(edit db, "max", status) }
+  db
+}
+
+test "only a branch's own managers hand in its figures" {
+  user = each("ann", "bo", "max")
+  for before in [with_quay(), with_return(:waiting), with_return(:sent_back)] {
+    expect is_allowed(before, user, db => force(edit db, user, :waiting)) == (user == "ann")
+  }
+}
+
+test "only an area manager decides on a return, and that leaves its figures alone" {
+  (user, status) = (each("ann", "bo", "max"), each(Status.accepted, Status.sent_back))
+  expect is_allowed(with_return(:waiting), user, db => force(edit db, user, status))
+    == (user == "max")
+  expect not is_allowed(
+    with_return(:waiting),
+    user,
+    db => force(edit db, user, status, entry_of(5)),
+  )
+}
+
+test "accepted figures can't be changed" {
+  before = with_return(:accepted)
+  expect not is_allowed(before, "ann", db => force(edit db, "ann", :waiting))
+  expect not is_allowed(before, "ann", db => force(edit db, "ann", :sent_back))
+  expect is_allowed(before, "max", db => force(edit db, "max", :sent_back))
+}
+
+test "nobody accepts their own figures, or ones that were sent back" {
+  var before = with_quay()
+  force(edit before, "max", :waiting)
+  expect not is_allowed(before, "max", db => force(edit db, "max", :accepted))
+  expect is_allowed(before, "meg", db => force(edit db, "meg", :accepted))
+  expect not is_allowed(with_return(:sent_back), "meg", db => force(edit db, "meg", :accepted))
+}
+
+test "a return's history is only added to" {
+  before = with_return(:sent_back)
+  wiped = sales_return.handed_in(none, entry_of(5), "ann", Moment.epoch())
+  expect not is_allowed(before, "ann", db => put(edit db, wiped))
+  expect not is_allowed(before, "ann", db => force(edit db, "bo", :waiting))
+  expect not is_allowed(before, each("ann", "max"), db => db.returns.clear())
+}
+
+test "a month is only handed in once it has ended" {
+  fresh = sales_return.handed_in(none, entry_of(5), "ann", Moment.epoch())
+  expect is_allowed(with_quay(), "ann", db => put(edit db, fresh, "2027-02"))
+  expect not is_allowed(with_quay(), "ann", db => put(edit db, fresh, "2027-03"))
+}
+
+test "a return fits the days that its branch traded" {
+  expect is_allowed(with_quay(), "ann", db => force(edit db, "ann", :waiting, entry_of(5, 22)))
+  expect not is_allowed(with_quay(), "ann", db => force(edit db, "ann", :waiting, entry_of(5, 23)))
+
+  opened_later = Branch { ..quay(), trading: Trading { opened: day_of("2027-01-13") } }
+  expect not is_allowed(with_return(:accepted), "max", db => db.branches.put("quay", opened_later))
+  expect is_allowed(with_return(:sent_back), "max", db => db.branches.put("quay", opened_later))
+  expect not is_allowed(with_return(:sent_back), "max", db => db.branches.remove("quay"))
 }

@@ -1,0 +1,33 @@
+// What `State.rules` asks of each return that changes. `was` is none for a new return, and `now`
+// for one that's being deleted.
+import ./sales_return { Return }
+
+// Whether the change counts as handing a return in, as opposed to deciding on it.
+pub fn is_handing_in(was: Return?, now: Return?) -> Bool {
+  now?.status == :waiting or now?.entry != was?.entry or now?.author_id != was?.author_id
+}
+
+pub fn is_deciding(now: Return?) -> Bool { now?.status != :waiting }
+
+// All that can happen to an accepted return is that it's reopened, with its figures as they were.
+pub fn respects_acceptance(was: Return?, now: Return?, is_area_manager: Bool) -> Bool {
+  if was?.status != :accepted { return true }
+  is_area_manager and now?.status == :sent_back and now?.entry == was?.entry
+}
+
+// A return is only accepted just as someone else handed it in.
+pub fn is_checked_by_another(was: Return?, now: Return?, user_id: Str) -> Bool {
+  if now?.status != :accepted { return true }
+  was is some(waiting)
+    and waiting.status is :waiting
+    and waiting.author_id != user_id
+    and now?.entry == waiting.entry
+}
+
+pub fn adds_to_history(was: Return?, now: Return?, user_id: Str) -> Bool {
+  changed = now else return false
+  newest = changed.history.last() else return false
+  older = changed.history[..changed.history.size - 1]
+  newest.user_id == user_id
+    and if was is some(previous) { older == previous.history } else { older.is_empty() }
+}
