@@ -1,4 +1,5 @@
 // What a branch reports for a month.
+import time { YearMonth }
 
 pub type Money = Decimal(2)
 
@@ -9,3 +10,21 @@ pub type Sales = Money
 pub type DaysOpen = Int where 0 <= it <= 31, "Enter a number of days from 0 to 31."
 
 pub data Figures { sales: Sales, days_open: DaysOpen }
+
+// This is none for a branch that was shut all month.
+pub fn Figures.per_day(self) -> Money? {
+  if @days_open == 0 { none } else { Money(@sales).div(@days_open, :half_even) }
+}
+
+// Why a return is missing.
+pub type Gap = not_handed_in | waiting | sent_back
+
+// Where a branch stands in one month. Only an accepted return has figures, so there's no zero that
+// a missing one could be mistaken for.
+pub type Standing = not_trading | missing(Gap) | accepted(Figures)
+
+pub fn Standing.figures(self) -> Figures? {
+  if self is :accepted(figures) { figures } else { none }
+}
+
+pub data MonthStanding { key month: YearMonth, standing: Standing }

@@ -1,8 +1,12 @@
 // Who may see and do what. Queries and mutations get their rows from these functions, and don't
 // test the user themselves. What's only for area managers takes `Staff` in place of `User`.
 import calls
+import time { YearMonth }
 import server/backend { User }
+import server/private_rows { Reader }
+import ./ledger { Ledger }
 import ./roles { Role }
+import ./sales_return { Return, Status }
 import ./state { Branch, State }
 
 pub fn is_area_manager(user: User) -> Bool { user.role >= Role.area_manager.rank() }
@@ -20,4 +24,46 @@ pub fn branches(db: State, user: User) -> List<(Text, Branch)> {
 pub fn branch(db: State, user: User, id: Str) -> Branch {
   if db.branches.get(id) is some(saved) and may_see(user, saved) { return saved }
   fail calls.not_found("That branch doesn't exist, or isn't one of yours.")
+}
+
+// The only way for a query or a mutation to look inside a saved return, as main.stet claims.
+pub fn reader_for(db: State, user: User, branch_id: Str) -> Reader {
+  claim if succeeds {
+    user.role >= Role.area_manager.rank()
+      or (db.branches.row(result.owner) is some(theirs) and theirs.manager_ids.has(user.id))
+  }
+
+  _ = branch(db, user, branch_id)
+  private_rows.read_as(branch_id)
+}
+
+pub fn find_return(db: State, user: User, branch_id: Str, month: YearMonth) -> Return? {
+  reader = reader_for(db, user, branch_id)
+  stored = try db.returns.get((branch_id, month))
+  stored.read(reader) else panic("a return's owner is its branch")
+}
+
+pub fn ledger_of(db: State, user: User, id: Str) -> Ledger {
+  reader = reader_for(db, user, id)
+  var returns = Map<YearMonth, Return>()
+  for row in db.returns.all().under(id) {
+    stored = row.value()
+    returns[row.key().1] = stored.read(reader) else panic("a return's owner is its branch")
+  }
+
+  Ledger { id, branch: branch(db, user, id), returns }
+}
+
+// Returns why the user may not hand in this return, or none if they may. The page asks this too, so
+// it offers only what the server would allow.
+pub fn hand_in_refusal(user: User, saved: Branch, status: Status?) -> Str? {
+  if not saved.manager_ids.has(user.id) {
+    return "Only a branch's own managers can hand in its figures."
+  }
+
+  if status == :accepted {
+    return "This return has been accepted, so it can't be changed. Ask your area manager to reopen it."
+  }
+
+  none
 }

@@ -3,9 +3,11 @@ import calls { Edit, Seen }
 import time { Date }
 import unicode
 import server/backend { Staff, Tx, User }
+import ../share/months
 import ../share/trading { Trading }
 import ./access
 import ./account
+import ./ledger { Ledger }
 import ./state { Branch, BranchName, State }
 
 pub data Details {
@@ -49,15 +51,23 @@ export mutation update(
   id: Text,
   change: Edit<Details>,
 ) -> Details {
-  saved = access.branch(db, User.of_staff(staff), id)
-  branch = checked(db, tx, id, change.over(details_of(saved)))
+  books = access.ledger_of(db, User.of_staff(staff), id)
+  branch = checked(db, tx, id, change.over(details_of(books.branch)))
+  check_returns_fit(books, branch.trading)
   db.branches.put(id, branch)
   details_of(branch)
 }
 
 // For a branch that was added by mistake. One that has shut gets a closing date instead.
 export mutation remove(staff: Staff, edit db: State, id: Text, seen: Seen<Details>) {
-  seen.check_unchanged(details_of(access.branch(db, User.of_staff(staff), id)))
+  books = access.ledger_of(db, User.of_staff(staff), id)
+  seen.check_unchanged(details_of(books.branch))
+  if books.returns.size > 0 {
+    fail calls.invalid(
+      "This branch has returns, so it can't be removed. Give it a last day of trading instead."
+    )
+  }
+
   db.branches.remove(id)
 }
 
@@ -79,6 +89,16 @@ fn checked(db: State, tx: Tx, id: Str, details: Details) -> Branch {
   var distinct_ids = List<Text>()
   for manager_id in Set.of(manager_ids) { distinct_ids.push(manager_id) }
   Branch { name, trading: Trading { opened, closed }, manager_ids: distinct_ids }
+}
+
+fn check_returns_fit(books: Ledger, dates: Trading) {
+  for month, saved in books.returns {
+    if not saved.fits(dates.days_in(month)) {
+      fail calls.invalid(
+        "Those dates don't fit the return for {months.full_name(month)}. Send it back or reopen it first."
+      )
+    }
+  }
 }
 
 fn is_name_taken(db: State, id: Str, name: Str) -> Bool {

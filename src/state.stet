@@ -1,5 +1,6 @@
 // What the server saves, and the rules that it follows. Rows are held in memory, and each change is
 // synced to a log on disk before the reply is sent.
+import calls
 import time { YearMonth }
 import tzdata
 import server/members
@@ -55,6 +56,14 @@ pub type State {
 }
 
 pub State is store.Tables
+
+pub fn State.area_settings(self) -> Area {
+  @area else fail calls.not_found("The area hasn't been set up yet.")
+}
+
+pub fn State.put_return(edit self, branch_id: Str, month: YearMonth, take saved: Return) {
+  @returns.put((branch_id, month), Private(branch_id, saved))
+}
 
 pub const database = saved_state.Database<State>.new()
 

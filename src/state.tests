@@ -1,8 +1,8 @@
 // These tests break each rule in `State.rules` on purpose. The mutations never do, so nothing else
 // would notice if a rule were weakened or removed.
-import ../share/figures { DaysOpen, Figures, Sales }
 import ../share/trading { day_of, month_of }
 import ./area { london }
+import ./returns { entry_of }
 import ./sales_return { Entry, Status }
 
 // Ann manages Quay, and Bo manages no branch. Max and Meg are area managers.
@@ -47,10 +47,6 @@ test "only an area manager changes the area" {
 }
 
 // ## Returns
-
-fn entry_of(sales: Sales, days_open: DaysOpen = 20) -> Entry {
-  Entry { figures: Figures { sales, days_open } }
-}
 
 fn january(db: State) -> Return? { opened(db.returns.get(("quay", month_of("2027-01")))) }
 

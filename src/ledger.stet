@@ -1,0 +1,30 @@
+// A branch together with its returns. access.stet gives one only to those who may see it.
+import time { YearMonth }
+import ../share/figures { MonthStanding, Standing }
+import ./sales_return { Return }
+import ./state { Branch }
+
+pub data Ledger { id: Text, branch: Branch, returns: Map<YearMonth, Return> }
+
+pub fn Ledger.standing(self, month: YearMonth) -> Standing {
+  claim (result is :not_trading) == not @branch.trading.covers(month)
+  claim if @branch.trading.covers(month)
+      and @returns.get(month) is some(found)
+      and found.status is :accepted {
+    result == :accepted(found.entry.figures)
+  } else {
+    result is not :accepted(_)
+  }
+
+  if not @branch.trading.covers(month) { return :not_trading }
+  saved = @returns.get(month) else return :missing(:not_handed_in)
+  match saved.status {
+    :waiting => :missing(:waiting)
+    :sent_back => :missing(:sent_back)
+    :accepted => :accepted(saved.entry.figures)
+  }
+}
+
+pub fn Ledger.standings(self, months: [YearMonth]) -> List<MonthStanding> {
+  months.map(month => MonthStanding { month, standing: @standing(month) })
+}

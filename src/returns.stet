@@ -1,0 +1,108 @@
+// Reading one return, and handing it in.
+import calls { Edit }
+import time { YearMonth }
+import server/backend { Now, User }
+import ../share/figures { Figures, MonthStanding, Standing }
+import ../share/months
+import ./access
+import ./account
+import ./ledger { Ledger }
+import ./sales_return { Action, Entry, Return }
+import ./state { Area, Branch, State }
+
+// `revision` goes up whenever the return changes.
+pub data Version { branch_id: Text, month: YearMonth, revision: Int }
+
+pub data HistoryLine { at: Moment, name: Text, action: Action }
+
+// A return as one user sees it. The `benchmarks` are the month before and the same month a year
+// before, if the branch owed returns for them.
+pub data Sheet {
+  version: Version,
+  branch_name: Text,
+  currency: Text,
+  days_traded: Int,
+  standing: Standing,
+  entry: Entry?,
+  history: List<HistoryLine>,
+  benchmarks: List<MonthStanding>,
+  may_hand_in: Bool,
+}
+
+export query sheet(user: User, db: State, now: Now, branch_id: Text, month: YearMonth) -> Sheet {
+  books = access.ledger_of(db, user, branch_id)
+  check_is_due(db.area_settings(), books.branch, month, now)
+  sheet_for(db, user, books, month)
+}
+
+pub fn sheet_for(db: State, user: User, books: Ledger, month: YearMonth) -> Sheet {
+  area = db.area_settings()
+  saved: read Return? = books.returns.get(month)
+  history = (saved?.history else []).map(event => {
+    HistoryLine { at: event.at, name: account.name_of(db, event.user_id), action: event.action }
+  })
+
+  earlier =
+    [-1, -12].filter_map(step => month.plus_months(step)).filter(it => it >= area.first_month)
+  Sheet {
+    version: Version { branch_id: books.id, month, revision: history.size },
+    branch_name: books.branch.name,
+    currency: area.currency,
+    days_traded: books.branch.trading.days_in(month),
+    standing: books.standing(month),
+    entry: saved?.entry,
+    history,
+    benchmarks: books.standings(earlier).filter(it => it.standing is not :not_trading),
+    may_hand_in: access.hand_in_refusal(user, books.branch, saved?.status) is none,
+  }
+}
+
+export mutation hand_in(
+  user: User,
+  edit db: State,
+  now: Now,
+  branch_id: Text,
+  month: YearMonth,
+  change: Edit<Entry?>,
+) -> Entry? {
+  branch = access.branch(db, user, branch_id)
+  previous = access.find_return(db, user, branch_id, month)
+  if access.hand_in_refusal(user, branch, previous?.status) is some(reason) {
+    fail calls.forbidden(reason)
+  }
+
+  check_is_due(db.area_settings(), branch, month, now)
+  entry = change.over(previous?.entry) else fail calls.invalid("Enter the month's figures.")
+  check_figures(entry.figures, branch.trading.days_in(month))
+  db.put_return(branch_id, month, sales_return.handed_in(previous, entry, user.id, now))
+  entry
+}
+
+fn check_is_due(area: Area, branch: Branch, month: YearMonth, now: Moment) {
+  name = months.full_name(month)
+  if month >= area.this_month(now) { fail calls.invalid("{name} hasn't ended yet.") }
+  if month < area.first_month {
+    fail calls.invalid("Returns are only collected from {months.full_name(area.first_month)} on.")
+  }
+
+  if not branch.trading.covers(month) {
+    fail calls.invalid("{branch.name} wasn't trading in {name}.")
+  }
+}
+
+fn check_figures(typed: Figures, days_traded: Int) {
+  if typed.days_open > days_traded {
+    most = days_traded.with_noun("day", "days")
+    fail calls.invalid(
+      "The branch can't have been open more than {most} that month.",
+      field: "figures.days_open",
+    )
+  }
+
+  if typed.days_open == 0 and typed.sales > 0 {
+    fail calls.invalid(
+      "A branch that had sales was open for at least a day.",
+      field: "figures.days_open",
+    )
+  }
+}

@@ -1,0 +1,111 @@
+import calls { ExportCall }
+import server/scenarios { TestClient, anonymous, kill, start }
+import ../share/figures { DaysOpen, Sales }
+import ../share/trading { day_of, month_of }
+import ./area { set_up_area }
+import ./branches { change_branch, long_open }
+import ./main { play }
+import ./people { invited }
+
+pub fn entry_of(sales: Sales, days_open: DaysOpen = 20) -> Entry {
+  Entry { figures: Figures { sales, days_open } }
+}
+
+// An area with one branch, Quay, which Ann manages.
+pub data OneBranch { admin: TestClient, ann: TestClient, quay: Text }
+
+pub fn one_branch() -> OneBranch {
+  (admin, (ann, ann_id)) = (set_up_area(), invited("ann"))
+  quay = admin.send(Server.branches.add(long_open("Quay", [ann_id])))
+  OneBranch { admin, ann, quay }
+}
+
+pub fn handing_in(
+  branch_id: Str,
+  month: Str,
+  entry: Entry,
+  was: Entry? = none,
+) -> ExportCall<Entry?> {
+  Server.returns.hand_in(branch_id, month_of(month), Edit.of(was, some(entry)))
+}
+
+pub fn read_sheet(reader: TestClient, branch_id: Str, month: Str) -> Sheet {
+  reader.send(Server.returns.sheet(branch_id, month_of(month)))
+}
+
+test "a return is handed in once, even if it's sent again after the server is killed"
+    with scenarios {
+  play(() => {
+    OneBranch { ann, quay, .. } = one_branch()
+    same_call = ann.with_header("idempotency-key", "k1")
+    _ = same_call.send(handing_in(quay, "2027-02", entry_of(900.50)))
+    kill()
+    start([])
+    _ = same_call.send(handing_in(quay, "2027-02", entry_of(900.50)))
+    saved = read_sheet(ann, quay, "2027-02")
+    expect saved.entry == entry_of(900.50) and saved.history.size == 1
+    expect saved.standing == :missing(:waiting)
+  })
+}
+
+test "a waiting return can be corrected, but not from a form that's out of date" with scenarios {
+  play(() => {
+    OneBranch { ann, quay, .. } = one_branch()
+    _ = ann.send(handing_in(quay, "2027-02", entry_of(90)))
+    expect ann.send(handing_in(quay, "2027-02", entry_of(5))) fails e
+      and e.code == "changed_elsewhere"
+    _ = ann.send(handing_in(quay, "2027-02", entry_of(900), was: entry_of(90)))
+    expect read_sheet(ann, quay, "2027-02").entry == entry_of(900)
+  })
+}
+
+test "impossible months and figures are refused, with the reason" with scenarios {
+  play(() => {
+    OneBranch { admin, ann, quay } = one_branch()
+    change_branch(admin, quay, branch => branch.closed = day_of("2027-01-10"))
+    cases: List<(Str, Entry, Str)> = [
+      ("2027-03", entry_of(1), "March 2027 hasn't ended yet."),
+      ("9999-12", entry_of(1), "December 9999 hasn't ended yet."),
+      ("2026-11", entry_of(1), "Returns are only collected from December 2026 on."),
+      ("2027-02", entry_of(0, 0), "Quay wasn't trading in February 2027."),
+      ("2027-01", entry_of(1, 11), "The branch can't have been open more than 10 days that month."),
+      ("2027-01", entry_of(0.01, 0), "A branch that had sales was open for at least a day."),
+    ]
+    for (month, entry, reason) in cases {
+      expect ann.send(handing_in(quay, month, entry)) fails e and e.message == reason
+    }
+
+    _ = ann.send(handing_in(quay, "2027-01", entry_of(1, 10)))
+    _ = ann.send(handing_in(quay, "2026-12", entry_of(0, 0)))
+  })
+}
+
+test "nobody but its own manager hands in a branch's return, and strangers can't read it"
+    with scenarios {
+  play(() => {
+    OneBranch { admin, quay, .. } = one_branch()
+    ((bo, _), call) = (invited("bo"), handing_in(quay, "2027-02", entry_of(1)))
+    expect anonymous().send(call) fails e and e.kind is :signed_out
+    expect bo.send(call) fails e and e.kind is :not_found
+    expect read_sheet(bo, quay, "2027-02") fails e and e.kind is :not_found
+    expect admin.send(call) fails e and e.kind is :forbidden
+    expect not read_sheet(admin, quay, "2027-02").may_hand_in
+  })
+}
+
+test "a branch that has returns can't be removed, or given dates that they don't fit"
+    with scenarios {
+  play(() => {
+    OneBranch { admin, ann, quay } = one_branch()
+    _ = ann.send(handing_in(quay, "2027-02", entry_of(900, 20)))
+    seen = calls.Seen.of(admin.send(Server.branches.list())[0].details)
+    expect admin.send(Server.branches.remove(quay, seen)) fails e
+      and e.message.contains("has returns")
+    for last_day in ["2027-01-31", "2027-02-19"] {
+      expect change_branch(admin, quay, branch => branch.closed = day_of(last_day)) fails e
+        and e.message.contains("February 2027")
+    }
+
+    change_branch(admin, quay, branch => branch.closed = day_of("2027-02-20"))
+  })
+}
