@@ -22,7 +22,7 @@ Who may see and do what:
 - Only a branch's own managers hand in its figures.
 - Only an area manager accepts, sends back or reopens a return, compares months, chases branches,
   or changes the branches and the area.
-- Nobody accepts figures that they handed in themselves.
+- Nobody accepts or reopens figures that they handed in themselves.
 - An admin is an area manager who can also give out roles.
 
 Returns:

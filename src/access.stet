@@ -1,5 +1,5 @@
 // Who may see and do what. Queries and mutations get their rows from these functions, and don't
-// test the user themselves. What's only for area managers takes `Staff` in place of `User`.
+// test the user themselves.
 import calls
 import time { YearMonth }
 import server/backend { User }
@@ -10,6 +10,10 @@ import ./sales_return { Return, Status }
 import ./state { Branch, State }
 
 pub fn is_area_manager(user: User) -> Bool { user.role >= Role.area_manager.rank() }
+
+pub fn check_is_area_manager(user: User) {
+  if not is_area_manager(user) { fail calls.forbidden("That's only for area managers.") }
+}
 
 fn may_see(user: User, saved: Branch) -> Bool {
   is_area_manager(user) or saved.manager_ids.has(user.id)
@@ -54,8 +58,14 @@ pub fn ledger_of(db: State, user: User, id: Str) -> Ledger {
   Ledger { id, branch: branch(db, user, id), returns }
 }
 
-// Returns why the user may not hand in this return, or none if they may. The page asks this too, so
-// it offers only what the server would allow.
+pub fn ledgers(db: State, user: User) -> List<Ledger> {
+  branches(db, user).map(((id, _)) => ledger_of(db, user, id))
+}
+
+// ## Refusals
+// Each returns why the user may not do that, or none if they may. The page is told the answers too,
+// so it offers only what the server would allow.
+
 pub fn hand_in_refusal(user: User, saved: Branch, status: Status?) -> Str? {
   if not saved.manager_ids.has(user.id) {
     return "Only a branch's own managers can hand in its figures."
@@ -66,4 +76,24 @@ pub fn hand_in_refusal(user: User, saved: Branch, status: Status?) -> Str? {
   }
 
   none
+}
+
+pub fn accept_refusal(user: User, saved: Return) -> Str? {
+  decision_refusal(:accept, is_area_manager(user), saved.status, saved.author_id == user.id)
+}
+
+pub fn send_back_refusal(user: User, saved: Return) -> Str? {
+  decision_refusal(:send_back, is_area_manager(user), saved.status, saved.author_id == user.id)
+}
+
+type Decision = accept | send_back
+
+// The first row that matches wins.
+table decision_refusal(decision: Decision, may_decide: Bool, status: Status, is_own: Bool) -> Str? {
+  _          | false | _          | _    => "Only an area manager can decide on a return."
+  _          | _     | :sent_back | _    => "That return has already been sent back."
+  :accept    | _     | :accepted  | _    => "That return has already been accepted."
+  :accept    | _     | :waiting   | true => "You handed this in, so ask another area manager."
+  :send_back | _     | :accepted  | true => "You handed this in, so ask another area manager."
+  _          | _     | _          | _    => none
 }

@@ -63,6 +63,7 @@ const only_for_area_managers: List<Text> = [
   "/_calls/area/*",
   "/_calls/branches/* except /_calls/branches/list",
   "/_calls/people/*",
+  "/_calls/review/*",
 ]
 
 // This is called for each of two branch managers, on one server.

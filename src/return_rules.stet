@@ -9,10 +9,11 @@ pub fn is_handing_in(was: Return?, now: Return?) -> Bool {
 
 pub fn is_deciding(now: Return?) -> Bool { now?.status != :waiting }
 
-// All that can happen to an accepted return is that it's reopened, with its figures as they were.
-pub fn respects_acceptance(was: Return?, now: Return?, is_area_manager: Bool) -> Bool {
+// All that can happen to an accepted return is that someone other than its author reopens it, with
+// its figures as they were.
+pub fn respects_acceptance(was: Return?, now: Return?, user_id: Str) -> Bool {
   if was?.status != :accepted { return true }
-  is_area_manager and now?.status == :sent_back and now?.entry == was?.entry
+  was?.author_id != user_id and now?.status == :sent_back and now?.entry == was?.entry
 }
 
 // A return is only accepted just as someone else handed it in.

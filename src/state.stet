@@ -118,7 +118,7 @@ pub State is saved_state.Stored {
     proved require kept_deciders
 
     respects_acceptance = returns.all_changes(before.returns, (_, was, now) => {
-      return_rules.respects_acceptance(opened(was), opened(now), is_area_manager)
+      return_rules.respects_acceptance(opened(was), opened(now), tx.user_id)
     })
 
     kept_accepted = tx.keeps_rule("accepted figures can't be changed", respects_acceptance)

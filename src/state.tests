@@ -106,6 +106,13 @@ test "nobody accepts their own figures, or ones that were sent back" {
   expect not is_allowed(with_return(:sent_back), "meg", db => force(edit db, "meg", :accepted))
 }
 
+test "nobody reopens their own figures" {
+  var before = with_quay()
+  force(edit before, "max", :waiting)
+  force(edit before, "meg", :accepted)
+  expect not is_allowed(before, "max", db => force(edit db, "max", :sent_back))
+}
+
 test "a return's history is only added to" {
   before = with_return(:sent_back)
   wiped = sales_return.handed_in(none, entry_of(5), "ann", Moment.epoch())
