@@ -28,3 +28,8 @@ pub fn Standing.figures(self) -> Figures? {
 }
 
 pub data MonthStanding { key month: YearMonth, standing: Standing }
+
+// The change as a fraction of `from`. There's no such fraction of zero.
+pub fn growth(from: Money, to: Money) -> F64? {
+  if from == 0 { none } else { F64((to - from).units) / F64(from.units) }
+}

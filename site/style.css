@@ -6,6 +6,12 @@
 .short-form { max-width: 30rem }
 .field-pair { display: grid; grid-template-columns: repeat(auto-fit, minmax(10rem, 1fr)); gap: 1rem }
 
+.figures { display: flex; flex-wrap: wrap; gap: 0.75rem 2.5rem; margin: 0 }
+.figures dt { color: var(--muted-foreground) }
+.figures dd { margin: 0; font-size: 1.375rem; font-weight: 600; font-variant-numeric: tabular-nums }
+.benchmarks { margin: 0; padding: 0; list-style: none }
+.history, .alert, blockquote { overflow-wrap: anywhere }
+
 .sign-in { width: 100%; max-width: 24rem; margin-inline: auto }
 .signed-out { visibility: hidden }
 .sign-in-again { width: 26rem; border: 0; background: none; box-shadow: none }

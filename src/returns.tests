@@ -1,5 +1,6 @@
 import calls { ExportCall }
-import server/scenarios { TestClient, anonymous, kill, start }
+import test_tabs { css }
+import server/scenarios { TestClient, anonymous, kill, start, wait }
 import ../share/figures { DaysOpen, Sales }
 import ../share/trading { day_of, month_of }
 import ./area { set_up_area }
@@ -107,5 +108,50 @@ test "a branch that has returns can't be removed, or given dates that they don't
     }
 
     change_branch(admin, quay, branch => branch.closed = day_of("2027-02-20"))
+  })
+}
+
+// ## Through the page
+
+test "a manager hands in a return, after being told of their mistakes" with scenarios, test_tabs {
+  play(() => {
+    OneBranch { ann, quay, .. } = one_branch()
+    tab = ann.open_tab("/branches/{quay}/2027-02")
+    tab.type("Days open", "29")
+    tab.click("Hand in")
+    expect tab.count(css(".field-error")) == 1  // Sales that are left blank aren't taken for zero.
+    tab.type("Sales (GBP)", "-1")
+    tab.click("Hand in")
+    expect tab.is_visible("Enter sales of zero or more, below a trillion.")
+    tab.type("Sales (GBP)", "48,000.48")
+    tab.click("Hand in")
+    expect tab.texts(css(".field-error"))
+      == ["The branch can't have been open more than 28 days that month."]
+    tab.type("Days open", "24")
+    expect tab.is_visible("That's £2,000.02 a day.")
+    tab.click("Hand in")
+    expect read_sheet(ann, quay, "2027-02").entry == entry_of(48_000.48, 24)
+  })
+}
+
+test "a return is handed in once, whatever the network does" with scenarios, test_tabs {
+  play(() => {
+    OneBranch { ann, quay, .. } = one_branch()
+    tab = ann.open_tab("/branches/{quay}/2027-02")
+    tab.type("Sales (GBP)", "900")
+    tab.type("Days open", "20")
+    tab.set_network(each(:lost_request(1), :lost_reply(1), :repeat(5s)))
+    tab.click("Hand in")
+    wait(45s)
+    expect read_sheet(ann, quay, "2027-02").history.size == 1
+    expect tab.address() == "/branches/{quay}"
+  })
+}
+
+test "another branch's address shows a manager nothing" with scenarios, test_tabs {
+  play(() => {
+    OneBranch { quay, .. } = one_branch()
+    tab = invited("bo").0.open_tab("/branches/{quay}/2027-02")
+    expect tab.is_visible("That branch doesn't exist, or isn't one of yours.")
   })
 }

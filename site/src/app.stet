@@ -8,6 +8,7 @@ import ./branches_screen
 import ./home_screen
 import ./people_screen
 import ./reset_screens
+import ./return_screen
 import ./settings_screen
 import ./sign_in { SignInForm }
 

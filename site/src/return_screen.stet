@@ -1,0 +1,127 @@
+// One branch's return for one month: its form or its figures, and its history.
+import editing { Draft }
+import locale
+import router
+import time { YearMonth }
+import widgets/toasts
+import ../../share/months
+import ../../src/returns { Sheet }
+import ./layout { Field, Shell }
+import ./return_figures { Benchmarks, FiguresSummary }
+import ./wording { StandingBadge }
+
+view ReturnScreen(branch_id: Text, month: YearMonth) at "/branches/{branch_id}/{month}" in Shell {
+  live sheet = await Server.returns.sheet(branch_id, month)
+
+  <title>"{@sheet.branch_name}, {months.full_name(month)}"</title>
+  <hgroup>
+    <h1 class="row">{months.full_name(month)}<StandingBadge standing={@sheet.standing}/></h1>
+    <p>"Sales return for "<a href="/branches/{branch_id}">{@sheet.branch_name}</a></p>
+  </hgroup>
+  <div class="columns">
+    <div class="wide stack">
+      if @sheet.history.last() is some(line)
+          and line.action is :sent_back(reason) | :reopened(reason) {
+        <p class="alert danger">"{line.name} sent this back: {reason}"</p>
+      }
+      if @sheet.may_hand_in {
+        <ReturnForm sheet={@sheet}/>
+      } else {
+        <ReadOnlyReturn sheet={@sheet}/>
+      }
+    </div>
+    <History sheet={@sheet}/>
+  </div>
+}
+
+view ReturnForm(sheet: Sheet) {
+  var draft = Draft.of(sheet.entry)
+  live version = sheet.version
+  live typed = @draft.figures.value()
+
+  <form
+    class="card"
+    edits={edit @draft}
+    key={1}
+    on.submit={
+      await Server.returns.hand_in(@version.branch_id, @version.month, form)
+      toasts.show("{months.full_name(@version.month)} is handed in.", kind: :success)
+      router.push("/branches/{@version.branch_id}")
+    }
+  >
+    <div class="field-pair">
+      <Field
+        label="Sales ({sheet.currency})"
+        hint="If you were shut all month, enter 0 for both."
+        inputmode="decimal"
+        autocomplete="off"
+        value={edit @draft.figures.sales}
+        required
+      />
+      <Field
+        label="Days open"
+        hint="At most {sheet.days_traded}."
+        inputmode="numeric"
+        autocomplete="off"
+        value={edit @draft.figures.days_open}
+        required
+      />
+    </div>
+    if @typed?.per_day() is some(rate) {
+      <p><strong>"That's {wording.money(rate, sheet.currency)} a day."</strong></p>
+    }
+    <Benchmarks sheet={sheet} against={@typed}/>
+    <label>
+      "Note (optional)"
+      <textarea
+        rows="2"
+        placeholder="Anything that explains the month"
+        value={edit @draft.note}
+      ></textarea>
+    </label>
+    <footer>
+      <button class="primary">
+        if sheet.entry is none { "Hand in" } else { "Hand in again" }
+      </button>
+      <small class="muted">"You can correct it until it's accepted."</small>
+    </footer>
+  </form>
+}
+
+view ReadOnlyReturn(sheet: Sheet) {
+  if sheet.entry is none {
+    <p class="empty">"The branch hasn't handed this in yet."</p>
+  } else {
+    <div class="card stack"><FiguresSummary sheet={sheet}/></div>
+  }
+  if sheet.standing is :accepted(_) {
+    <p class="muted">"These figures are locked. Only an area manager can reopen them."</p>
+  }
+}
+
+view History(sheet: Sheet) {
+  <aside class="stack">
+    <h2>"History"</h2>
+    if sheet.history.is_empty() { <p class="muted">"Nothing has happened yet."</p> }
+    <ol class="list history">
+      for i, line in sheet.history.reversed() key i {
+        <li>
+          <div>
+            <p>
+              match line.action {
+                :handed_in(entry) => {
+                  "{line.name} handed in {wording.money(entry.figures.sales, sheet.currency)} for {wording.days(entry.figures.days_open)}"
+                  if not entry.note.is_blank() { ": {entry.note}" }
+                }
+                :accepted => "{line.name} accepted it"
+                :sent_back(reason) => "{line.name} sent it back: {reason}"
+                :reopened(reason) => "{line.name} reopened it: {reason}"
+              }
+            </p>
+            <small>{locale.date_time(line.at)}</small>
+          </div>
+        </li>
+      }
+    </ol>
+  </aside>
+}
