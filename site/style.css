@@ -6,6 +6,10 @@
 .short-form { max-width: 30rem }
 .field-pair { display: grid; grid-template-columns: repeat(auto-fit, minmax(10rem, 1fr)); gap: 1rem }
 
+.cards { display: grid; grid-template-columns: repeat(auto-fill, minmax(min(100%, 26rem), 1fr)); gap: 1rem }
+.cards > .card { display: flex; flex-direction: column }
+.cards > .card > :last-child { margin-top: auto }
+
 .figures { display: flex; flex-wrap: wrap; gap: 0.75rem 2.5rem; margin: 0 }
 .figures dt { color: var(--muted-foreground) }
 .figures dd { margin: 0; font-size: 1.375rem; font-weight: 600; font-variant-numeric: tabular-nums }

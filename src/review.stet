@@ -6,9 +6,18 @@ import ./returns { Sheet, Version }
 import ./sales_return { Reason, Return }
 import ./state { State }
 
-// The returns that are waiting for a decision, oldest month first.
 export query waiting(user: User, db: State) -> List<Sheet> {
   access.check_is_area_manager(user)
+  waiting_sheets(db, user)
+}
+
+export query waiting_count(user: User, db: State) -> Int {
+  access.check_is_area_manager(user)
+  waiting_sheets(db, user).size
+}
+
+// The returns that are waiting for a decision, oldest month first.
+fn waiting_sheets(db: State, user: User) -> List<Sheet> {
   area = db.area else return []
   var sheets = List<Sheet>()
   for books in access.ledgers(db, user) {

@@ -1,9 +1,12 @@
 import tasks
-import server/scenarios { TestClient, power_loss, start }
+import test_tabs { css }
+import server/scenarios { TestClient, becomes_true, power_loss, start }
+import ./area { london, set_up_area }
 import ./branches { change_branch }
 import ./main { play }
 import ./people { invited }
 import ./returns { OneBranch, entry_of, handing_in, one_branch, read_sheet }
+import ./sales_return { Entry }
 
 pub fn as_it_is(reader: TestClient, branch_id: Str, month: Str = "2027-02") -> Seen<Version> {
   Seen.of(read_sheet(reader, branch_id, month).version)
@@ -111,5 +114,95 @@ test "accepting races with sending back and correcting, and only takes the figur
     } else {
       expect saved.standing == :missing(:waiting) and saved.entry == entry_of(5)
     }
+  })
+}
+
+// ## Through the page
+
+// Has a manager hand in a return, and the admin accept it.
+pub fn file_return(
+  manager: TestClient,
+  admin: TestClient,
+  branch_id: Str,
+  month: Str,
+  entry: Entry,
+) {
+  _ = manager.send(handing_in(branch_id, month, entry))
+  admin.send(Server.review.accept(as_it_is(admin, branch_id, month)))
+}
+
+test "a return is sent back, corrected, accepted and reopened" with scenarios, test_tabs {
+  play(() => {
+    OneBranch { admin, ann, quay } = one_waiting()
+    (office, address) = (admin.open_tab("/review"), "/branches/{quay}/2027-02")
+    expect office.texts(css("nav .badge")) == ["1"]
+    office.click("Send back Quay, February 2027")
+    office.type("What should the branch check?", "A zero is missing.")
+    office.click("Send it back")
+    expect office.is_visible("Nothing is waiting for you.") and office.count(css("nav .badge")) == 0
+
+    shop = ann.open_tab(address)
+    expect shop.is_visible("Admin sent this back: A zero is missing.")
+    shop.type("Sales (GBP)", "9000")
+    shop.click("Hand in again")
+    expect becomes_true(15s, () => office.is_visible("Accept Quay, February 2027"))
+    office.click("Accept Quay, February 2027")
+    shop.visit(address)
+    expect shop.texts(css(".figures dd")) == ["£9,000.00", "20", "£450.00"]
+    expect shop.count(css("main input, main button")) == 0
+
+    office.visit(address)
+    office.click("Reopen Quay, February 2027")
+    office.type("What should the branch check?", "Refunds.")
+    office.click("Reopen it")
+    expect office.texts(css(".history p")) == [
+      "Admin reopened it: Refunds.",
+      "Admin accepted it",
+      "ann handed in £9,000.00 for 20 days",
+      "Admin sent it back: A zero is missing.",
+      "ann handed in £900.00 for 20 days",
+    ]
+  })
+}
+
+test "a waiting return is set beside accepted months, by sales per day" with scenarios, test_tabs {
+  play(() => {
+    OneBranch { admin, ann, quay } = one_waiting()
+    _ = set_up_area(london("2026-01"))
+    file_return(ann, admin, quay, "2026-02", entry_of(750, 25))
+    _ = ann.send(handing_in(quay, "2027-01", entry_of(1_000)))
+    tab = admin.open_tab("/review")
+    expect tab.texts(css("article:last-child .benchmarks li"))
+      == ["Jan 2027: no accepted return", "Feb 2026: £30.00 a day, so this is +50.0% Large swing"]
+    tab.click("Accept Quay, January 2027")
+    expect tab.texts(css(".benchmarks li"))[0] == "Jan 2027: £50.00 a day, so this is −10.0%"
+  })
+}
+
+test "Accept is stopped once if the figures change on the screen" with scenarios, test_tabs {
+  play(() => {
+    OneBranch { admin, ann, quay } = one_waiting()
+    tab = admin.open_tab("/review")
+    _ = ann.send(handing_in(quay, "2027-02", entry_of(9_000), was: entry_of(900)))
+    expect becomes_true(15s, () => tab.is_visible("£9,000.00"))
+    tab.click("Accept Quay, February 2027")
+    expect tab.has_text(css("body"), "has changed since")
+    expect read_sheet(ann, quay, "2027-02").standing == :missing(:waiting)
+    tab.click("Accept Quay, February 2027")
+    expect tab.is_visible("Nothing is waiting for you.")
+  })
+}
+
+test "a correction that arrives after acceptance is refused in plain words"
+    with scenarios, test_tabs {
+  play(() => {
+    OneBranch { admin, ann, quay } = one_waiting()
+    tab = ann.open_tab("/branches/{quay}/2027-02")
+    tab.type("Sales (GBP)", "5")
+    tab.set_network(:late_request(2s))
+    tab.click("Hand in again")
+    admin.send(Server.review.accept(as_it_is(admin, quay)))
+    expect becomes_true(15s, () => tab.has_text(css("body"), "has been accepted, so it can't"))
+    expect read_sheet(ann, quay, "2027-02").entry == entry_of(900)
   })
 }

@@ -9,6 +9,7 @@ import ./home_screen
 import ./people_screen
 import ./reset_screens
 import ./return_screen
+import ./review_screen
 import ./settings_screen
 import ./sign_in { SignInForm }
 

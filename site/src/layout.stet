@@ -7,6 +7,7 @@ import widgets/menus
 import widgets/toasts
 import widgets/tooltips
 import ../../src/account
+import ../../src/review
 import ./sign_in { SignInAgain }
 
 // Goes around every screen, including the sign-in form.
@@ -45,7 +46,15 @@ pub view Shell(children: view()) in Layout {
 }
 
 view Sections() {
+  live waiting_count = Server.review.waiting_count()
+
   <nav>
+    <a href="/review" aria-current={current_if("review")}>
+      <Icon name={icons.inbox}/>"Review"
+      if @waiting_count is some(count) and count > 0 {
+        <span class="badge primary">"{count}"</span>
+      }
+    </a>
     <a href="/branches" aria-current={current_if("branches")}>
       <Icon name={icons.store}/>"Branches"
     </a>

@@ -6,6 +6,7 @@ import time { YearMonth }
 import widgets/toasts
 import ../../share/months
 import ../../src/returns { Sheet }
+import ./decision { DecisionButtons }
 import ./layout { Field, Shell }
 import ./return_figures { Benchmarks, FiguresSummary }
 import ./wording { StandingBadge }
@@ -29,6 +30,7 @@ view ReturnScreen(branch_id: Text, month: YearMonth) at "/branches/{branch_id}/{
       } else {
         <ReadOnlyReturn sheet={@sheet}/>
       }
+      if @sheet.may_send_back { <DecisionButtons sheet={@sheet}/> }
     </div>
     <History sheet={@sheet}/>
   </div>
