@@ -1,0 +1,98 @@
+// The bridge from one month's total to a later month's.
+import ./figures { Money, Standing }
+
+// Where one branch stands in the two months.
+pub data Line { key branch_id: Text, name: Text, earlier: Standing, later: Standing }
+
+// The two months' missing returns are kept apart, so that they can't cancel out and look small.
+pub type Part = like_for_like | openings | closures | missing_earlier | missing_later
+
+// This is none for a branch that's in neither total.
+pub fn Line.part(self) -> Part? { part_for(@earlier, @later) }
+
+table part_for(earlier: Standing, later: Standing) -> Part? {
+  :accepted(_) | :accepted(_) => :like_for_like
+  :not_trading | :accepted(_) => :openings
+  :accepted(_) | :not_trading => :closures
+  :missing(_)  | :accepted(_) => :missing_earlier
+  :accepted(_) | :missing(_)  => :missing_later
+  _            | _            => none
+}
+
+// How much of the difference between the totals is down to this branch.
+pub fn Line.effect(self) -> Money { share_of_total(@later) - share_of_total(@earlier) }
+
+// What a branch adds to a month's total. That isn't its sales, which are unknown if it's missing.
+fn share_of_total(standing: Standing) -> Money {
+  if standing is :accepted(figures) { figures.sales } else { 0 }
+}
+
+// The sum of a month's accepted returns, which is none if there aren't any, and how many branches
+// are in it and missing from it.
+pub data Total { sales: Money?, accepted: Int, missing: Int }
+
+fn total_of(lines: [Line], standing_of: fn(Line) -> Standing) -> Total {
+  accepted = lines.count(line => standing_of(line) is :accepted(_))
+  sales = lines.sum(line => share_of_total(standing_of(line)))
+  Total {
+    sales: if accepted == 0 { none } else { sales },
+    accepted,
+    missing: lines.count(line => standing_of(line) is :missing(_)),
+  }
+}
+
+pub data Step { key part: Part, amount: Money, branch_count: Int }
+
+fn step_for(lines: [Line], part: Part) -> Step {
+  claim result.amount == lines.sum(line => {
+    if line.part() == part { accepted_sales(line.later) - accepted_sales(line.earlier) } else { 0 }
+  })
+
+  Step {
+    part,
+    amount: lines.sum(line => if line.part() == part { line.effect() } else { 0 }),
+    branch_count: lines.count(line => line.part() == part),
+  }
+}
+
+pub data Bridge { earlier: Total, steps: List<Step>, later: Total }
+
+pub fn between(lines: [Line]) -> Bridge {
+  // The parts add up to the difference between the totals.
+  claim if result.earlier.sales is some(start) and result.later.sales is some(end) {
+    result.steps.sum(step => step.amount) == end - start
+  }
+
+  // Each total is the sum of that month's accepted sales.
+  claim (result.earlier.sales else 0) == lines.sum(line => accepted_sales(line.earlier))
+  claim (result.later.sales else 0) == lines.sum(line => accepted_sales(line.later))
+
+  // A month with no accepted return has no total, and not a total of zero.
+  claim (result.earlier.sales is none) == lines.all(line => line.earlier is not :accepted(_))
+  claim (result.later.sales is none) == lines.all(line => line.later is not :accepted(_))
+
+  Bridge {
+    earlier: total_of(lines, line => line.earlier),
+    steps: Part.all.map(part => step_for(lines, part)),
+    later: total_of(lines, line => line.later),
+  }
+}
+
+spec fn accepted_sales(standing: Standing) -> Money { standing.figures()?.sales else 0 }
+
+pub proof fn each_part_has_just_its_own_branches(line: Line) {
+  claim (line.part() == :like_for_like)
+    == (line.earlier is :accepted(_) and line.later is :accepted(_))
+  claim (line.part() == :openings) == (line.earlier is :not_trading and line.later is :accepted(_))
+  claim (line.part() == :closures) == (line.earlier is :accepted(_) and line.later is :not_trading)
+}
+
+// However large a late branch is, the bridge tells the same story of trading, openings and closures
+// as it would if that branch didn't exist.
+pub proof fn a_late_branch_is_never_a_gain_or_a_loss(lines: [Line], late: Int, part: Part) {
+  require 0 <= late < lines.size
+  require lines[late].earlier is :missing(_) or lines[late].later is :missing(_)
+  require part is :like_for_like | :openings | :closures
+  claim step_for(lines, part).amount
+    == step_for(lines[..late], part).amount + step_for(lines[late + 1..], part).amount
+}

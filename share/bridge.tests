@@ -1,0 +1,38 @@
+import ./figures { DaysOpen, Figures, Sales }
+
+pub fn sold(sales: Sales, days_open: DaysOpen = 20) -> Standing {
+  :accepted(Figures { sales, days_open })
+}
+
+pub fn line_of(earlier: Standing, later: Standing) -> Line {
+  Line { branch_id: "", name: "", earlier, later }
+}
+
+test "each kind of branch goes into its own part" {
+  found = between([
+    line_of(sold(100), sold(110.01)),
+    line_of(sold(50), sold(0, 0)),
+    line_of(:not_trading, sold(7)),
+    line_of(sold(300), :not_trading),
+    line_of(:missing(:sent_back), sold(2_000)),
+    line_of(sold(10_000), :missing(:waiting)),
+    line_of(:missing(:not_handed_in), :missing(:not_handed_in)),
+    line_of(:not_trading, :missing(:not_handed_in)),
+  ])
+
+  expect found.earlier == Total { sales: 10_450, accepted: 4, missing: 2 }
+  expect found.later == Total { sales: 2_117.01, accepted: 4, missing: 3 }
+  expect found.steps.map(step => "{step.amount} from {step.branch_count}")
+    == ["-39.99 from 2", "7.00 from 1", "-300.00 from 1", "2000.00 from 1", "-10000.00 from 1"]
+}
+
+test "a month in which everyone was shut totals zero, but one that's all missing has no total" {
+  found = between([line_of(sold(0, 0), :missing(:not_handed_in))])
+  expect found.earlier.sales == 0 and found.later.sales is none
+  expect between([]).earlier == Total { sales: none, accepted: 0, missing: 0 }
+}
+
+test "thousands of the largest returns can be added up" {
+  lines = List.filled(5_000, line_of(sold(0), sold(999_999_999_999.99)))
+  expect between(lines).steps[0].amount == 4_999_999_999_999_950
+}
