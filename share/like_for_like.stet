@@ -1,0 +1,64 @@
+// How the branches that are accepted in both months did, and how much of that was the calendar.
+import ./bridge { Line }
+import ./figures { Figures, Money }
+
+// `from_days` is the part of the change that's down to being open for more or fewer days, and
+// `growth_per_day` is the growth that's left without it.
+pub data LikeForLike {
+  branch_count: Int,
+  earlier: Money,
+  later: Money,
+  from_days: Money,
+  growth_per_day: F64?,
+}
+
+pub fn LikeForLike.change(self) -> Money { @later - @earlier }
+pub fn LikeForLike.growth(self) -> F64? { figures.growth(@earlier, @later) }
+
+data Pair { earlier: Figures, later: Figures }
+
+// Returns none if no branch is accepted in both months.
+pub fn measure(lines: [Line]) -> LikeForLike? {
+  claim if result is some(found) {
+    found.earlier
+        == lines.sum(line => if line.earlier is :accepted(was) and line.later is :accepted(_) {
+          Money(was.sales)
+        } else {
+          0
+        })
+      and found.later
+        == lines.sum(line => if line.earlier is :accepted(_) and line.later is :accepted(now) {
+          Money(now.sales)
+        } else {
+          0
+        })
+  }
+
+  pairs = lines.filter_map(pair_of)
+  if pairs.is_empty() { return none }
+
+  // A branch that was shut for either month has no rate per day, so all of its change is from days.
+  open_in_both = pairs.filter(pair => pair.earlier.days_open > 0 and pair.later.days_open > 0)
+  expected = open_in_both.sum(at_earlier_rate)
+  actual = open_in_both.sum(pair => Money(pair.later.sales))
+  earlier = pairs.sum(pair => Money(pair.earlier.sales))
+  later = pairs.sum(pair => Money(pair.later.sales))
+  LikeForLike {
+    branch_count: pairs.size,
+    earlier,
+    later,
+    from_days: (later - earlier) - (actual - expected),
+    growth_per_day: figures.growth(expected, actual),
+  }
+}
+
+fn pair_of(line: Line) -> Pair? {
+  Pair { earlier: try line.earlier.figures(), later: try line.later.figures() }
+}
+
+// What the branch would have sold in the later month's days. This is done branch by branch, since
+// a day at a large one is worth more than a day at a small one.
+fn at_earlier_rate(pair: Pair) -> Money {
+  Money(pair.earlier.sales).mul_div(pair.later.days_open, pair.earlier.days_open, :half_even)
+    else panic("31 times the largest sales still fit")
+}
