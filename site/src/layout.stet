@@ -49,6 +49,9 @@ view Sections() {
   live waiting_count = Server.review.waiting_count()
 
   <nav>
+    <a href="/compare" aria-current={current_if("compare")}>
+      <Icon name={icons.chart_no_axes_gantt}/>"Compare"
+    </a>
     <a href="/review" aria-current={current_if("review")}>
       <Icon name={icons.inbox}/>"Review"
       if @waiting_count is some(count) and count > 0 {

@@ -17,6 +17,7 @@ pub fn sign(number: F64) -> Str {
 }
 
 pub fn days(count: Int) -> Text { count.with_noun("day", "days") }
+pub fn branches(count: Int) -> Text { count.with_noun("branch", "branches") }
 
 pub table standing_title(standing: Standing) -> Str {
   :not_trading             => "Not trading"

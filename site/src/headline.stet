@@ -1,0 +1,52 @@
+// The figures at the top of a comparison.
+import time { YearMonth }
+import ../../share/bridge { Total }
+import ../../share/like_for_like { LikeForLike }
+import ../../share/months
+import ../../src/comparison { Comparison }
+import ./wording { Blank, Growth }
+
+pub view Headline(found: Comparison) {
+  <dl class="stats">
+    if found.like_for_like is some(measured) {
+      <LikeForLikeStats measured={measured} currency={found.currency}/>
+    } else {
+      <div>
+        <dt>"Like for like"</dt><dd><Blank/></dd><dd>"No branch is accepted in both months"</dd>
+      </div>
+    }
+    <TotalStat month={found.earlier} total={found.bridge.earlier} currency={found.currency}/>
+    <TotalStat month={found.later} total={found.bridge.later} currency={found.currency}/>
+  </dl>
+}
+
+view LikeForLikeStats(measured: LikeForLike, currency: Str) {
+  <div>
+    <dt>"Like for like"</dt>
+    <dd><Growth fraction={measured.growth()}/></dd>
+    <dd>
+      "{wording.signed_money(measured.change(), currency)} at {wording.branches(measured.branch_count)} accepted in both months"
+    </dd>
+  </div>
+  <div>
+    <dt>"Like for like, per day open"</dt>
+    <dd><Growth fraction={measured.growth_per_day}/></dd>
+    <dd>
+      "Leaves out {wording.signed_money(measured.from_days, currency)} that's down to days open"
+    </dd>
+  </div>
+}
+
+view TotalStat(month: YearMonth, total: Total, currency: Str) {
+  <div>
+    <dt>
+      "{months.full_name(month)} total" if total.missing > 0 { " so far" }
+    </dt>
+    <dd>
+      if total.sales is some(sales) { {wording.money(sales, currency)} } else { <Blank/> }
+    </dd>
+    <dd class.warning={total.missing > 0}>
+      "{total.accepted} of {wording.branches(total.accepted + total.missing)} accepted"
+    </dd>
+  </div>
+}

@@ -1,0 +1,122 @@
+import test_tabs { BrowserTab, css }
+import server/scenarios { TestClient, becomes_true }
+import ../share/trading { day_of, month_of }
+import ./area { london, set_up_area }
+import ./branches { Details, long_open }
+import ./main { play }
+import ./people { invited }
+import ./returns { OneBranch, entry_of, handing_in, one_branch }
+import ./review { as_it_is, file_return }
+
+pub data SevenBranches { admin: TestClient, ann: TestClient, abbey: Text, wharf: Text }
+
+// Ann manages them all. A return that's only a number is accepted, and is for 20 days unless noted.
+//
+//           December    January           February
+//   Quay    900         1,000 (25 days)   1,100
+//   Mill    450         500               460
+//   Ferry   310         300               closed
+//   Park    not open    not open          70
+//   Abbey   9,000       2,400, waiting    2,000
+//   Wharf   3,000       4,000             5, sent back
+//   Dock    not open    not open          not handed in
+pub fn seven_branches() -> SevenBranches {
+  (admin, (ann, ann_id)) = (set_up_area(), invited("ann"))
+  var ids = Map<Text, Text>()
+  for name in ["Quay", "Mill", "Ferry", "Park", "Dock", "Abbey", "Wharf"] {
+    var details = long_open(name, [ann_id])
+    if name == "Ferry" { details.closed = day_of("2027-01-31") }
+    if name == "Park" or name == "Dock" { details.opened = day_of("2027-02-01") }
+    ids[name] = admin.send(Server.branches.add(details))
+  }
+
+  accepted = [
+    ("Quay", "2026-12", entry_of(900)), ("Quay", "2027-01", entry_of(1_000, 25)),
+    ("Quay", "2027-02", entry_of(1_100)),
+    ("Mill", "2026-12", entry_of(450)), ("Mill", "2027-01", entry_of(500)),
+    ("Mill", "2027-02", entry_of(460)),
+    ("Ferry", "2026-12", entry_of(310)), ("Ferry", "2027-01", entry_of(300)),
+    ("Park", "2027-02", entry_of(70)),
+    ("Abbey", "2027-02", entry_of(2_000)), ("Abbey", "2026-12", entry_of(9_000)),
+    ("Wharf", "2026-12", entry_of(3_000)), ("Wharf", "2027-01", entry_of(4_000)),
+  ]
+  for (name, month, entry) in accepted { file_return(ann, admin, id_in(ids, name), month, entry) }
+
+  (abbey, wharf) = (id_in(ids, "Abbey"), id_in(ids, "Wharf"))
+  _ = ann.send(handing_in(abbey, "2027-01", entry_of(2_400)))
+  _ = ann.send(handing_in(wharf, "2027-02", entry_of(5)))
+  admin.send(Server.review.send_back(as_it_is(admin, wharf), "Too low."))
+  SevenBranches { admin, ann, abbey, wharf }
+}
+
+fn id_in(ids: Map<Text, Text>, name: Str) -> Text { ids.get(name) else panic("no such branch") }
+
+fn headline(tab: BrowserTab) -> List<Text> { tab.texts(css(".stats dd")) }
+
+test "the headline uses only branches accepted in both months, and follows an acceptance"
+    with scenarios, test_tabs {
+  play(() => {
+    SevenBranches { admin, abbey, .. } = seven_branches()
+    tab = admin.open_tab("/compare")
+    expect tab.is_visible("February 2027 against January 2027")
+    expect headline(tab) == [
+      "+4.0%",
+      "+£60.00 at 2 branches accepted in both months",
+      "+20.0%",
+      "Leaves out −£200.00 that's down to days open",
+      "£5,800.00",
+      "4 of 5 branches accepted",
+      "£3,630.00",
+      "4 of 6 branches accepted",
+    ]
+
+    admin.send(Server.review.accept(as_it_is(admin, abbey, "2027-01")))
+    expect becomes_true(15s, () => headline(tab)[0] == "−8.7%")
+    expect tab.texts(css(".stats dt"))[2..] == ["January 2027 total", "February 2027 total so far"]
+  })
+}
+
+test "any two months can be picked, in either order" with scenarios, test_tabs {
+  play(() => {
+    tab = seven_branches().admin.open_tab("/compare")
+    tab.type("Month", "January 2027")
+    expect tab.is_visible("Pick two different months.")
+    tab.type("Month", "December 2026")
+    expect tab.is_visible("January 2027 against December 2026")
+    expect headline(tab)[1] == "+£1,140.00 at 4 branches accepted in both months"
+    tab.type("Compared with", "February 2027")
+    expect headline(tab)[1] == "−£6,790.00 at 3 branches accepted in both months"
+    tab.click("Month on month")
+    expect tab.address() == "/compare?base=2027-01&month=2027-02"
+  })
+}
+
+test "a month with nothing accepted shows no total and no fall" with scenarios, test_tabs {
+  play(() => {
+    OneBranch { admin, ann, quay } = one_branch()
+    file_return(ann, admin, quay, "2027-01", entry_of(900))
+    tab = admin.open_tab("/compare")
+    expect headline(tab) == [
+      "—",
+      "No branch is accepted in both months",
+      "£900.00",
+      "1 of 1 branch accepted",
+      "—",
+      "0 of 1 branch accepted",
+    ]
+    expect not tab.screen().contains("£0.00") and not tab.screen().contains("−")
+  })
+}
+
+test "only an area manager compares, and only months that are due" with scenarios {
+  play(() => {
+    OneBranch { admin, ann, .. } = one_branch()
+    expect ann.send(Server.comparison.compare(none, none)) fails e and e.kind is :forbidden
+    for month in ["2026-11", "2027-03"] {
+      expect admin.send(Server.comparison.compare(none, month_of(month))) fails e
+        and e.kind is :invalid
+    }
+
+    expect set_up_area(london("2027-02")).send(Server.comparison.compare(none, none)) is none
+  })
+}
