@@ -3,6 +3,9 @@
 /* Ledger blue. Green and red are kept for gains and losses, and amber for what's missing. */
 @palette { color: #27508f; gray: cool }
 
+/* Every drawing hatches what's missing. */
+:root { --hatching: repeating-linear-gradient(135deg, var(--warning-mark) 0 1.5px, var(--warning-soft) 1.5px 6px) }
+
 .short-form { max-width: 30rem }
 .field-pair { display: grid; grid-template-columns: repeat(auto-fit, minmax(10rem, 1fr)); gap: 1rem }
 

@@ -120,3 +120,41 @@ test "only an area manager compares, and only months that are due" with scenario
     expect set_up_area(london("2027-02")).send(Server.comparison.compare(none, none)) is none
   })
 }
+
+test "the bridge shows each part's branches, amount and bar" with scenarios, test_tabs {
+  play(() => {
+    tab = seven_branches().admin.open_tab("/compare")
+    expect tab.texts(css(".bridge b")) == [
+      "January 2027 accepted",
+      "Like for like",
+      "Openings",
+      "Closures",
+      "Missing in Jan 2027",
+      "Missing in Feb 2027",
+      "February 2027 accepted",
+    ]
+    expect tab.texts(css(".bridge small"))
+      == ["Mill and Quay", "Park", "Ferry", "Feb 2027 sales of Abbey", "Jan 2027 sales of Wharf"]
+    expect tab.texts(css(".bridge .amount"))
+      == ["£5,800.00", "+£60.00", "+£70.00", "−£300.00", "+£2,000.00", "−£4,000.00", "£3,630.00"]
+    expect tab.has_text(css(".footnote"), "The parts add up to −£2,170.00")
+    expect tab.has_text(css(".footnote"), "Neither total has a return from Dock.")
+
+    // The scale runs from 2,296.66 to 7,630.
+    bars = [
+      ("level", 0.0, 65.7), ("gain", 65.7, 1.1), ("gain", 66.8, 1.3), ("loss", 62.5, 5.6),
+      ("unknown", 62.5, 37.5), ("unknown", 25.0, 75.0), ("level", 0.0, 25.0),
+    ]
+    for i, (kind, left, width) in bars {
+      bar = css(".bridge li:nth-child({i + 1}) .{kind}")
+      expect (percent_in_style(tab, bar, "left"), percent_in_style(tab, bar, "width"))
+        == (left, width)
+    }
+  })
+}
+
+pub fn percent_in_style(tab: BrowserTab, target: Str, property: Str) -> F64 {
+  style = tab.attribute(target, "style") else ""
+  rest = style.cut_text("{property}:").1 else panic("it has no such style")
+  rest.cut('%').0.trim().to_float() else panic("that isn't a percentage")
+}

@@ -3,6 +3,7 @@ import router
 import time { YearMonth }
 import ../../share/months
 import ../../src/comparison { Comparison }
+import ./bridge_chart { BridgeChart }
 import ./headline { Headline }
 import ./layout { Shell }
 
@@ -36,6 +37,11 @@ view CompareScreen(base: YearMonth? = none, month: YearMonth? = none) at "/compa
 
 view Report(found: Comparison) {
   <Headline found={found}/>
+  <div class="columns">
+    <section class="wide">
+      <h2>"From one total to the other"</h2><BridgeChart found={found}/>
+    </section>
+  </div>
 }
 
 fn address(base: YearMonth, month: YearMonth) -> Href { "/compare?base={base}&month={month}" }

@@ -1,0 +1,106 @@
+// The bridge, drawn as a statement with a bar beside each amount.
+import locale
+import time { YearMonth }
+import ../../share/bridge { Line, Part, Step }
+import ../../share/figures { Money }
+import ../../share/months
+import ../../src/comparison { Comparison }
+import ./waterfall { Bar }
+import ./wording { Blank }
+
+pub fn part_title(part: Part?, found: Comparison) -> Text {
+  match part {
+    some(:like_for_like) => "Like for like"
+    some(:openings) => "Openings"
+    some(:closures) => "Closures"
+    some(:missing_earlier) => "Missing in {months.short_name(found.earlier)}"
+    some(:missing_later) => "Missing in {months.short_name(found.later)}"
+    none => "In neither total"
+  }
+}
+
+pub view BridgeChart(found: Comparison) {
+  if found.bridge.earlier.sales is some(start) and found.bridge.later.sales is some(end) {
+    bars = waterfall.lay_out(start, found.bridge.steps.map(step => step.amount))
+    <ol class="bridge" class.cut={bars.is_cut}>
+      <TotalRow month={found.earlier} sales={start} bar={bars.start} currency={found.currency}/>
+      for i, step in found.bridge.steps {
+        <StepRow found={found} step={step} bar={bars.steps[i]}/>
+      }
+      <TotalRow month={found.later} sales={end} bar={bars.end} currency={found.currency}/>
+    </ol>
+    <Footnote found={found} difference={end - start} is_cut={bars.is_cut}/>
+  } else {
+    <p class="empty">"There's no bridge until both months have an accepted return."</p>
+  }
+}
+
+view TotalRow(month: YearMonth, sales: Money, bar: Bar, currency: Str) {
+  <li class="total">
+    <div><b>"{months.full_name(month)} accepted"</b></div>
+    <Track bar={bar} kind="level"/>
+    <span class="amount">{wording.money(sales, currency)}</span>
+  </li>
+}
+
+view StepRow(found: Comparison, step: Step, bar: Bar) {
+  live names = names_of(found.lines.filter(line => line.part() == step.part))
+
+  <li>
+    <div>
+      <b>{part_title(step.part, found)}</b>
+      <small>
+        match step.part {
+          _ if step.branch_count == 0 => "None in the totals"
+          :missing_earlier => "{months.short_name(found.later)} sales of {@names}"
+          :missing_later => "{months.short_name(found.earlier)} sales of {@names}"
+          else => "{@names}"
+        }
+      </small>
+    </div>
+    <Track bar={bar} kind={bar_kind(step)}/>
+    <span class="amount">
+      if step.branch_count == 0 {
+        <Blank/>
+      } else {
+        {wording.signed_money(step.amount, found.currency)}
+      }
+    </span>
+  </li>
+}
+
+// Missing returns are neither gains nor losses, so they get a look of their own.
+fn bar_kind(step: Step) -> Literal {
+  if step.branch_count == 0 { return "unused" }
+  if step.part is :missing_earlier | :missing_later { return "unknown" }
+  if step.amount < 0 { "loss" } else { "gain" }
+}
+
+view Track(bar: Bar, kind: Literal) {
+  <div class="track" aria-hidden="true">
+    <div class="joint" style.left="{bar.to.round_to(1)}%"></div>
+    <div
+      class="bar {kind}"
+      style.left="{min(bar.from, bar.to).round_to(1)}%"
+      style.width="{(bar.to - bar.from).abs().round_to(1)}%"
+    ></div>
+  </div>
+}
+
+view Footnote(found: Comparison, difference: Money, is_cut: Bool) {
+  live outside = found.lines.filter(line => line.part() is none)
+
+  <p class="muted footnote">
+    "The parts add up to {wording.signed_money(difference, found.currency)}, the difference between the two totals."
+    if not @outside.is_empty() { " Neither total has a return from {names_of(@outside)}." }
+    if is_cut { " The scale doesn't start at zero." }
+  </p>
+}
+
+fn names_of(lines: [Line]) -> Text {
+  if lines.size > 3 {
+    wording.branches(lines.size)
+  } else {
+    locale.list(lines.map(line => line.name).sorted())
+  }
+}
