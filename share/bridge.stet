@@ -20,7 +20,7 @@ table part_for(earlier: Standing, later: Standing) -> Part? {
 }
 
 // How much of the difference between the totals is down to this branch.
-pub fn Line.effect(self) -> Money { share_of_total(@later) - share_of_total(@earlier) }
+fn Line.effect(self) -> Money { share_of_total(@later) - share_of_total(@earlier) }
 
 // What a branch adds to a month's total. That isn't its sales, which are unknown if it's missing.
 fn share_of_total(standing: Standing) -> Money {
@@ -56,6 +56,12 @@ fn step_for(lines: [Line], part: Part) -> Step {
 }
 
 pub data Bridge { earlier: Total, steps: List<Step>, later: Total }
+
+// There's nothing to show for a branch that's in neither total, or if a month has no total.
+pub fn Bridge.effect_of(self, line: Line) -> Money? {
+  if @earlier.sales is none or @later.sales is none or line.part() is none { return none }
+  line.effect()
+}
 
 pub fn between(lines: [Line]) -> Bridge {
   // The parts add up to the difference between the totals.

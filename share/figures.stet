@@ -27,6 +27,8 @@ pub fn Standing.figures(self) -> Figures? {
   if self is :accepted(figures) { figures } else { none }
 }
 
+pub fn Standing.sales(self) -> Money? { @figures().map(figures => Money(figures.sales)) }
+
 pub data MonthStanding { key month: YearMonth, standing: Standing }
 
 // The change as a fraction of `from`. There's no such fraction of zero.

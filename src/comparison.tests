@@ -158,3 +158,46 @@ pub fn percent_in_style(tab: BrowserTab, target: Str, property: Str) -> F64 {
   rest = style.cut_text("{property}:").1 else panic("it has no such style")
   rest.cut('%').0.trim().to_float() else panic("that isn't a percentage")
 }
+
+// The rows of the screen's table, with single spaces between the cells.
+pub fn table_rows(tab: BrowserTab) -> List<Text> {
+  tab.texts(css("tbody tr"))
+    .map(row => row.words().list().join(" "))
+    .filter(row => not row.is_empty())
+}
+
+test "the table lists each branch with its part of the bridge" with scenarios, test_tabs {
+  play(() => {
+    tab = seven_branches().admin.open_tab("/compare")
+    expect table_rows(tab) == [
+      "Mill Like for like £500.00 20 days £460.00 20 days −£40.00 −8.0% −8.0%",
+      "Quay Like for like £1,000.00 25 days £1,100.00 20 days +£100.00 +10.0% +37.5%",
+      "Park Openings Not trading £70.00 20 days +£70.00 — —",
+      "Ferry Closures £300.00 20 days Not trading −£300.00 — —",
+      "Abbey Missing in Jan 2027 Awaiting review £2,000.00 20 days +£2,000.00 — —",
+      "Wharf Missing in Feb 2027 £4,000.00 20 days Sent back −£4,000.00 — —",
+      "Dock In neither total Not trading Not handed in — — —",
+    ]
+  })
+}
+
+test "the download leaves a missing return's cells empty" with scenarios, test_tabs {
+  play(() => {
+    tab = seven_branches().admin.open_tab("/compare")
+    tab.click("Download CSV")
+    expect tab.downloads()[0].name == "sales-2027-01-to-2027-02.csv"
+    rows = tab.downloads()[0].text().lines().map(row => row.replace(`"`, ""))
+    expect rows[0].contains(
+      "In the bridge (GBP),Jan 2027 status,Jan 2027 sales,Jan 2027 days open,Feb"
+    )
+    expect rows[1..] == [
+      "Abbey,Missing in Jan 2027,2000.00,Awaiting review,,,Accepted,2000.00,20",
+      "Dock,In neither total,,Not trading,,,Not handed in,,",
+      "Ferry,Closures,-300.00,Accepted,300.00,20,Not trading,,",
+      "Mill,Like for like,-40.00,Accepted,500.00,20,Accepted,460.00,20",
+      "Park,Openings,70.00,Not trading,,,Accepted,70.00,20",
+      "Quay,Like for like,100.00,Accepted,1000.00,25,Accepted,1100.00,20",
+      "Wharf,Missing in Feb 2027,-4000.00,Accepted,4000.00,20,Sent back,,",
+    ]
+  })
+}

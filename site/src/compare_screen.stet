@@ -1,4 +1,5 @@
 // Any two months, compared like for like and then bridged to the full totals.
+import icons { Icon }
 import router
 import time { YearMonth }
 import ../../share/months
@@ -6,6 +7,8 @@ import ../../src/comparison { Comparison }
 import ./bridge_chart { BridgeChart }
 import ./headline { Headline }
 import ./layout { Shell }
+import ./lines_table { LinesTable }
+import ./spreadsheet
 
 view CompareScreen(base: YearMonth? = none, month: YearMonth? = none) at "/compare" in Shell {
   live found = await Server.comparison.compare(base, month)
@@ -14,6 +17,9 @@ view CompareScreen(base: YearMonth? = none, month: YearMonth? = none) at "/compa
   if @found is some(found) {
     <header>
       <h1>"{months.full_name(found.later)} against {months.full_name(found.earlier)}"</h1>
+      <button on.click={spreadsheet.download(found)}>
+        <Icon name={icons.download}/>"Download CSV"
+      </button>
     </header>
     <MonthPicker found={found}/>
     if found.earlier == found.later {
@@ -42,6 +48,7 @@ view Report(found: Comparison) {
       <h2>"From one total to the other"</h2><BridgeChart found={found}/>
     </section>
   </div>
+  <section><h2>"Branch by branch"</h2><LinesTable found={found}/></section>
 }
 
 fn address(base: YearMonth, month: YearMonth) -> Href { "/compare?base={base}&month={month}" }
