@@ -50,3 +50,4 @@ Comparisons:
 - A return can be corrected while it's waiting. Sending one back takes a reason.
 - The bridge runs from the earlier month to the later, whichever was picked first.
 - "Last accepted sales" are those of the branch's latest accepted month, whenever it was accepted.
+- A branch whose return is only waiting for a decision isn't chased, but a comparison lists it.

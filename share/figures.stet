@@ -29,6 +29,9 @@ pub fn Standing.figures(self) -> Figures? {
 
 pub fn Standing.sales(self) -> Money? { @figures().map(figures => Money(figures.sales)) }
 
+// A return that's waiting is missing, but it's the area manager's turn and not the branch's.
+pub fn Standing.is_owed(self) -> Bool { self is :missing(:not_handed_in | :sent_back) }
+
 pub data MonthStanding { key month: YearMonth, standing: Standing }
 
 // The change as a fraction of `from`. There's no such fraction of zero.

@@ -19,6 +19,18 @@
 .benchmarks { margin: 0; padding: 0; list-style: none }
 .history, .alert, blockquote { overflow-wrap: anywhere }
 
+.ranking { margin: 0; padding: 0; list-style: none; counter-reset: place }
+.ranking > li { display: flex; flex-wrap: wrap; align-items: start; gap: 0.5rem 0.75rem; margin: 0; padding-block: 0.75rem }
+.ranking > li + li { border-top: 1px solid var(--border) }
+.ranking > li::before { counter-increment: place; content: counter(place); min-width: 1rem; color: var(--muted-foreground) }
+.ranking h3, .ranking p { margin: 0; font-size: inherit; line-height: inherit }
+.who { flex: 1 1 9rem; min-width: 0; overflow-wrap: anywhere }
+.gaps { display: flex; flex-wrap: wrap; gap: 0.25rem; margin-top: 0.25rem }
+a.badge, .badge-link { text-decoration: none }
+.last-sales { display: grid; flex: 0 0 max(9rem, 28%); justify-items: end; gap: 0.125rem; font-variant-numeric: tabular-nums }
+.last-sales small { color: var(--muted-foreground) }
+.weight { height: 0.5rem; border: 1px solid var(--warning-mark); border-radius: 2px; background: var(--hatching) }
+
 .sign-in { width: 100%; max-width: 24rem; margin-inline: auto }
 .signed-out { visibility: hidden }
 .sign-in-again { width: 26rem; border: 0; background: none; box-shadow: none }

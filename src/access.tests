@@ -62,6 +62,7 @@ const only_for_admins = """
 const only_for_area_managers: List<Text> = [
   "/_calls/area/*",
   "/_calls/branches/* except /_calls/branches/list",
+  "/_calls/chasing/*",
   "/_calls/comparison/*",
   "/_calls/people/*",
   "/_calls/review/*",

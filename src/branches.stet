@@ -24,9 +24,12 @@ fn details_of(branch: Branch) -> Details {
   Details { name: branch.name, opened, closed, manager_ids: branch.manager_ids }
 }
 
-pub fn listed(db: State, id: Str, branch: Branch) -> ListedBranch {
-  managers = branch.manager_ids.map(manager_id => account.name_of(db, manager_id))
-  ListedBranch { id, details: details_of(branch), managers }
+pub fn manager_names(db: State, branch: Branch) -> List<Text> {
+  branch.manager_ids.map(manager_id => account.name_of(db, manager_id))
+}
+
+fn listed(db: State, id: Str, branch: Branch) -> ListedBranch {
+  ListedBranch { id, details: details_of(branch), managers: manager_names(db, branch) }
 }
 
 export query list(user: User, db: State) -> List<ListedBranch> {

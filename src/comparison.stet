@@ -5,6 +5,7 @@ import server/backend { Now, User }
 import ../share/bridge { Bridge, Line }
 import ../share/like_for_like { LikeForLike }
 import ../share/months
+import ./absence { Absentee }
 import ./access
 import ./state { State }
 
@@ -19,6 +20,7 @@ pub data Comparison {
   lines: List<Line>,
   bridge: Bridge,
   like_for_like: LikeForLike?,
+  absentees: List<Absentee>,
 }
 
 // Unless told otherwise, this compares the latest month with the one before. It returns none until
@@ -42,7 +44,8 @@ export query compare(
   }
 
   (earlier, later) = (min(first, second), max(first, second))
-  lines = access.ledgers(db, user)
+  ledgers = access.ledgers(db, user)
+  lines = ledgers
     .map(books => Line {
       branch_id: books.id,
       name: books.branch.name,
@@ -61,5 +64,6 @@ export query compare(
     bridge: bridge.between(lines),
     like_for_like: like_for_like.measure(lines),
     lines,
+    absentees: absence.ranked(ledgers, [earlier, later], it => it is :missing(_)),
   }
 }

@@ -1,6 +1,6 @@
 // A branch together with its returns. access.stet gives one only to those who may see it.
 import time { YearMonth }
-import ../share/figures { MonthStanding, Standing }
+import ../share/figures { MonthStanding, Sales, Standing }
 import ./sales_return { Return }
 import ./state { Branch }
 
@@ -27,4 +27,22 @@ pub fn Ledger.standing(self, month: YearMonth) -> Standing {
 
 pub fn Ledger.standings(self, months: [YearMonth]) -> List<MonthStanding> {
   months.map(month => MonthStanding { month, standing: @standing(month) })
+}
+
+pub data LastAccepted { month: YearMonth, sales: Sales }
+
+// The latest month whose return is accepted, whatever order they were accepted in.
+pub fn Ledger.last_accepted(self) -> LastAccepted? {
+  claim if result is some(last) {
+    @returns.get(last.month) is some(found)
+      and found.status is :accepted
+      and found.entry.figures.sales == last.sales
+  }
+
+  claim every other_month, other in @returns {
+    if other.status is :accepted { result is some(last) and other_month <= last.month }
+  }
+
+  month = try @returns.keys().filter(it => @returns.get(it)?.status == :accepted).max()
+  LastAccepted { month, sales: (try @returns.get(month)).entry.figures.sales }
 }

@@ -5,6 +5,7 @@ import ./account
 import ./account_mail
 import ./area
 import ./branches
+import ./chasing
 import ./comparison
 import ./people
 import ./reset
@@ -24,6 +25,7 @@ pub fn add(edit router: backend.Router) {
   account.add_routes(edit router)
   area.add_routes(edit router)
   branches.add_routes(edit router)
+  chasing.add_routes(edit router)
   comparison.add_routes(edit router)
   people.add_routes(edit router)
   reset.add_routes(edit router)

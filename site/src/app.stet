@@ -5,6 +5,7 @@ import site
 import ./layout { Doorway }
 import ./account_screen
 import ./branches_screen
+import ./chase_screen
 import ./compare_screen
 import ./home_screen
 import ./people_screen

@@ -4,6 +4,7 @@ import router
 import time { YearMonth }
 import ../../share/months
 import ../../src/comparison { Comparison }
+import ./absentees { MissingList }
 import ./bridge_chart { BridgeChart }
 import ./headline { Headline }
 import ./layout { Shell }
@@ -46,6 +47,10 @@ view Report(found: Comparison) {
   <div class="columns">
     <section class="wide">
       <h2>"From one total to the other"</h2><BridgeChart found={found}/>
+    </section>
+    <section>
+      <h2>"Who is missing, largest first"</h2>
+      <MissingList absentees={found.absentees} currency={found.currency}/>
     </section>
   </div>
   <section><h2>"Branch by branch"</h2><LinesTable found={found}/></section>

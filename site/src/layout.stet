@@ -58,6 +58,7 @@ view Sections() {
         <span class="badge primary">"{count}"</span>
       }
     </a>
+    <a href="/chase" aria-current={current_if("chase")}><Icon name={icons.bell_ring}/>"Chase"</a>
     <a href="/branches" aria-current={current_if("branches")}>
       <Icon name={icons.store}/>"Branches"
     </a>

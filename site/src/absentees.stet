@@ -1,0 +1,58 @@
+// The pieces of a list of missing branches.
+import ../../share/months
+import ../../src/absence { Absentee }
+import ./wording
+
+// A branch that's years behind would otherwise fill the screen.
+const max_gaps_shown = 3
+
+pub view Gaps(absentee: Absentee) {
+  live hidden = max(0, absentee.gaps.size - max_gaps_shown)
+
+  <div class="gaps">
+    for gap in absentee.gaps[@hidden..].reversed() {
+      <a
+        class="badge {wording.standing_tone(gap.standing)}"
+        href="/branches/{absentee.branch_id}/{gap.month}"
+      >
+        "{months.short_name(gap.month)} {wording.standing_title(gap.standing).lower_ascii()}"
+      </a>
+    }
+    if @hidden > 0 {
+      <a class="badge" href="/branches/{absentee.branch_id}">"{@hidden} more"</a>
+    }
+  </div>
+}
+
+// The bar is in proportion to the branch at the `top` of the list.
+pub view LastSales(absentee: Absentee, top: Absentee, currency: Str) {
+  <div class="last-sales">
+    if absentee.last is some(last) and top.last is some(largest) {
+      <b>{wording.money(last.sales, currency)}</b>
+      <div
+        class="weight"
+        style.width="{100 * last.sales.units / max(1, largest.sales.units)}%"
+      ></div>
+      <small>"Last accepted, {months.short_name(last.month)}"</small>
+    } else {
+      <b>"Size unknown"</b>
+      <small>"No accepted return yet"</small>
+    }
+  </div>
+}
+
+// The branches that a comparison is missing.
+pub view MissingList(absentees: List<Absentee>, currency: Str) {
+  if absentees.is_empty() { <p class="empty">"Nobody. Both totals are complete."</p> }
+  <ol class="ranking">
+    for absentee in absentees {
+      <li>
+        <div class="who">
+          <h3><a href="/branches/{absentee.branch_id}">{absentee.name}</a></h3>
+          <Gaps absentee={absentee}/>
+        </div>
+        <LastSales absentee={absentee} top={absentees.first() else absentee} currency={currency}/>
+      </li>
+    }
+  </ol>
+}
