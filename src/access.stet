@@ -15,9 +15,9 @@ pub fn check_is_area_manager(user: User) {
   if not is_area_manager(user) { fail calls.forbidden("That's only for area managers.") }
 }
 
-fn may_see(user: User, saved: Branch) -> Bool {
-  is_area_manager(user) or saved.manager_ids.has(user.id)
-}
+pub fn manages(user: User, saved: Branch) -> Bool { saved.manager_ids.has(user.id) }
+
+fn may_see(user: User, saved: Branch) -> Bool { is_area_manager(user) or manages(user, saved) }
 
 // The branches that the user may see, each with its id.
 pub fn branches(db: State, user: User) -> List<(Text, Branch)> {
@@ -67,7 +67,7 @@ pub fn ledgers(db: State, user: User) -> List<Ledger> {
 // so it offers only what the server would allow.
 
 pub fn hand_in_refusal(user: User, saved: Branch, status: Status?) -> Str? {
-  if not saved.manager_ids.has(user.id) {
+  if not manages(user, saved) {
     return "Only a branch's own managers can hand in its figures."
   }
 

@@ -28,7 +28,7 @@ pub fn manager_names(db: State, branch: Branch) -> List<Text> {
   branch.manager_ids.map(manager_id => account.name_of(db, manager_id))
 }
 
-fn listed(db: State, id: Str, branch: Branch) -> ListedBranch {
+pub fn listed(db: State, id: Str, branch: Branch) -> ListedBranch {
   ListedBranch { id, details: details_of(branch), managers: manager_names(db, branch) }
 }
 

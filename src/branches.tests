@@ -41,18 +41,21 @@ test "an area manager adds a branch, closes it and removes it" with scenarios, t
     tab.click("Save")
     expect names_seen(ann) == ["Quay"]
 
-    tab.click("Edit Quay")
+    tab.click("Quay")
+    tab.click("Edit branch")
     tab.type("Last day of trading", "2019-03-31")
     tab.click("Save")
     expect tab.is_visible("A branch can't close before it opens.")
     tab.type("Last day of trading", "2027-01-15")
     tab.click("Save")
+    tab.click("Branches")
     expect tab.texts(css("tbody td"))[..4] == ["Quay", "ann", "Apr 1, 2019", "Jan 15, 2027"]
 
-    tab.click("Edit Quay")
+    tab.click("Quay")
+    tab.click("Edit branch")
     tab.click("Remove branch")
     tab.click("Remove")
-    expect names_seen(admin).is_empty()
+    expect names_seen(admin).is_empty() and tab.address() == "/branches"
   })
 }
 

@@ -7,6 +7,7 @@ import ./area
 import ./branches
 import ./chasing
 import ./comparison
+import ./overview
 import ./people
 import ./reset
 import ./returns
@@ -27,6 +28,7 @@ pub fn add(edit router: backend.Router) {
   branches.add_routes(edit router)
   chasing.add_routes(edit router)
   comparison.add_routes(edit router)
+  overview.add_routes(edit router)
   people.add_routes(edit router)
   reset.add_routes(edit router)
   returns.add_routes(edit router)

@@ -4,6 +4,7 @@ import calls { CallError }
 import site
 import ./layout { Doorway }
 import ./account_screen
+import ./branch_screen
 import ./branches_screen
 import ./chase_screen
 import ./compare_screen

@@ -1,6 +1,7 @@
 // The dialogs that add a branch and change one.
 import calls
 import editing { Draft }
+import router
 import text_search
 import widgets/combobox
 import widgets/dialog
@@ -56,6 +57,7 @@ pub view EditBranchDialog(branch: ListedBranch, on.close) {
               is_destructive: true,
             ) {
               await Server.branches.remove(branch.id, @decision.seen)
+              router.replace("/branches")
             }
           }
         >

@@ -6,14 +6,13 @@ import time { Date }
 import extra/data_table
 import ../../src/account
 import ../../src/branches { ListedBranch }
-import ./branch_form { EditBranchDialog, NewBranchDialog }
+import ./branch_form { NewBranchDialog }
 import ./layout { Shell }
 
 view BranchesScreen() at "/branches" in Shell {
   live listed = await Server.branches.list()
   live me = await Server.account.me()
   var is_adding = false
-  var editing_id: Text? = none
 
   <title>"Branches"</title>
   <header>
@@ -24,11 +23,8 @@ view BranchesScreen() at "/branches" in Shell {
       </button>
     }
   </header>
-  <BranchTable listed={@listed} may_edit={@me.is_area_manager} on.edit={@editing_id = value}/>
+  <BranchTable listed={@listed}/>
   if @is_adding { <NewBranchDialog on.close={@is_adding = false}/> }
-  if @listed.first_where(branch => branch.id == @editing_id) is some(branch) {
-    <EditBranchDialog branch={branch} on.close={@editing_id = none}/>
-  }
 }
 
 data BranchRow { id: Text, name: Text, managers: Text, opened: Date, closed: Date? }
@@ -39,27 +35,22 @@ fn row_for(branch: ListedBranch) -> BranchRow {
   BranchRow { id: branch.id, name, managers: branch.managers.join(", "), opened, closed }
 }
 
-view BranchTable(listed: List<ListedBranch>, may_edit: Bool, on.edit: Text) {
+view BranchTable(listed: List<ListedBranch>) {
   live columns = [
     data_table.column("name", "Branch"),
     data_table.column("managers", "Managed by"),
     data_table.column("opened", "Opened"),
     data_table.column("closed", "Closed"),
-    data_table.actions_column("Edit"),
   ]
   live table = data_table.table(listed.map(row_for), row => row.id, @columns, default_sort: "name")
 
   <data_table.Table table={@table} label="All branches" empty="There are no branches yet.">
     view cell(row, field) {
       match field {
+        "name" => <a class="row-link" href="/branches/{row.id}">{row.name}</a>
         "managers" if row.managers.is_empty() => <span class="badge warning">"No manager"</span>
         "opened" => "{locale.date(row.opened)}"
         "closed" => if row.closed is some(day) { "{locale.date(day)}" }
-        "actions" => if may_edit {
-          <button class="ghost icon small" aria-label="Edit {row.name}" on.click={on.edit(row.id)}>
-            <Icon name={icons.pencil}/>
-          </button>
-        }
         else => "{@table.cell_text(row, field)}"
       }
     }

@@ -2,7 +2,7 @@
 import ../../share/figures { Figures, MonthStanding }
 import ../../share/months
 import ../../src/returns { Sheet }
-import ./wording { Blank, Growth }
+import ./wording { Amount, Growth }
 
 // Sales per day that move by more than this fraction are worth a second look.
 const large_swing = 0.3
@@ -15,13 +15,7 @@ pub view FiguresSummary(sheet: Sheet) {
     <div><dt>"Days open"</dt><dd>"{entry.figures.days_open}"</dd></div>
     <div>
       <dt>"Per day"</dt>
-      <dd>
-        if entry.figures.per_day() is some(rate) {
-          {wording.money(rate, sheet.currency)}
-        } else {
-          <Blank/>
-        }
-      </dd>
+      <dd><Amount amount={entry.figures.per_day()} currency={sheet.currency}/></dd>
     </div>
   </dl>
   if not entry.note.is_blank() { <blockquote>{entry.note}</blockquote> }

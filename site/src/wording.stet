@@ -39,6 +39,10 @@ pub view StandingBadge(standing: Standing) {
   <span class="badge {standing_tone(standing)}">{standing_title(standing)}</span>
 }
 
+pub view Amount(amount: Money?, currency: Str) {
+  if amount is some(known) { {money(known, currency)} } else { <Blank/> }
+}
+
 pub view Growth(fraction: F64?) {
   if fraction is some(known) {
     <span class.success={known > 0} class.danger={known < 0}>{signed_percent(known)}</span>

@@ -1,0 +1,47 @@
+// One branch's returns, month by month.
+import time { YearMonth }
+import server/backend { Now, User }
+import ../share/figures { Figures, Standing }
+import ./access
+import ./branches { ListedBranch }
+import ./state { State }
+
+// `figures` are whatever was last handed in, accepted or not.
+pub data MonthLine { key month: YearMonth, standing: Standing, figures: Figures? }
+
+// `months` has each month that the branch has had to hand in, oldest first.
+pub data Overview {
+  branch: ListedBranch,
+  currency: Text,
+  months: List<MonthLine>,
+  may_hand_in: Bool,
+  may_edit: Bool,
+}
+
+export query of_branch(user: User, db: State, now: Now, id: Text) -> Overview {
+  (books, area) = (access.ledger_of(db, user, id), db.area_settings())
+  months = area.months_due(now).filter(month => books.branch.trading.covers(month))
+  Overview {
+    branch: branches.listed(db, id, books.branch),
+    currency: area.currency,
+    months: months.map(month => MonthLine {
+      month,
+      standing: books.standing(month),
+      figures: books.returns.get(month)?.entry.figures,
+    }),
+    may_hand_in: access.manages(user, books.branch),
+    may_edit: access.is_area_manager(user),
+  }
+}
+
+pub type StartingPoint = settings | branches | branch(Text) | comparison
+
+export query starting_point(user: User, db: State) -> StartingPoint {
+  theirs = access.branches(db, user)
+  if not access.is_area_manager(user) {
+    return if theirs is [(id, _)] { :branch(id) } else { :branches }
+  }
+
+  if db.area is none { return :settings }
+  if theirs.is_empty() { :branches } else { :comparison }
+}

@@ -1,0 +1,54 @@
+import test_tabs { css }
+import server/scenarios
+import ./account { signed_in }
+import ./area { london, set_up_area }
+import ./comparison { SevenBranches, percent_in_style, seven_branches, table_rows }
+import ./main { play }
+import ./returns { OneBranch, entry_of, one_branch }
+import ./review { file_return }
+
+test "each person starts where their work is" with scenarios, test_tabs {
+  play(() => {
+    expect signed_in("admin").open_tab("/").address() == "/settings"
+    expect set_up_area().open_tab("/").address() == "/branches"
+    OneBranch { admin, ann, quay } = one_branch()
+    expect admin.open_tab("/").address() == "/compare"
+    expect ann.open_tab("/").address() == "/branches/{quay}"
+  })
+}
+
+test "a branch's screen has what it owes, a chart of what's accepted, and every return"
+    with scenarios, test_tabs {
+  play(() => {
+    SevenBranches { ann, abbey, wharf, .. } = seven_branches()
+    tab = ann.open_tab("/branches/{wharf}")
+    expect table_rows(tab) == [
+      "February 2027 Sent back £5.00 20 £0.25",
+      "January 2027 Accepted £4,000.00 20 £200.00",
+      "December 2026 Accepted £3,000.00 20 £150.00",
+    ]
+    expect tab.texts(css(".sales-chart .value")) == ["£3K", "£4K", "Missing"]
+    expect percent_in_style(tab, css("li:first-child .column"), "height") == 75
+    expect tab.texts(css(".to-hand-in b")) == ["February 2027"]
+      and not tab.is_visible("Edit branch")
+    tab.click("Fill in February 2027")
+    expect tab.value("Days open") == "20"
+
+    tab.visit("/branches/{abbey}")
+    expect tab.is_visible("You're up to date. There's nothing to hand in.")
+  })
+}
+
+test "the chart has the latest thirteen months, and tells a zero from a gap"
+    with scenarios, test_tabs {
+  play(() => {
+    OneBranch { admin, ann, quay } = one_branch()
+    _ = set_up_area(london("2025-01"))
+    file_return(ann, admin, quay, "2027-02", entry_of(0, 0))
+    tab = ann.open_tab("/")
+    values = tab.texts(css(".sales-chart .value"))
+    expect values.size == 13 and values[11..] == ["Missing", "£0"]
+    expect table_rows(tab)[..2]
+      == ["February 2027 Accepted £0.00 0 —", "January 2027 Not handed in — — —"]
+  })
+}
