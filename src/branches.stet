@@ -1,8 +1,9 @@
 // The area's branches, and who manages each.
 import calls { Edit, Seen }
-import time { Date }
+import time { Date, YearMonth }
 import unicode
-import server/backend { Staff, Tx, User }
+import server/backend { Now, Staff, Tx, User }
+import ../share/figures { MonthStanding }
 import ../share/months
 import ../share/trading { Trading }
 import ./access
@@ -17,7 +18,13 @@ pub data Details {
   manager_ids: List<Text> = [],
 }
 
-pub data ListedBranch { key id: Text, details: Details, managers: List<Text> }
+// `recent` has the last year's months, oldest first.
+pub data ListedBranch {
+  key id: Text,
+  details: Details,
+  managers: List<Text>,
+  recent: List<MonthStanding>,
+}
 
 fn details_of(branch: Branch) -> Details {
   Trading { opened, closed } = branch.trading
@@ -28,12 +35,18 @@ pub fn manager_names(db: State, branch: Branch) -> List<Text> {
   branch.manager_ids.map(manager_id => account.name_of(db, manager_id))
 }
 
-pub fn listed(db: State, id: Str, branch: Branch) -> ListedBranch {
-  ListedBranch { id, details: details_of(branch), managers: manager_names(db, branch) }
+pub fn listed(db: State, books: Ledger, due: [YearMonth]) -> ListedBranch {
+  ListedBranch {
+    id: books.id,
+    details: details_of(books.branch),
+    managers: manager_names(db, books.branch),
+    recent: books.standings(due[max(0, due.size - 12)..]),
+  }
 }
 
-export query list(user: User, db: State) -> List<ListedBranch> {
-  access.branches(db, user).map(((id, branch)) => listed(db, id, branch))
+export query list(user: User, db: State, now: Now) -> List<ListedBranch> {
+  due = db.area?.months_due(now) else return []
+  access.ledgers(db, user).map(books => listed(db, books, due))
 }
 
 export mutation add(_: Staff, edit db: State, edit tx: Tx, details: Details) -> Text {

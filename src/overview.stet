@@ -20,9 +20,10 @@ pub data Overview {
 
 export query of_branch(user: User, db: State, now: Now, id: Text) -> Overview {
   (books, area) = (access.ledger_of(db, user, id), db.area_settings())
-  months = area.months_due(now).filter(month => books.branch.trading.covers(month))
+  due = area.months_due(now)
+  months = due.filter(month => books.branch.trading.covers(month))
   Overview {
-    branch: branches.listed(db, id, books.branch),
+    branch: branches.listed(db, books, due),
     currency: area.currency,
     months: months.map(month => MonthLine {
       month,

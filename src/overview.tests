@@ -52,3 +52,19 @@ test "the chart has the latest thirteen months, and tells a zero from a gap"
       == ["February 2027 Accepted £0.00 0 —", "January 2027 Not handed in — — —"]
   })
 }
+
+test "the list of branches marks each one's latest returns" with scenarios, test_tabs {
+  play(() => {
+    tab = seven_branches().admin.open_tab("/branches")
+    expect tab.texts(css(".row-link"))[..2] == ["Abbey", "Dock"]
+    marks = [1, 2].flat_map(
+      row => [1, 2, 3].map(
+        month => tab.name_of(css("tbody tr:nth-child({row}) .mark:nth-child({month})"))
+      )
+    )
+    expect marks == [
+      "Dec 2026: Accepted", "Jan 2027: Awaiting review", "Feb 2027: Accepted",
+      "Dec 2026: Not trading", "Jan 2027: Not trading", "Feb 2027: Not handed in",
+    ]
+  })
+}

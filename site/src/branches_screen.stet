@@ -8,6 +8,7 @@ import ../../src/account
 import ../../src/branches { ListedBranch }
 import ./branch_form { NewBranchDialog }
 import ./layout { Shell }
+import ./returns_strip { Legend, ReturnsStrip }
 
 view BranchesScreen() at "/branches" in Shell {
   live listed = await Server.branches.list()
@@ -23,7 +24,17 @@ view BranchesScreen() at "/branches" in Shell {
       </button>
     }
   </header>
-  <BranchTable listed={@listed}/>
+  if not @listed.is_empty() {
+    <BranchTable listed={@listed}/>
+    <Legend/>
+  } else if @me.is_area_manager {
+    <div class="empty">
+      <p>"There are no branches yet."</p>
+      <p><a href="/people">"Invite their managers"</a>", and then add each branch here."</p>
+    </div>
+  } else {
+    <p class="empty">"You don't manage a branch yet. Your area manager can give you one."</p>
+  }
   if @is_adding { <NewBranchDialog on.close={@is_adding = false}/> }
 }
 
@@ -41,16 +52,21 @@ view BranchTable(listed: List<ListedBranch>) {
     data_table.column("managers", "Managed by"),
     data_table.column("opened", "Opened"),
     data_table.column("closed", "Closed"),
+    data_table.column("recent", "Latest returns", has_data: false),
   ]
   live table = data_table.table(listed.map(row_for), row => row.id, @columns, default_sort: "name")
 
-  <data_table.Table table={@table} label="All branches" empty="There are no branches yet.">
+  if listed.size > 12 { <data_table.Search table={@table}/> }
+  <data_table.Table table={@table} label="All branches">
     view cell(row, field) {
       match field {
         "name" => <a class="row-link" href="/branches/{row.id}">{row.name}</a>
         "managers" if row.managers.is_empty() => <span class="badge warning">"No manager"</span>
         "opened" => "{locale.date(row.opened)}"
         "closed" => if row.closed is some(day) { "{locale.date(day)}" }
+        "recent" => <ReturnsStrip
+          recent={listed.first_where(it => it.id == row.id)?.recent else []}
+        />
         else => "{@table.cell_text(row, field)}"
       }
     }
