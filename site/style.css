@@ -29,6 +29,7 @@
 a.badge, .badge-link { text-decoration: none }
 .last-sales { display: grid; flex: 0 0 max(9rem, 28%); justify-items: end; gap: 0.125rem; font-variant-numeric: tabular-nums }
 .last-sales small { color: var(--muted-foreground) }
+.reminder { display: grid; flex: 0 0 11rem; justify-items: end; gap: 0.25rem; margin-inline-start: auto }
 .weight { height: 0.5rem; border: 1px solid var(--warning-mark); border-radius: 2px; background: var(--hatching) }
 
 .sign-in { width: 100%; max-width: 24rem; margin-inline: auto }

@@ -85,6 +85,7 @@ export mutation remove(staff: Staff, edit db: State, id: Text, seen: Seen<Detail
   }
 
   db.branches.remove(id)
+  db.reminded_at.remove(id)
 }
 
 // Returns the branch to save under `id`, or says what's wrong with its details.

@@ -1,11 +1,18 @@
-// The branches that still owe returns.
-import server/backend { Now, User }
+// The branches that still owe returns, and reminding them.
+import calls
+import server/backend { After, Now, Tx, User }
+import server/jobs { Queue }
+import ../share/months
 import ./absence { Absentee }
 import ./access
+import ./account
+import ./account_mail
 import ./branches
-import ./state { State }
+import ./ledger { Ledger }
+import ./reminder_mail { Reminder, Reminders }
+import ./state { Branch, State }
 
-pub data LateBranch { absentee: Absentee, managers: List<Text> }
+pub data LateBranch { absentee: Absentee, managers: List<Text>, reminded_at: Moment? }
 pub data ChaseList { currency: Text = "", branches: List<LateBranch> = [] }
 
 export query list(user: User, db: State, now: Now) -> ChaseList {
@@ -17,5 +24,62 @@ export query list(user: User, db: State, now: Now) -> ChaseList {
 
 fn late_branch(db: State, user: User, absentee: Absentee) -> LateBranch {
   branch = access.branch(db, user, absentee.branch_id)
-  LateBranch { absentee, managers: branches.manager_names(db, branch) }
+  LateBranch {
+    absentee,
+    managers: branches.manager_names(db, branch),
+    reminded_at: db.reminded_at.get(absentee.branch_id),
+  }
+}
+
+// Mails a branch's managers the months that it owes. Checking the mail settings needs a port, which
+// a transaction can't use, so Reminding's `save` is the transaction.
+export mutation remind(user: User, branch_id: Text) -> After<Reminding, ()> {
+  access.check_is_area_manager(user)
+  account_mail.check_can_send()
+  After(Reminding { branch_id })
+}
+
+data Reminding { branch_id: Text }
+
+Reminding is backend.Change {
+  fn save(self, user: User, edit db: State, edit tx: Tx) {
+    access.check_is_area_manager(user)
+    books = access.ledger_of(db, user, @branch_id)
+    owed = months_owed(db, books, tx.now)
+    if db.reminded_at.get(@branch_id) is some(last_time) and tx.now < last_time + 12h {
+      fail calls.invalid("{books.branch.name} has already been reminded in the last 12 hours.")
+    }
+
+    sender_name = account.name_of(db, user.id)
+    for manager_id in recipients(tx, books.branch) {
+      Reminders {}.add(edit tx, @branch_id, Reminder {
+        branch_id: @branch_id,
+        manager_id,
+        sender_name,
+        months: copy owed,
+      })
+    }
+
+    db.reminded_at.put(@branch_id, tx.now)
+  }
+}
+
+// Fails if there are none.
+fn months_owed(db: State, books: Ledger, now: Moment) -> List<Text> {
+  owed = books.standings(db.area_settings().months_due(now)).filter(it => it.standing.is_owed())
+  if owed.is_empty() {
+    fail calls.invalid("{books.branch.name} has handed everything in.")
+  }
+
+  owed.map(it => months.full_name(it.month))
+}
+
+// Fails if there are none.
+fn recipients(tx: Tx, branch: Branch) -> List<Text> {
+  ids = branch.manager_ids.filter(id => tx.members.get(id)?.disabled == false)
+  if ids.is_empty() {
+    fail calls.invalid("{branch.name} has no manager who can sign in.")
+  }
+
+  ids
 }

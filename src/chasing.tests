@@ -1,10 +1,12 @@
+import tasks
 import test_tabs { css }
-import server/scenarios { becomes_true, move_clock }
+import server/scenarios { becomes_true, checkpoint, move_clock, wait }
 import ./account { signed_in }
 import ./comparison { SevenBranches, percent_in_style, seven_branches }
 import ./main { play }
 import ./returns { OneBranch, entry_of, handing_in, one_branch }
-import ./review { as_it_is, file_return }
+import ./review { as_it_is, file_return, one_waiting }
+import ./people { invited }
 
 // Abbey's December is larger than anything of Wharf's, and was accepted after its February.
 test "branches are chased in order of their latest accepted month's sales"
@@ -51,5 +53,55 @@ test "a branch owes one more return as each month ends" with scenarios, test_tab
     }
 
     expect becomes_true(15s, () => tab.is_visible("No branch owes a return."))
+  })
+}
+
+// ## Reminders
+
+test "a reminder names the months that are owed, and no figures" with scenarios, test_tabs {
+  play(() => {
+    OneBranch { admin, quay, .. } = one_waiting()
+    (tab, since) = (admin.open_tab("/chase"), checkpoint())
+    tab.set_network(each(:ok, :lost_reply(1)))
+    tab.click("Remind Quay")
+    wait(5m)
+    expect tab.has_text(css(".reminder small"), "minutes ago")
+    [sent] =
+      since.outgoing_calls("MAIL ann@example.com") else panic("there should be just one mail")
+    expect sent.body.lines().filter(line => not line.is_blank()) == [
+      "Admin is still waiting for the sales of Quay for:",
+      "December 2026",
+      "January 2027",
+      "You can hand them in at https://app.example/branches/{quay}",
+    ]
+  })
+}
+
+test "two area managers who remind a branch at once send one mail, until 12 hours later"
+    with scenarios {
+  play(() => {
+    OneBranch { admin, quay, .. } = one_branch()
+    senders = [copy admin, invited("meg", :area_manager).0]
+    (reminding, since) = (Server.chasing.remind(quay), checkpoint())
+    replies = tasks.map_index(2, i => senders[i].post_call(reminding))
+    expect replies.count(reply => reply.contains("already been reminded")) == 1
+    wait(11h)
+    expect admin.send(reminding) fails e and e.kind is :invalid
+    expect since.outgoing_calls("MAIL ann@example.com").size == 1
+    wait(61m)
+    admin.send(reminding)
+  })
+}
+
+test "a reminder is refused if nothing is owed, or there's nobody to tell" with scenarios {
+  play(() => {
+    SevenBranches { admin, ann, abbey, wharf } = seven_branches()
+    expect ann.send(Server.chasing.remind(wharf)) fails e and e.kind is :forbidden
+    expect admin.send(Server.chasing.remind(abbey)) fails e
+      and e.message == "Abbey has handed everything in."
+    ann_id = copy admin.send(Server.branches.list())[0].details.manager_ids[0]
+    admin.send(Server.people.set_disabled(ann_id, true))
+    expect admin.send(Server.chasing.remind(wharf)) fails e
+      and e.message == "Wharf has no manager who can sign in."
   })
 }

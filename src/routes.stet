@@ -9,6 +9,7 @@ import ./chasing
 import ./comparison
 import ./overview
 import ./people
+import ./reminder_mail
 import ./reset
 import ./returns
 import ./review
@@ -36,6 +37,7 @@ pub fn add(edit router: backend.Router) {
   backend.add_sign_out(edit router, database)
   router.background(() => account_mail.send_codes(database))
   router.background(() => account_mail.send_links(database))
+  router.background(() => reminder_mail.send_queued())
 }
 
 // Says who sent each request.

@@ -49,7 +49,8 @@ pub type State {
   // By user id. Show these to others, and not email addresses.
   pub names: store.Table<Text, UserName> = store.Table(),
   pub area: Area? = none,
-  pub branches: store.Table<Text, Branch> = store.Table(),  // by id
+  pub branches: store.Table<Text, Branch> = store.Table(),     // by id
+  pub reminded_at: store.Table<Text, Moment> = store.Table(),  // by branch id
 
   // Each row's owner is its branch, and only access.stet and the rules can look inside.
   pub returns: store.Table<ReturnKey, Private<Return>> = store.Table(),
@@ -86,7 +87,7 @@ pub State is saved_state.Stored {
   // This runs after every change, whichever mutation, job or sign-up made it. If a rule is broken,
   // nothing is saved. `proved require` shows that no mutation can break it.
   fn rules(before: State, after: State, edit tx: saved_state.Tx) {
-    State { names, area, branches, returns } = after
+    State { names, area, branches, reminded_at, returns } = after
     is_area_manager = tx.role >= Role.area_manager.rank()
 
     only_own_name = names.all_changes(before.names, (member_id, _, _) => member_id == tx.user_id)
@@ -101,6 +102,12 @@ pub State is saved_state.Stored {
       branches.all_changes(before.branches, (_, _, _) => is_area_manager),
     )
     proved require kept_branches
+
+    kept_reminders = tx.keeps_rule(
+      "only an area manager reminds a branch",
+      reminded_at.all_changes(before.reminded_at, (_, _, _) => is_area_manager),
+    )
+    proved require kept_reminders
 
     is_by_own_manager = returns.all_changes(before.returns, (key, was, now) => {
       not return_rules.is_handing_in(opened(was), opened(now)) or before.manages(tx.user_id, key.0)

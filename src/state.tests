@@ -46,6 +46,12 @@ test "only an area manager changes the area" {
   expect is_allowed(with_quay(), user, db => db.area = london("2026-01")) == (user == "max")
 }
 
+test "only an area manager reminds a branch" {
+  user = each("ann", "max")
+  expect is_allowed(with_quay(), user, db => db.reminded_at.put("quay", Moment.epoch()))
+    == (user == "max")
+}
+
 // ## Returns
 
 fn january(db: State) -> Return? { opened(db.returns.get(("quay", month_of("2027-01")))) }

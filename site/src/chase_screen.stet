@@ -1,5 +1,8 @@
 // The branches that owe returns, with the one that matters most at the top.
+import icons { Icon }
 import locale
+import widgets/relative_time { RelativeTime }
+import widgets/toasts
 import ../../src/chasing { LateBranch }
 import ./absentees { Gaps, LastSales }
 import ./layout { Shell }
@@ -18,6 +21,7 @@ view ChaseScreen() at "/chase" in Shell {
         <li>
           <Who late={late}/>
           <LastSales absentee={late.absentee} top={top.absentee} currency={@found.currency}/>
+          <RemindButton late={late}/>
         </li>
       }
     </ol>
@@ -35,5 +39,23 @@ view Who(late: LateBranch) {
       <p class="muted">"Managed by {locale.list(late.managers)}"</p>
     }
     <Gaps absentee={late.absentee}/>
+  </div>
+}
+
+view RemindButton(late: LateBranch) {
+  <div class="reminder">
+    <button
+      aria-label="Remind {late.absentee.name}"
+      disabled={late.managers.is_empty()}
+      on.click={
+        await Server.chasing.remind(late.absentee.branch_id)
+        toasts.show("The reminder is on its way.", kind: :success)
+      }
+    >
+      <Icon name={icons.mail}/>"Remind"
+    </button>
+    if late.reminded_at is some(at) {
+      <small class="muted">"Reminded "<RelativeTime at={at} is_past={true}/></small>
+    }
   </div>
 }
