@@ -6,6 +6,21 @@
 /* Every drawing hatches what's missing. */
 :root { --hatching: repeating-linear-gradient(135deg, var(--warning-mark) 0 1.5px, var(--warning-soft) 1.5px 6px) }
 
+.with-aside { display: grid; grid-template-columns: minmax(0, 1fr); align-items: start; gap: 1.5rem 2.5rem; margin-top: 1.5rem }
+.with-aside > section { margin-top: 0 }
+
+@media (min-width: 64rem) {
+  .with-aside { grid-template-columns: minmax(0, 1fr) 22rem }
+}
+
+/* A total in the tens of millions still has to fit half of a phone. */
+.stats dt + dd { font-size: clamp(1.25rem, 2.4vw, 1.875rem) }
+
+label[for] { margin-bottom: 0.375rem }
+form footer, .to-hand-in li { align-items: center }
+h1 .badge { letter-spacing: normal }
+p.alert { max-width: none }
+.card blockquote { border-inline-start: 3px solid var(--border) }
 .short-form { max-width: 30rem }
 .field-pair { display: grid; grid-template-columns: repeat(auto-fit, minmax(10rem, 1fr)); gap: 1rem }
 

@@ -40,6 +40,17 @@ test "a comparison ranks just those who are missing from its own months" with sc
   })
 }
 
+test "a comparison names the four largest absentees, and counts the rest"
+    with scenarios, test_tabs {
+  play(() => {
+    _ = seven_branches()
+    move_clock(31 * 24h)
+    tab = signed_in("admin").open_tab("/compare")
+    expect tab.texts(css(".ranking h3")) == ["Wharf", "Abbey", "Quay", "Mill"]
+    expect tab.is_visible("The table below has 2 more.")
+  })
+}
+
 test "a branch owes one more return as each month ends" with scenarios, test_tabs {
   play(() => {
     OneBranch { quay, .. } = one_branch()

@@ -3,8 +3,9 @@ import ../../share/months
 import ../../src/absence { Absentee }
 import ./wording
 
-// A branch that's years behind would otherwise fill the screen.
+// Without these, a branch that's years behind or the first day of a month would fill the screen.
 const max_gaps_shown = 3
+const max_branches_shown = 4
 
 pub view Gaps(absentee: Absentee) {
   live hidden = max(0, absentee.gaps.size - max_gaps_shown)
@@ -45,7 +46,7 @@ pub view LastSales(absentee: Absentee, top: Absentee, currency: Str) {
 pub view MissingList(absentees: List<Absentee>, currency: Str) {
   if absentees.is_empty() { <p class="empty">"Nobody. Both totals are complete."</p> }
   <ol class="ranking">
-    for absentee in absentees {
+    for absentee in absentees[..min(absentees.size, max_branches_shown)] {
       <li>
         <div class="who">
           <h3><a href="/branches/{absentee.branch_id}">{absentee.name}</a></h3>
@@ -55,4 +56,10 @@ pub view MissingList(absentees: List<Absentee>, currency: Str) {
       </li>
     }
   </ol>
+  if absentees.size > max_branches_shown {
+    <p class="muted">"The table below has {absentees.size - max_branches_shown} more."</p>
+  }
+  if absentees.any(absentee => absentee.gaps.any(gap => gap.standing.is_owed())) {
+    <p><a href="/chase">"Chase the late branches"</a></p>
+  }
 }

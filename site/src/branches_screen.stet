@@ -4,6 +4,7 @@ import icons { Icon }
 import locale
 import time { Date }
 import extra/data_table
+import ../../share/months
 import ../../src/account
 import ../../src/branches { ListedBranch }
 import ./branch_form { NewBranchDialog }
@@ -46,13 +47,19 @@ fn row_for(branch: ListedBranch) -> BranchRow {
   BranchRow { id: branch.id, name, managers: branch.managers.join(", "), opened, closed }
 }
 
+fn strip_heading(listed: [ListedBranch]) -> Text {
+  branch = listed.first() else return "Returns"
+  [oldest, .., newest] = branch.recent else return "Returns"
+  "Returns, {months.short_name(oldest.month)} to {months.short_name(newest.month)}"
+}
+
 view BranchTable(listed: List<ListedBranch>) {
   live columns = [
     data_table.column("name", "Branch"),
     data_table.column("managers", "Managed by"),
     data_table.column("opened", "Opened"),
     data_table.column("closed", "Closed"),
-    data_table.column("recent", "Latest returns", has_data: false),
+    data_table.column("recent", strip_heading(listed), has_data: false),
   ]
   live table = data_table.table(listed.map(row_for), row => row.id, @columns, default_sort: "name")
 

@@ -1,5 +1,5 @@
 .bridge { display: grid; grid-template-columns: minmax(9rem, 14rem) 1fr auto; column-gap: 1.25rem; margin: 0; padding: 0; list-style: none }
-li { display: grid; grid-column: 1 / -1; grid-template-columns: subgrid; align-items: center; min-height: 3.25rem; margin: 0 }
+li { display: grid; grid-column: 1 / -1; grid-template-columns: subgrid; align-items: center; min-height: 3.625rem; margin: 0 }
 b { font-weight: 500 }
 small { display: block; color: var(--muted-foreground) }
 .amount { text-align: end; font-variant-numeric: tabular-nums; white-space: nowrap }

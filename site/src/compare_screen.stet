@@ -16,12 +16,7 @@ view CompareScreen(base: YearMonth? = none, month: YearMonth? = none) at "/compa
 
   <title>"Compare months"</title>
   if @found is some(found) {
-    <header>
-      <h1>"{months.full_name(found.later)} against {months.full_name(found.earlier)}"</h1>
-      <button on.click={spreadsheet.download(found)}>
-        <Icon name={icons.download}/>"Download CSV"
-      </button>
-    </header>
+    <h1>"{months.full_name(found.later)} against {months.full_name(found.earlier)}"</h1>
     <MonthPicker found={found}/>
     if found.earlier == found.later {
       <p class="empty">"Pick two different months."</p>
@@ -44,8 +39,8 @@ view CompareScreen(base: YearMonth? = none, month: YearMonth? = none) at "/compa
 
 view Report(found: Comparison) {
   <Headline found={found}/>
-  <div class="columns">
-    <section class="wide">
+  <div class="with-aside">
+    <section>
       <h2>"From one total to the other"</h2><BridgeChart found={found}/>
     </section>
     <section>
@@ -53,13 +48,21 @@ view Report(found: Comparison) {
       <MissingList absentees={found.absentees} currency={found.currency}/>
     </section>
   </div>
-  <section><h2>"Branch by branch"</h2><LinesTable found={found}/></section>
+  <section>
+    <header>
+      <h2>"Branch by branch"</h2>
+      <button class="ghost small" on.click={spreadsheet.download(found)}>
+        <Icon name={icons.download}/>"Download CSV"
+      </button>
+    </header>
+    <LinesTable found={found}/>
+  </section>
 }
 
 fn address(base: YearMonth, month: YearMonth) -> Href { "/compare?base={base}&month={month}" }
 
 view MonthPicker(found: Comparison) {
-  <div class="row month-picker">
+  <div class="row">
     <MonthSelect
       label="Month"
       choices={found.choices}

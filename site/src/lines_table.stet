@@ -40,7 +40,9 @@ fn row_for(found: Comparison, position: Int) -> LineRow {
 }
 
 pub view LinesTable(found: Comparison) {
-  live rows = List.filled_by(found.lines.size, position => row_for(found, position))
+  live rows = List
+    .filled_by(found.lines.size, position => row_for(found, position))
+    .sorted_by(row => row.name[..])
   live columns = [
     data_table.column("name", "Branch"),
     data_table.column("part", "Part"),
@@ -50,7 +52,7 @@ pub view LinesTable(found: Comparison) {
     data_table.column("growth", "Growth"),
     data_table.column("growth_per_day", "Per day open"),
   ]
-  live table = data_table.table(@rows, row => row.name, @columns, default_sort: "part,name")
+  live table = data_table.table(@rows, row => row.name, @columns, default_sort: "part")
 
   <data_table.Table table={@table} label="Branch by branch">
     view cell(row, field) {

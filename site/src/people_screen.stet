@@ -27,8 +27,8 @@ view PeopleScreen() at "/people" in Shell {
     <h1>"People"</h1>
     <p>"Invite a branch manager here, and then give them a branch under Branches."</p>
   </hgroup>
-  <div class="columns">
-    <div class="wide"><PeopleTable everyone={@everyone} is_admin={@me.is_admin}/></div>
+  <div class="with-aside">
+    <div><PeopleTable everyone={@everyone} is_admin={@me.is_admin}/></div>
     <div><InvitationForm is_admin={@me.is_admin}/></div>
   </div>
 }

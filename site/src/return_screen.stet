@@ -19,8 +19,8 @@ view ReturnScreen(branch_id: Text, month: YearMonth) at "/branches/{branch_id}/{
     <h1 class="row">{months.full_name(month)}<StandingBadge standing={@sheet.standing}/></h1>
     <p>"Sales return for "<a href="/branches/{branch_id}">{@sheet.branch_name}</a></p>
   </hgroup>
-  <div class="columns">
-    <div class="wide stack">
+  <div class="with-aside">
+    <div class="stack">
       if @sheet.history.last() is some(line)
           and line.action is :sent_back(reason) | :reopened(reason) {
         <p class="alert danger">"{line.name} sent this back: {reason}"</p>
@@ -69,10 +69,12 @@ view ReturnForm(sheet: Sheet) {
         required
       />
     </div>
-    if @typed?.per_day() is some(rate) {
-      <p><strong>"That's {wording.money(rate, sheet.currency)} a day."</strong></p>
-    }
-    <Benchmarks sheet={sheet} against={@typed}/>
+    <div>
+      if @typed?.per_day() is some(rate) {
+        <strong>"That's {wording.money(rate, sheet.currency)} a day."</strong>
+      }
+      <Benchmarks sheet={sheet} against={@typed}/>
+    </div>
     <label>
       "Note (optional)"
       <textarea
@@ -82,10 +84,10 @@ view ReturnForm(sheet: Sheet) {
       ></textarea>
     </label>
     <footer>
+      <small class="muted">"You can correct it until it's accepted."</small>
       <button class="primary">
         if sheet.entry is none { "Hand in" } else { "Hand in again" }
       </button>
-      <small class="muted">"You can correct it until it's accepted."</small>
     </footer>
   </form>
 }

@@ -1,5 +1,5 @@
 /* It's above the row's link, so that its tooltips show. */
-.strip { position: relative; z-index: 1; display: inline-flex; flex-wrap: wrap; align-items: center; gap: 2px; vertical-align: middle }
+.strip { position: relative; z-index: 1; display: inline-flex; align-items: center; gap: 2px; vertical-align: middle }
 .legend { --gap: 0.5rem 1.25rem }
 .legend .strip { gap: 0.375rem }
 
@@ -9,3 +9,7 @@
 .mark.danger { background: var(--destructive-soft) }
 .mark.warning { background: var(--hatching); border: 1px solid var(--warning-mark) }
 .mark.muted { border: 1px solid var(--border) }
+
+@media (max-width: 40rem) {
+  .mark { width: 0.9375rem; font-size: 0.625rem }
+}
