@@ -7,7 +7,7 @@
 :root { --hatching: repeating-linear-gradient(135deg, var(--warning-mark) 0 1.5px, var(--warning-soft) 1.5px 6px) }
 
 .with-aside { display: grid; grid-template-columns: minmax(0, 1fr); align-items: start; gap: 1.5rem 2.5rem; margin-top: 1.5rem }
-.with-aside > section { margin-top: 0 }
+.with-aside > section { margin-top: 1rem; padding-top: 0.75rem; border-top: 2px solid var(--foreground) }
 
 @media (min-width: 64rem) {
   .with-aside { grid-template-columns: minmax(0, 1fr) 22rem }
@@ -47,6 +47,8 @@ a.badge, .badge-link { text-decoration: none }
 .reminder { display: grid; flex: 0 0 11rem; justify-items: end; gap: 0.25rem; margin-inline-start: auto }
 .weight { height: 0.5rem; border: 1px solid var(--warning-mark); border-radius: 2px; background: var(--hatching) }
 
+.doorway { padding: 12vh 1rem 2rem }
+.sign-in h1 svg { color: var(--primary-text) }
 .sign-in { width: 100%; max-width: 24rem; margin-inline: auto }
 .signed-out { visibility: hidden }
 .sign-in-again { width: 26rem; border: 0; background: none; box-shadow: none }
