@@ -165,6 +165,18 @@ test "a return is sent back, corrected, accepted and reopened" with scenarios, t
   })
 }
 
+test "a manager can stand by the figures that were sent back" with scenarios, test_tabs {
+  play(() => {
+    OneBranch { admin, ann, quay } = one_waiting()
+    admin.send(Server.review.send_back(as_it_is(admin, quay), "Is that right?"))
+    ann.open_tab("/branches/{quay}/2027-02").click("Hand in again")
+    office = admin.open_tab("/review")
+    expect office.is_visible("Handed in again")
+    office.click("Accept Quay, February 2027")
+    expect office.is_visible("Accepted Quay, February 2027.")
+  })
+}
+
 test "a waiting return is set beside accepted months, by sales per day" with scenarios, test_tabs {
   play(() => {
     OneBranch { admin, ann, quay } = one_waiting()
