@@ -31,7 +31,10 @@ fn share_of_total(standing: Standing) -> Money {
 // are in it and missing from it.
 pub data Total { sales: Money?, accepted: Int, missing: Int }
 
-fn total_of(lines: [Line], standing_of: fn(Line) -> Standing) -> Total {
+fn total_of(lines: [Line], standing_of: pure fn(Line) -> Standing) -> Total {
+  claim (result.sales else 0) == lines.sum(line => accepted_sales(standing_of(line)))
+  claim (result.sales is none) == lines.all(line => standing_of(line) is not :accepted(_))
+
   accepted = lines.count(line => standing_of(line) is :accepted(_))
   sales = lines.sum(line => share_of_total(standing_of(line)))
   Total {
@@ -68,6 +71,9 @@ pub fn between(lines: [Line]) -> Bridge {
   claim if result.earlier.sales is some(start) and result.later.sales is some(end) {
     result.steps.sum(step => step.amount) == end - start
   }
+
+  // What's claimed of `step_for` is true of the bridge's own steps.
+  claim result.steps == Part.all.map(part => step_for(lines, part))
 
   // Each total is the sum of that month's accepted sales.
   claim (result.earlier.sales else 0) == lines.sum(line => accepted_sales(line.earlier))

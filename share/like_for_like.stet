@@ -19,6 +19,8 @@ data Pair { earlier: Figures, later: Figures }
 
 // Returns none if no branch is accepted in both months.
 pub fn measure(lines: [Line]) -> LikeForLike? {
+  claim (result is none)
+    == not lines.any(line => line.earlier is :accepted(_) and line.later is :accepted(_))
   claim if result is some(found) {
     found.earlier
         == lines.sum(line => if line.earlier is :accepted(was) and line.later is :accepted(_) {
