@@ -11,6 +11,8 @@ refusing one, which the app calls *sending it back*.
   the month's accepted returns, and always says how many branches it covers.
 - **Where does a branch with no accepted sales go on the list to chase?** Its size is unknown, so
   we put it last and say so. We don't show it as zero.
+- **Does a part month count as like for like?** A branch that opened or closed partway through one
+  of the months is in, since it's accepted in both. The figure per day open allows for that.
 - **Is there more than one area?** We assume one to a server. Every area manager sees all of it.
 
 ## Rules that always hold

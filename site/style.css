@@ -3,7 +3,7 @@
 /* Ledger blue. Green and red are kept for gains and losses, and amber for what's missing. */
 @palette { color: #27508f; gray: cool }
 
-/* Every drawing hatches what's missing. */
+/* Hatching marks what's missing. */
 :root { --hatching: repeating-linear-gradient(135deg, var(--warning-mark) 0 1.5px, var(--warning-soft) 1.5px 6px) }
 
 .with-aside { display: grid; grid-template-columns: minmax(0, 1fr); align-items: start; gap: 1.5rem 2.5rem; margin-top: 1.5rem }
