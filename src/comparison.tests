@@ -88,6 +88,12 @@ test "any two months can be picked, in either order" with scenarios, test_tabs {
     expect headline(tab)[1] == "−£6,790.00 at 3 branches accepted in both months"
     tab.click("Month on month")
     expect tab.address() == "/compare?base=2027-01&month=2027-02"
+
+    expect not tab.is_visible("Year on year")
+    _ = set_up_area(london("2026-01"))
+    tab.reload()
+    tab.click("Year on year")
+    expect tab.is_visible("February 2027 against February 2026")
   })
 }
 

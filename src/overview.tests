@@ -66,5 +66,9 @@ test "the list of branches marks each one's latest returns" with scenarios, test
       "Dec 2026: Accepted", "Jan 2027: Awaiting review", "Feb 2027: Accepted",
       "Dec 2026: Not trading", "Jan 2027: Not trading", "Feb 2027: Not handed in",
     ]
+
+    _ = set_up_area(london("2025-01"))
+    tab.reload()
+    expect tab.has_text(css("thead"), "Returns, Mar 2026 to Feb 2027")
   })
 }

@@ -191,6 +191,19 @@ test "a waiting return is set beside accepted months, by sales per day" with sce
   })
 }
 
+test "the oldest month is reviewed first, and a large fall is flagged" with scenarios, test_tabs {
+  play(() => {
+    OneBranch { admin, ann, quay } = one_waiting()
+    _ = ann.send(handing_in(quay, "2026-12", entry_of(70)))
+    file_return(ann, admin, quay, "2027-01", entry_of(9_000))
+    tab = admin.open_tab("/review")
+    expect tab.texts(css("article hgroup p"))
+      == ["December 2026, from ann", "February 2027, from ann"]
+    expect tab.texts(css(".benchmarks li"))
+      == ["Jan 2027: £450.00 a day, so this is −90.0% Large swing"]
+  })
+}
+
 test "Accept is stopped once if the figures change on the screen" with scenarios, test_tabs {
   play(() => {
     OneBranch { admin, ann, quay } = one_waiting()
