@@ -9,6 +9,22 @@ pub fn is_handing_in(was: Return?, now: Return?) -> Bool {
 
 pub fn is_deciding(now: Return?) -> Bool { now?.status != :waiting }
 
+// The rules against accepting and reopening one's own figures go by the author.
+pub fn names_its_author(now: Return?, user_id: Str) -> Bool {
+  now?.status != :waiting or now?.author_id == user_id
+}
+
+// A decision moves a return that's already there to another status, with the same figures and
+// author. This goes for an area manager who also manages the branch, too.
+pub fn decision_keeps_figures(was: Return?, now: Return?) -> Bool {
+  if not is_deciding(now) { return true }
+  was is some(previous)
+    and now is some(decided)
+    and decided.status != previous.status
+    and decided.entry == previous.entry
+    and decided.author_id == previous.author_id
+}
+
 // All that can happen to an accepted return is that someone other than its author reopens it, with
 // its figures as they were.
 pub fn respects_acceptance(was: Return?, now: Return?, user_id: Str) -> Bool {

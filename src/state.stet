@@ -117,12 +117,26 @@ pub State is saved_state.Stored {
       tx.keeps_rule("only a branch's own managers hand in its figures", is_by_own_manager)
     proved require kept_authors
 
+    is_signed = returns.all_changes(before.returns, (_, _, now) => {
+      return_rules.names_its_author(opened(now), tx.user_id)
+    })
+
+    kept_signing = tx.keeps_rule("a return's author is whoever handed it in", is_signed)
+    proved require kept_signing
+
     is_by_area_manager = returns.all_changes(before.returns, (_, _, now) => {
       is_area_manager or not return_rules.is_deciding(opened(now))
     })
 
     kept_deciders = tx.keeps_rule("only an area manager decides on a return", is_by_area_manager)
     proved require kept_deciders
+
+    keeps_figures = returns.all_changes(before.returns, (_, was, now) => {
+      return_rules.decision_keeps_figures(opened(was), opened(now))
+    })
+
+    kept_figures = tx.keeps_rule("a decision never changes the figures", keeps_figures)
+    proved require kept_figures
 
     respects_acceptance = returns.all_changes(before.returns, (_, was, now) => {
       return_rules.respects_acceptance(opened(was), opened(now), tx.user_id)

@@ -97,6 +97,55 @@ test "only an area manager decides on a return, and that leaves its figures alon
   )
 }
 
+// Max also manages Quay, so the rule on who hands in its figures doesn't stop him.
+fn with_max_standing_in(status: Status) -> State {
+  var db = with_return(status)
+  db.branches.put("quay", Branch { ..quay(), manager_ids: ["ann", "max"] })
+  db
+}
+
+// Edits January's return, and adds nothing to its history.
+fn tamper(edit db: State, change: fn(edit Return)) {
+  var saved = january(db) else panic("January hasn't been handed in")
+  change(edit saved)
+  put(edit db, saved)
+}
+
+test "an area manager who stands in at a branch can't change figures or their author by deciding" {
+  (from, to) = each(
+    (Status.waiting, Status.accepted),
+    (Status.waiting, Status.sent_back),
+    (Status.accepted, Status.sent_back),
+  )
+  before = with_max_standing_in(from)
+  expect is_allowed(before, "max", db => force(edit db, "max", to))
+  expect not is_allowed(before, "max", db => force(edit db, "max", to, entry_of(5)))
+  expect not is_allowed(before, "max", db => {
+    force(edit db, "max", to)
+    tamper(edit db, saved => saved.author_id = "max")
+  })
+}
+
+test "there's no deciding on a return that isn't in, or has been sent back" {
+  var before = with_max_standing_in(:sent_back)
+  expect not is_allowed(before, "max", db => force(edit db, "max", :sent_back))
+
+  before.returns.clear()
+  expect not is_allowed(before, "max", db => {
+    force(edit db, "max", :sent_back)
+    tamper(edit db, saved => saved.history.remove_range(0, 1))
+  })
+}
+
+test "figures can't be handed in under another's name, to be accepted later" {
+  before = with_max_standing_in(:sent_back)
+  expect is_allowed(before, "max", db => force(edit db, "max", :waiting))
+  expect not is_allowed(before, "max", db => {
+    force(edit db, "max", :waiting)
+    tamper(edit db, saved => saved.author_id = "ann")
+  })
+}
+
 test "accepted figures can't be changed" {
   before = with_return(:accepted)
   expect not is_allowed(before, "ann", db => force(edit db, "ann", :waiting))
