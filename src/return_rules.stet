@@ -1,6 +1,6 @@
 // What `State.rules` asks of each return that changes. `was` is none for a new return, and `now`
 // for one that's being deleted.
-import ./sales_return { Return }
+import ./sales_return { Action, Return, Status }
 
 // Whether the change counts as handing a return in, as opposed to deciding on it.
 pub fn is_handing_in(was: Return?, now: Return?) -> Bool {
@@ -47,4 +47,20 @@ pub fn adds_to_history(was: Return?, now: Return?, user_id: Str) -> Bool {
   older = changed.history[..changed.history.size - 1]
   newest.user_id == user_id
     and if was is some(previous) { older == previous.history } else { older.is_empty() }
+}
+
+// The history's newest line says what this change did, with which figures, and when.
+pub fn tells_what_happened(was: Return?, now: Return?, at: Moment) -> Bool {
+  changed = now else return false
+  newest = changed.history.last() else return false
+  if newest.action is :handed_in(entry) and entry != changed.entry { return false }
+  newest.at == at and describes(newest.action, was?.status, changed.status)
+}
+
+table describes(action: Action, from: Status?, to: Status) -> Bool {
+  :handed_in(_) | _               | :waiting   => true
+  :accepted     | some(:waiting)  | :accepted  => true
+  :sent_back(_) | some(:waiting)  | :sent_back => true
+  :reopened(_)  | some(:accepted) | :sent_back => true
+  _             | _               | _          => false
 }

@@ -159,6 +159,13 @@ pub State is saved_state.Stored {
     kept_history = tx.keeps_rule("a return's history is only added to", is_recorded)
     proved require kept_history
 
+    is_truthful = returns.all_changes(before.returns, (_, was, now) => {
+      return_rules.tells_what_happened(opened(was), opened(now), tx.now)
+    })
+
+    kept_truth = tx.keeps_rule("a return's history says what was done, and when", is_truthful)
+    proved require kept_truth
+
     has_ended = returns.all_changes(before.returns, (key, _, now) => {
       opened(now)?.status != :waiting
         or (area is some(set_up) and key.1 < set_up.this_month(tx.now))

@@ -3,7 +3,7 @@
 import ../share/trading { day_of, month_of }
 import ./area { london }
 import ./returns { entry_of }
-import ./sales_return { Entry, Status }
+import ./sales_return { Action, Entry, Event, Status }
 
 // Ann manages Quay, and Bo manages no branch. Max and Meg are area managers.
 fn rank_of(user_id: Str) -> Int {
@@ -20,10 +20,12 @@ fn with_quay() -> State {
   current
 }
 
-// Whether the rules let `user_id` make this edit on 1 March 2027.
+fn today() -> Moment { day_of("2027-03-01").start_of_day() }
+
+// Whether the rules let `user_id` make this edit today.
 fn is_allowed(before: State, user_id: Str, make_edit: fn(edit State)) -> Bool {
   var after = copy before
-  var tx = saved_state.fake_tx(user_id, day_of("2027-03-01").start_of_day(), rank_of(user_id))
+  var tx = saved_state.fake_tx(user_id, today(), rank_of(user_id))
   make_edit(edit after)
   saved_state.run_rules(before, after, edit tx)
   tx.broken_rule is none
@@ -62,8 +64,8 @@ fn put(edit db: State, saved: Return, month: Str = "2027-01") {
 
 // Moves January's return to `status`, with none of the mutations' checks.
 fn force(edit db: State, user_id: Str, status: Status, new_entry: Entry? = none) {
-  at = Moment.epoch()
-  fresh = sales_return.handed_in(january(db), entry_of(100), user_id, at)
+  at = today()
+  fresh = sales_return.handed_in(january(db), new_entry else entry_of(100), user_id, at)
   var saved = if status is :waiting { fresh } else { january(db) else fresh }
   if status is :accepted { saved.accept(user_id, at) }
   if status is :sent_back { saved.send_back("Check it.", user_id, at) }
@@ -170,14 +172,45 @@ test "nobody reopens their own figures" {
 
 test "a return's history is only added to" {
   before = with_return(:sent_back)
-  wiped = sales_return.handed_in(none, entry_of(5), "ann", Moment.epoch())
+  wiped = sales_return.handed_in(none, entry_of(5), "ann", today())
   expect not is_allowed(before, "ann", db => put(edit db, wiped))
   expect not is_allowed(before, "ann", db => force(edit db, "bo", :waiting))
   expect not is_allowed(before, each("ann", "max"), db => db.returns.clear())
 }
 
+// Whether Max may move January's return between these statuses, and record that with this line.
+fn may_record(from: Status, to: Status, action: Action, at: Moment) -> Bool {
+  is_allowed(with_max_standing_in(from), "max", db => {
+    force(edit db, "max", to)
+    tamper(edit db, saved => {
+      saved.history[saved.history.size - 1] = Event { at, user_id: "max", action: copy action }
+    })
+  })
+}
+
+test "a history's line says what was done, with which figures, and when" {
+  moves: List<(Status, Status, Action)> = [
+    (:sent_back, :waiting, :handed_in(entry_of(100))),
+    (:waiting, :accepted, :accepted),
+    (:waiting, :sent_back, :sent_back("Check it.")),
+    (:accepted, :sent_back, :reopened("Check it.")),
+  ]
+  for (from, to, done) in moves {
+    for (_, _, said) in moves { expect may_record(from, to, said, today()) == (said == done) }
+    for at in [today() - 1ms, today() + 1ms] { expect not may_record(from, to, done, at) }
+  }
+
+  for other in [
+    entry_of(100.01),
+    entry_of(100, 19),
+    Entry { ..entry_of(100), note: "Estimated." },
+  ] {
+    expect not may_record(:waiting, :waiting, :handed_in(other), today())
+  }
+}
+
 test "a month is only handed in once it has ended" {
-  fresh = sales_return.handed_in(none, entry_of(5), "ann", Moment.epoch())
+  fresh = sales_return.handed_in(none, entry_of(5), "ann", today())
   expect is_allowed(with_quay(), "ann", db => put(edit db, fresh, "2027-02"))
   expect not is_allowed(with_quay(), "ann", db => put(edit db, fresh, "2027-03"))
 }
