@@ -181,6 +181,26 @@ pub State is saved_state.Stored {
 
     tx.guard_rule("a return fits the days that its branch traded", fits_dates)
   }
+
+  // These also run on every saved row when a new release starts, so they cover older returns too.
+  fn invariants(before: State, after: State, edit checks: saved_state.Checks) {
+    // Who may read a return goes by its owner, and who may hand it in by its key.
+    has_right_owner = after.returns.all_changes(before.returns, (key, _, now) => {
+      now is none or now?.owner == key.0
+    })
+
+    kept_owners = checks.keeps_rule("a return's owner is the branch in its key", has_right_owner)
+    proved require kept_owners
+
+    was_open = after.returns.all_new_values(
+      before.returns,
+      row => opened(row)?.entry.figures,
+      found => found is some(figures) and (figures.sales == 0 or figures.days_open > 0),
+    )
+
+    kept_open = checks.keeps_rule("there are no sales without a day open", was_open)
+    proved require kept_open
+  }
 }
 
 fn opened(stored: Private<Return>?) -> Return? {

@@ -224,3 +224,24 @@ test "a return fits the days that its branch traded" {
   expect is_allowed(with_return(:sent_back), "max", db => db.branches.put("quay", opened_later))
   expect not is_allowed(with_return(:sent_back), "max", db => db.branches.remove("quay"))
 }
+
+test "a return's owner is the branch in its key" {
+  owner = each("quay", "mill", "ann", "")
+  for before in [with_quay(), with_return(:waiting)] {
+    row = Private(owner, sales_return.handed_in(january(before), entry_of(5), "ann", today()))
+    expect is_allowed(before, "ann", db => db.returns.put(("quay", month_of("2027-01")), row))
+      == (owner == "quay")
+  }
+}
+
+test "there are no sales without a day open" {
+  cases = [
+    (entry_of(0.01, 0), false), (entry_of(0.01, 1), true),
+    (entry_of(0, 0), true), (entry_of(0, 1), true),
+  ]
+  for before in [with_quay(), with_return(:waiting)] {
+    for (entry, is_possible) in cases {
+      expect is_allowed(before, "ann", db => force(edit db, "ann", :waiting, entry)) == is_possible
+    }
+  }
+}
