@@ -11,3 +11,9 @@ test "the days of opening and closing both count" {
 test "a branch that hasn't closed trades for good" {
   expect Trading { opened: day_of("1998-05-04") }.days_in(month_of("9999-12")) == 31
 }
+
+test "a branch that traded for one day is in just that month" {
+  trading = Trading { opened: day_of("2024-02-29"), closed: day_of("2024-02-29") }
+  months = month_of("2024-01").through(month_of("2024-03"))
+  expect months.map(month => trading.days_in(month)) == [0, 1, 0]
+}
