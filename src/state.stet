@@ -34,8 +34,25 @@ pub fn Area.last_month(self, now: Moment) -> YearMonth {
 
 // The months that returns are collected for, oldest first.
 pub fn Area.months_due(self, now: Moment) -> List<YearMonth> {
-  @first_month.through(@last_month(now))
+  claim every month: YearMonth { result.has(month) == (@first_month <= month < @this_month(now)) }
+  claim every i in 1..result.size { result[i - 1] < result[i] }
+
+  last = @last_month(now)
+  prove ordinal(last) == ordinal(@this_month(now)) - 1
+  // This isn't `through`, which claims nothing that a proof could use.
+  due = List.filled_by(max(0, @first_month.months_until(last) + 1), step => {
+    @first_month.plus_months(step) else panic("it's no later than last month")
+  })
+
+  prove due.size == max(0, ordinal(last) - ordinal(@first_month) + 1)
+  prove every i in 0..due.size { ordinal(due[i]) == ordinal(@first_month) + i }
+  prove every month: YearMonth {
+    if @first_month <= month <= last { due[ordinal(month) - ordinal(@first_month)] == month }
+  }
+  due
 }
+
+spec fn ordinal(month: YearMonth) -> Int { 12 * month.year + month.month }
 
 pub type BranchName = Text
   where not it.is_blank() and it.char_count() <= 60, "Enter a name of up to 60 characters."
