@@ -48,9 +48,17 @@ pub fn find_return(db: State, user: User, branch_id: Str, month: YearMonth) -> R
 }
 
 pub fn ledger_of(db: State, user: User, id: Str) -> Ledger {
+  claim succeeds == (db.branches.row(id) is some(saved) and is_entitled(user, saved))
+  claim if succeeds { result.id == id and result.is_as_saved(db) }
+
   reader = reader_for(db, user, id)
   var returns = Map<YearMonth, Return>()
   for row in db.returns.all().under(id) {
+    invariant every month: YearMonth {
+      returns.get(month)
+        == if _rest.rows_left().has((id, month)) { none } else { db.saved_return(id, month) }
+    }
+
     stored = row.value()
     returns[row.key().1] = stored.read(reader) else panic("a return's owner is its branch")
   }
@@ -59,7 +67,22 @@ pub fn ledger_of(db: State, user: User, id: Str) -> Ledger {
 }
 
 pub fn ledgers(db: State, user: User) -> List<Ledger> {
+  // There's one for each branch that the user may see, and for no other.
+  claim succeeds
+  claim if succeeds {
+    result.map(books => (books.id, books.branch))
+      == db.branches.entries().filter(((_, saved)) => is_entitled(user, saved))
+  }
+
+  claim if succeeds {
+    every books in result { books.is_as_saved(db) }
+  }
+
   branches(db, user).map(((id, _)) => ledger_of(db, user, id))
+}
+
+pub spec fn is_entitled(user: User, saved: Branch) -> Bool {
+  user.role >= Role.area_manager.rank() or saved.manager_ids.has(user.id)
 }
 
 // ## Refusals

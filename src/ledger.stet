@@ -2,9 +2,15 @@
 import time { YearMonth }
 import ../share/figures { MonthStanding, Sales, Standing }
 import ./sales_return { Return }
-import ./state { Branch }
+import ./state { Branch, State }
 
 pub data Ledger { id: Text, branch: Branch, returns: Map<YearMonth, Return> }
+
+// It has its branch's details and every one of its returns, and no other branch's.
+pub spec fn Ledger.is_as_saved(self, db: State) -> Bool {
+  db.branches.row(@id) == @branch
+    and every month: YearMonth { @returns.get(month) == db.saved_return(@id, month) }
+}
 
 pub fn Ledger.standing(self, month: YearMonth) -> Standing {
   claim (result is :not_trading) == not @branch.trading.covers(month)

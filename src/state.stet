@@ -34,11 +34,15 @@ pub fn Area.last_month(self, now: Moment) -> YearMonth {
 
 // The months that returns are collected for, oldest first.
 pub fn Area.months_due(self, now: Moment) -> List<YearMonth> {
-  claim every month: YearMonth { result.has(month) == (@first_month <= month < @this_month(now)) }
+  claim every month: YearMonth {
+    result.has(month) == (@first_month <= month < @this_month(now))
+  }
+
   claim every i in 1..result.size { result[i - 1] < result[i] }
 
   last = @last_month(now)
   prove ordinal(last) == ordinal(@this_month(now)) - 1
+
   // This isn't `through`, which claims nothing that a proof could use.
   due = List.filled_by(max(0, @first_month.months_until(last) + 1), step => {
     @first_month.plus_months(step) else panic("it's no later than last month")
@@ -49,6 +53,7 @@ pub fn Area.months_due(self, now: Moment) -> List<YearMonth> {
   prove every month: YearMonth {
     if @first_month <= month <= last { due[ordinal(month) - ordinal(@first_month)] == month }
   }
+
   due
 }
 
@@ -223,6 +228,11 @@ pub State is saved_state.Stored {
 fn opened(stored: Private<Return>?) -> Return? {
   row = try stored
   row.read(private_rows.read_as(row.owner))
+}
+
+// The return that's saved for a branch and a month. Only a claim can call this.
+pub spec fn State.saved_return(self, branch_id: Text, month: YearMonth) -> Return? {
+  opened(@returns.row((branch_id, month)))
 }
 
 fn State.manages(self, user_id: Str, branch_id: Str) -> Bool {
