@@ -10,19 +10,41 @@ import ./account_mail
 import ./branches
 import ./ledger { Ledger }
 import ./reminder_mail { Reminder, Reminders }
+import ./roles { Role }
 import ./state { Branch, State }
 
 pub data LateBranch { absentee: Absentee, managers: List<Text>, reminded_at: Moment? }
 pub data ChaseList { currency: Text = "", branches: List<LateBranch> = [] }
 
 export query list(user: User, db: State, now: Now) -> ChaseList {
+  claim succeeds == (user.role >= Role.area_manager.rank())
+
+  // Every branch that owes a return is listed once, in order, with just the months that it owes.
+  claim if succeeds and db.area is some(set_up) {
+    absence.is_ranking(
+      result.branches.map(late => late.absentee),
+      db,
+      set_up.months_due(now),
+      it => it is :missing(:not_handed_in | :sent_back),
+    )
+  }
+
   access.check_is_area_manager(user)
   area = db.area else return ChaseList {}
-  ranked = absence.ranked(access.ledgers(db, user), area.months_due(now), it => it.is_owed())
-  ChaseList { currency: area.currency, branches: ranked.map(it => late_branch(db, user, it)) }
+  ledgers = access.ledgers(db, user)
+  prove ledger.are_whole_area(ledgers, db)
+  ranked = absence.ranked(ledgers, area.months_due(now), it => it.is_owed())
+  prove every it in ranked { db.branches.row(it.branch_id) is not none }
+  listed = ranked.map(it => late_branch(db, user, it))
+  prove listed.map(late => late.absentee) == ranked
+  ChaseList { currency: area.currency, branches: listed }
 }
 
 fn late_branch(db: State, user: User, absentee: Absentee) -> LateBranch {
+  claim succeeds
+    == (db.branches.row(absentee.branch_id) is some(saved) and access.is_entitled(user, saved))
+  claim if succeeds { result.absentee == absentee }
+
   branch = access.branch(db, user, absentee.branch_id)
   LateBranch {
     absentee,

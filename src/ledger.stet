@@ -1,6 +1,7 @@
 // A branch together with its returns. access.stet gives one only to those who may see it.
 import time { YearMonth }
 import ../share/figures { MonthStanding, Sales, Standing }
+import ./facts
 import ./sales_return { Return }
 import ./state { Branch, State }
 
@@ -10,6 +11,12 @@ pub data Ledger { id: Text, branch: Branch, returns: Map<YearMonth, Return> }
 pub spec fn Ledger.is_as_saved(self, db: State) -> Bool {
   db.branches.row(@id) == @branch
     and every month: YearMonth { @returns.get(month) == db.saved_return(@id, month) }
+}
+
+// There's one for each of the area's branches.
+pub spec fn are_whole_area(ledgers: [Ledger], db: State) -> Bool {
+  ledgers.map(books => (books.id, books.branch)) == db.branches.entries()
+    and every books in ledgers { books.is_as_saved(db) }
 }
 
 pub fn Ledger.standing(self, month: YearMonth) -> Standing {
@@ -22,6 +29,10 @@ pub fn Ledger.standing(self, month: YearMonth) -> Standing {
     result is not :accepted(_)
   }
 
+  claim every db: State {
+    if @is_as_saved(db) { result == facts.standing(db, @id, month) }
+  }
+
   if not @branch.trading.covers(month) { return :not_trading }
   saved = @returns.get(month) else return :missing(:not_handed_in)
   match saved.status {
@@ -32,6 +43,10 @@ pub fn Ledger.standing(self, month: YearMonth) -> Standing {
 }
 
 pub fn Ledger.standings(self, months: [YearMonth]) -> List<MonthStanding> {
+  claim every db: State {
+    if @is_as_saved(db) { result == facts.standings(db, @id, months) }
+  }
+
   months.map(month => MonthStanding { month, standing: @standing(month) })
 }
 
@@ -47,6 +62,10 @@ pub fn Ledger.last_accepted(self) -> LastAccepted? {
 
   claim every other_month, other in @returns {
     if other.status is :accepted { result is some(last) and other_month <= last.month }
+  }
+
+  claim every db: State {
+    if @is_as_saved(db) { facts.is_last_accepted(db, @id, result) }
   }
 
   month = try @returns.keys().filter(it => @returns.get(it)?.status == :accepted).max()

@@ -1,0 +1,48 @@
+// The lemma behind the claim on `ranked`.
+part of absence
+
+proof fn those_with_gaps_are_a_ranking(
+  everyone: [Absentee],
+  in_order: [Absentee],
+  db: State,
+  months: [YearMonth],
+  is_gap: pure fn(Standing) -> Bool,
+) {
+  require everyone.map(it => it.branch_id) == db.branches.entries().map(row => row.0)
+  require every it in everyone { is_described(it, db, months, is_gap) }
+  require is_permutation(in_order, everyone.filter(branch => not branch.gaps.is_empty()))
+  require is_largest_first(in_order)
+  claim is_ranking(in_order, db, months, is_gap)
+
+  absent = everyone.filter(branch => not branch.gaps.is_empty())
+  prove every absentee in in_order { is_described(absentee, db, months, is_gap) }
+  prove has_no_repeats(everyone)
+  prove has_no_repeats(absent)
+  prove has_no_repeats(in_order)
+  prove every id: Text {
+    if db.branches.row(id) is not none {
+      any it in everyone { it.branch_id == id }
+    }
+  }
+
+  prove every it in everyone {
+    it.gaps.is_empty()
+      == not any month in months { is_gap(facts.standing(db, it.branch_id, month)) }
+  }
+
+  prove every id: Text {
+    if any it in in_order { it.branch_id == id } { has_gap(db, id, months, is_gap) }
+  }
+
+  prove every id: Text {
+    if has_gap(db, id, months, is_gap) {
+      any it in absent { it.branch_id == id }
+    }
+  }
+
+  prove every id: Text {
+    if has_gap(db, id, months, is_gap) {
+      any it in in_order { it.branch_id == id }
+    }
+  }
+}
