@@ -90,7 +90,7 @@ pub fn between(lines: [Line]) -> Bridge {
   }
 }
 
-spec fn accepted_sales(standing: Standing) -> Money { standing.figures()?.sales else 0 }
+pub spec fn accepted_sales(standing: Standing) -> Money { standing.figures()?.sales else 0 }
 
 pub proof fn each_part_has_just_its_own_branches(line: Line) {
   claim (line.part() == :like_for_like)

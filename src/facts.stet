@@ -1,7 +1,7 @@
 // What the saved rows say about a branch, as plainly as it can be put. The queries' claims are made
 // in these terms. None of this runs, and none of it calls the code that it's used to check.
 import time { YearMonth }
-import ../share/figures { MonthStanding, Standing }
+import ../share/figures { Money, MonthStanding, Standing }
 import ./ledger { LastAccepted }
 import ./state { State }
 
@@ -15,6 +15,12 @@ pub spec fn standing(db: State, id: Text, month: YearMonth) -> Standing {
 
 pub spec fn standings(db: State, id: Text, months: [YearMonth]) -> [MonthStanding] {
   months.map(month => MonthStanding { month, standing: standing(db, id, month) })
+}
+
+pub spec fn accepted_total(db: State, month: YearMonth) -> Money {
+  db.branches.entries().sum(((id, _)) => {
+    if standing(db, id, month) is :accepted(accepted) { accepted.sales } else { 0 }
+  })
 }
 
 // `last` has the sales of the branch's latest accepted month, or is none if it has no such month.
