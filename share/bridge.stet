@@ -34,6 +34,8 @@ pub data Total { sales: Money?, accepted: Int, missing: Int }
 fn total_of(lines: [Line], standing_of: pure fn(Line) -> Standing) -> Total {
   claim (result.sales else 0) == lines.sum(line => accepted_sales(standing_of(line)))
   claim (result.sales is none) == lines.all(line => standing_of(line) is not :accepted(_))
+  claim result.accepted == lines.count(line => standing_of(line) is :accepted(_))
+  claim result.missing == lines.count(line => standing_of(line) is :missing(_))
 
   accepted = lines.count(line => standing_of(line) is :accepted(_))
   sales = lines.sum(line => share_of_total(standing_of(line)))
@@ -47,6 +49,7 @@ fn total_of(lines: [Line], standing_of: pure fn(Line) -> Standing) -> Total {
 pub data Step { key part: Part, amount: Money, branch_count: Int }
 
 fn step_for(lines: [Line], part: Part) -> Step {
+  claim result.part == part and result.branch_count == lines.count(line => line.part() == part)
   claim result.amount == lines.sum(line => {
     if line.part() == part { accepted_sales(line.later) - accepted_sales(line.earlier) } else { 0 }
   })
@@ -83,6 +86,12 @@ pub fn between(lines: [Line]) -> Bridge {
   claim (result.earlier.sales is none) == lines.all(line => line.earlier is not :accepted(_))
   claim (result.later.sales is none) == lines.all(line => line.later is not :accepted(_))
 
+  // A total that lacks a branch is never shown as complete.
+  claim result.earlier.accepted == lines.count(line => line.earlier is :accepted(_))
+    and result.earlier.missing == lines.count(line => line.earlier is :missing(_))
+  claim result.later.accepted == lines.count(line => line.later is :accepted(_))
+    and result.later.missing == lines.count(line => line.later is :missing(_))
+
   Bridge {
     earlier: total_of(lines, line => line.earlier),
     steps: Part.all.map(part => step_for(lines, part)),
@@ -97,6 +106,10 @@ pub proof fn each_part_has_just_its_own_branches(line: Line) {
     == (line.earlier is :accepted(_) and line.later is :accepted(_))
   claim (line.part() == :openings) == (line.earlier is :not_trading and line.later is :accepted(_))
   claim (line.part() == :closures) == (line.earlier is :accepted(_) and line.later is :not_trading)
+  claim (line.part() == :missing_earlier)
+    == (line.earlier is :missing(_) and line.later is :accepted(_))
+  claim (line.part() == :missing_later)
+    == (line.earlier is :accepted(_) and line.later is :missing(_))
 }
 
 // However large a late branch is, the bridge tells the same story of trading, openings and closures

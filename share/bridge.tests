@@ -36,3 +36,19 @@ test "thousands of the largest returns can be added up" {
   lines = List.filled(5_000, line_of(sold(0), sold(999_999_999_999.99)))
   expect between(lines).steps[0].amount == 4_999_999_999_999_950
 }
+
+test "the amounts that are listed branch by branch add up to each part" (lines: List<Line>) {
+  found = between(lines)
+  has_both_totals = found.earlier.sales is not none and found.later.sales is not none
+  for step in found.steps {
+    amounts =
+      lines.filter(line => line.part() == step.part).filter_map(line => found.effect_of(line))
+    if has_both_totals {
+      expect amounts.sum() == step.amount and amounts.size == step.branch_count
+    } else {
+      expect amounts.is_empty()
+    }
+  }
+
+  expect lines.all(line => line.part() is not none or found.effect_of(line) is none)
+}
