@@ -6,6 +6,7 @@ import ../share/figures { Figures, MonthStanding, Standing }
 import ../share/months
 import ./access
 import ./account
+import ./facts
 import ./ledger { Ledger }
 import ./sales_return { Action, Entry, Return }
 import ./state { Area, Branch, State }
@@ -32,12 +33,17 @@ pub data Sheet {
 }
 
 export query sheet(user: User, db: State, now: Now, branch_id: Text, month: YearMonth) -> Sheet {
+  claim if succeeds { is_as_saved(result, db, branch_id, month) }
+
   books = access.ledger_of(db, user, branch_id)
   check_is_due(db.area_settings(), books.branch, month, now)
   sheet_for(db, user, books, month)
 }
 
 pub fn sheet_for(db: State, user: User, books: Ledger, month: YearMonth) -> Sheet {
+  proved require books.is_as_saved(db)
+  claim if succeeds { is_as_saved(result, db, books.id, month) }
+
   area = db.area_settings()
   saved: read Return? = books.returns.get(month)
   history = (saved?.history else []).map(event => {
@@ -61,6 +67,14 @@ pub fn sheet_for(db: State, user: User, books: Ledger, month: YearMonth) -> Shee
   }
 }
 
+// A decision names only the version, so the figures that are shown with it have to be its own.
+pub spec fn is_as_saved(shown: Sheet, db: State, branch_id: Text, month: YearMonth) -> Bool {
+  saved = db.saved_return(branch_id, month)
+  shown.version == Version { branch_id, month, revision: saved?.history.size else 0 }
+    and shown.entry == saved?.entry
+    and shown.standing == facts.standing(db, branch_id, month)
+}
+
 export mutation hand_in(
   user: User,
   edit db: State,
@@ -69,6 +83,25 @@ export mutation hand_in(
   month: YearMonth,
   change: Edit<Entry?>,
 ) -> Entry? {
+  // What was typed is saved under that branch and month, and no other return changes.
+  claim if succeeds {
+    db.saved_return(branch_id, month) is some(saved)
+      and saved.status is :waiting
+      and change.over((old db).saved_return(branch_id, month)?.entry) == saved.entry
+      and db.returns.differs_only_at(old db.returns, (branch_id, month))
+  }
+
+  // From a form that's up to date, possible figures are taken from a branch's manager for any month
+  // that's due and isn't accepted. Nothing else is.
+  spec was = (old db).saved_return(branch_id, month)
+  claim every typed: Entry {
+    if identical(change, Edit.of(was?.entry, some(typed))) {
+      succeeds
+        == (was?.status != :accepted
+          and is_welcome(old db, user.id, now, branch_id, month, typed.figures))
+    }
+  }
+
   branch = access.branch(db, user, branch_id)
   previous = access.find_return(db, user, branch_id, month)
   if access.hand_in_refusal(user, branch, previous?.status) is some(reason) {
@@ -80,6 +113,23 @@ export mutation hand_in(
   check_figures(entry.figures, branch.trading.days_in(month))
   db.put_return(branch_id, month, sales_return.handed_in(previous, entry, user.id, now))
   entry
+}
+
+spec fn is_welcome(
+  db: State,
+  user_id: Text,
+  now: Moment,
+  branch_id: Text,
+  month: YearMonth,
+  typed: Figures,
+) -> Bool {
+  db.area is some(area)
+    and db.branches.row(branch_id) is some(branch)
+    and branch.manager_ids.has(user_id)
+    and area.first_month <= month < area.this_month(now)
+    and branch.trading.spans(month)
+    and typed.days_open <= branch.trading.days_in(month)
+    and (typed.sales == 0 or typed.days_open > 0)
 }
 
 fn check_is_due(area: Area, branch: Branch, month: YearMonth, now: Moment) {

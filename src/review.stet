@@ -3,10 +3,13 @@ import calls { Seen }
 import server/backend { Now, Staff, User }
 import ./access
 import ./returns { Sheet, Version }
-import ./sales_return { Reason, Return }
+import ./roles { Role }
+import ./sales_return { Reason, Return, Status }
 import ./state { State }
 
 export query waiting(user: User, db: State) -> List<Sheet> {
+  claim if succeeds { are_as_saved(result, db) }
+
   access.check_is_area_manager(user)
   waiting_sheets(db, user)
 }
@@ -18,10 +21,16 @@ export query waiting_count(user: User, db: State) -> Int {
 
 // The returns that are waiting for a decision, oldest month first.
 fn waiting_sheets(db: State, user: User) -> List<Sheet> {
+  claim if succeeds { are_as_saved(result, db) }
+
   area = db.area else return []
   var sheets = List<Sheet>()
   for books in access.ledgers(db, user) {
+    invariant are_as_saved(sheets, db)
+
     for month, saved in books.returns {
+      invariant are_as_saved(sheets, db)
+
       if saved.status is :waiting and month >= area.first_month {
         sheets.push(returns.sheet_for(db, user, books, month))
       }
@@ -32,7 +41,24 @@ fn waiting_sheets(db: State, user: User) -> List<Sheet> {
   sheets
 }
 
+spec fn are_as_saved(sheets: [Sheet], db: State) -> Bool {
+  every sheet in sheets {
+    returns.is_as_saved(sheet, db, sheet.version.branch_id, sheet.version.month)
+  }
+}
+
 export mutation accept(user: User, edit db: State, now: Now, seen: Seen<Version>) {
+  claim if succeeds { is_decided(old db, db, seen.value, :accepted) }
+
+  // An area manager can always accept someone else's waiting return, as it is now.
+  claim if user.role >= Role.area_manager.rank()
+      and identical(seen, Seen.of(seen.value))
+      and return_at(old db, seen.value) is some(found)
+      and found.status is :waiting
+      and found.author_id != user.id {
+    succeeds
+  }
+
   access.check_is_area_manager(user)
   var saved = as_seen(db, user, seen)
   if access.accept_refusal(user, saved) is some(refusal) { fail calls.forbidden(refusal) }
@@ -48,6 +74,16 @@ export mutation send_back(
   seen: Seen<Version>,
   reason: Reason,
 ) {
+  claim if succeeds { is_decided(old db, db, seen.value, :sent_back) }
+
+  // An area manager can always send a waiting return back, or reopen someone else's, as it is now.
+  claim if user.role >= Role.area_manager.rank()
+      and identical(seen, Seen.of(seen.value))
+      and return_at(old db, seen.value) is some(found)
+      and (found.status is :waiting or (found.status is :accepted and found.author_id != user.id)) {
+    succeeds
+  }
+
   access.check_is_area_manager(user)
   var saved = as_seen(db, user, seen)
   if access.send_back_refusal(user, saved) is some(refusal) { fail calls.forbidden(refusal) }
@@ -62,4 +98,19 @@ fn as_seen(db: State, user: User, seen: Seen<Version>) -> Return {
     else fail calls.invalid("That return hasn't been handed in.")
   seen.check_unchanged(Version { branch_id, month, revision: saved.history.size })
   saved
+}
+
+// This is none if the return has moved on from that version. Every change to a return adds a line
+// to its history, as `State.rules` has it, so one version never stands for two sets of figures.
+spec fn return_at(db: State, version: Version) -> Return? {
+  _ = try db.branches.row(version.branch_id)
+  saved = try db.saved_return(version.branch_id, version.month)
+  if saved.history.size == version.revision { saved } else { none }
+}
+
+// The return was at the version that was seen, it now has this status, and no other has changed.
+spec fn is_decided(before: State, after: State, seen: Version, status: Status) -> Bool {
+  return_at(before, seen) is not none
+    and after.saved_return(seen.branch_id, seen.month)?.status == status
+    and after.returns.differs_only_at(before.returns, (seen.branch_id, seen.month))
 }
