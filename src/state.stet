@@ -193,7 +193,8 @@ pub State is saved_state.Stored {
         or (area is some(set_up) and key.1 < set_up.this_month(tx.now))
     })
 
-    tx.guard_rule("a month is only handed in once it has ended", has_ended)
+    kept_ending = tx.keeps_rule("a month is only handed in once it has ended", has_ended)
+    proved require kept_ending
 
     // This can be broken by saving a return, or by changing its branch.
     fits_dates = returns.all_changes(before.returns, (key, _, _) => after.fits_branch(key))
