@@ -27,7 +27,11 @@ pub fn branches(db: State, user: User) -> List<(Text, Branch)> {
 // Someone else's branch gets the same answer as one that doesn't exist.
 pub fn branch(db: State, user: User, id: Str) -> Branch {
   if db.branches.get(id) is some(saved) and may_see(user, saved) { return saved }
-  fail calls.not_found("That branch doesn't exist, or isn't one of yours.")
+  fail no_such_branch()
+}
+
+fn no_such_branch() -> calls.CallError {
+  calls.not_found("That branch doesn't exist, or isn't one of yours.")
 }
 
 // The only way for a query or a mutation to look inside a saved return, as main.stet claims.
@@ -50,6 +54,7 @@ pub fn find_return(db: State, user: User, branch_id: Str, month: YearMonth) -> R
 pub fn ledger_of(db: State, user: User, id: Str) -> Ledger {
   claim succeeds == (db.branches.row(id) is some(saved) and is_entitled(user, saved))
   claim if succeeds { result.id == id and result.is_as_saved(db) }
+  claim if fails refusal { identical(refusal, no_such_branch()) }
 
   reader = reader_for(db, user, id)
   var returns = Map<YearMonth, Return>()

@@ -8,6 +8,7 @@ import ../share/months
 import ../share/trading { Trading }
 import ./access
 import ./account
+import ./facts
 import ./ledger { Ledger }
 import ./state { Branch, BranchName, State }
 
@@ -45,6 +46,12 @@ pub fn listed(db: State, books: Ledger, due: [YearMonth]) -> ListedBranch {
 }
 
 export query list(user: User, db: State, now: Now) -> List<ListedBranch> {
+  claim if succeeds and db.area?.months_due(now) is some(all_due) {
+    every branch in result {
+      branch.recent == facts.standings(db, branch.id, all_due[max(0, all_due.size - 12)..])
+    }
+  }
+
   due = db.area?.months_due(now) else return []
   access.ledgers(db, user).map(books => listed(db, books, due))
 }

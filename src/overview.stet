@@ -4,6 +4,7 @@ import server/backend { Now, User }
 import ../share/figures { Figures, Standing }
 import ./access
 import ./branches { ListedBranch }
+import ./facts
 import ./state { State }
 
 // `figures` are whatever was last handed in, accepted or not.
@@ -19,6 +20,18 @@ pub data Overview {
 }
 
 export query of_branch(user: User, db: State, now: Now, id: Text) -> Overview {
+  // It has each month that's due and that the branch traded in, as it's saved.
+  claim if succeeds {
+    db.area is some(set_up)
+      and db.branches.row(id) is some(saved)
+      and result.months.map(line => line.month)
+        == set_up.months_due(now).filter(month => saved.trading.spans(month))
+      and every line in result.months {
+        line.standing == facts.standing(db, id, line.month)
+          and line.figures == db.saved_return(id, line.month)?.entry.figures
+      }
+  }
+
   (books, area) = (access.ledger_of(db, user, id), db.area_settings())
   due = area.months_due(now)
   months = due.filter(month => books.branch.trading.covers(month))
