@@ -8,6 +8,10 @@ pub fn london(first_month: Str = "2026-12") -> Area {
   Area { currency: "GBP", time_zone: "Europe/London", first_month: month_of(first_month) }
 }
 
+pub fn saving_area(area: Area, was: Area) -> calls.ExportCall<Settings?> {
+  Server.area.save(Edit.of(some(shown(was)), some(shown(area))))
+}
+
 // Returns the admin. Scenes start on 1 March 2027, so December, January and February are due.
 pub fn set_up_area(area: Area = london()) -> TestClient {
   admin = signed_in("admin")
