@@ -3,7 +3,7 @@ import server/access_test { Customer }
 import server/scenarios { Reply, TestClient, anonymous }
 import server/two_worlds { Worlds }
 import ../share/trading { month_of }
-import ./account { joined }
+import ./account { joined, signed_in }
 import ./area { london, saving_area, set_up_area }
 import ./branches { change_branch, long_open }
 import ./main { play }
@@ -17,9 +17,10 @@ import ./chasing
 // finds each export by itself.
 test "each route keeps users apart" with scenarios {
   set_time_limit(5m)
-  access_test.run(play, set_up_users, [
+  access_test.run(play_in_area, set_up_users, [
     :shared("/_calls/account/join"),
     :shared("/_calls/reset/*"),
+    :shared_input("/_calls/returns/hand_in", "note"),  // It's free text, and refers to nothing.
   ])
 }
 
@@ -81,14 +82,27 @@ const only_for_area_managers: List<Text> = [
   "/_calls/review/*",
 ]
 
+fn play_in_area(scene: fn()) {
+  play(() => {
+    _ = set_up_area()
+    scene()
+  })
+}
+
 // This is called for each of two branch managers, on one server.
 fn set_up_users(name: Str) -> Customer {
-  (admin, (manager, manager_id), signed_out) = (set_up_area(), invited(name), joined("old-{name}"))
+  (admin, (manager, manager_id), signed_out) =
+    (signed_in("admin"), invited(name), joined("old-{name}"))
   expect signed_out.post("/_calls/sign_out", "").status() == 204
   (area_manager, _) = invited("area-{name}", :area_manager)
   (leaver, leaver_id) = invited("left-{name}")
   id = admin.send(Server.branches.add(long_open(name, [manager_id, leaver_id])))
-  _ = manager.send(handing_in(id, "2027-01", Entry { ..entry_of(100), note: name }))
+  entry = Entry { ..entry_of(100), note: name }
+  _ = manager.send(handing_in(id, "2027-01", entry))
+  area_manager.send(Server.review.send_back(as_it_is(area_manager, id, "2027-01"), name))
+  area_manager.send(Server.chasing.remind(id))
+  _ = manager.send(handing_in(id, "2027-01", entry, was: entry))
+  file_return(manager, area_manager, id, "2027-02", entry)
   _ = read_sheet(manager, id, "2027-01")
   Customer {
     people: [manager],
