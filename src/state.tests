@@ -88,6 +88,16 @@ test "only a branch's own managers hand in its figures" {
   }
 }
 
+test "someone who has left a branch, or only joins it in the same change, can't hand in" {
+  var left = with_return(:sent_back)
+  left.branches.put("quay", Branch { ..quay(), manager_ids: [] })
+  expect not is_allowed(left, "ann", db => force(edit db, "ann", :waiting))
+  expect not is_allowed(left, "max", db => {
+    db.branches.put("quay", Branch { ..quay(), manager_ids: ["max"] })
+    force(edit db, "max", :waiting)
+  })
+}
+
 test "only an area manager decides on a return, and that leaves its figures alone" {
   (user, status) = (each("ann", "bo", "max"), each(Status.accepted, Status.sent_back))
   expect is_allowed(with_return(:waiting), user, db => force(edit db, user, status))
@@ -153,6 +163,11 @@ test "accepted figures can't be changed" {
   expect not is_allowed(before, "ann", db => force(edit db, "ann", :waiting))
   expect not is_allowed(before, "ann", db => force(edit db, "ann", :sent_back))
   expect is_allowed(before, "max", db => force(edit db, "max", :sent_back))
+  expect not is_allowed(
+    with_max_standing_in(:accepted),
+    "max",
+    db => force(edit db, "max", :waiting),
+  )
 }
 
 test "nobody accepts their own figures, or ones that were sent back" {
@@ -176,6 +191,23 @@ test "a return's history is only added to" {
   expect not is_allowed(before, "ann", db => put(edit db, wiped))
   expect not is_allowed(before, "ann", db => force(edit db, "bo", :waiting))
   expect not is_allowed(before, each("ann", "max"), db => db.returns.clear())
+}
+
+test "no line of a history, old or new, is put in someone else's name" {
+  line = each(0, 1)
+  expect not is_allowed(with_return(:waiting), "max", db => {
+    force(edit db, "max", :accepted)
+    tamper(edit db, saved => saved.history[line].user_id = "meg")
+  })
+}
+
+test "a change adds just one line to a history" {
+  for before in [with_quay(), with_return(:waiting)] {
+    expect not is_allowed(before, "ann", db => {
+      force(edit db, "ann", :waiting)
+      force(edit db, "ann", :waiting)
+    })
+  }
 }
 
 // Whether Max may move January's return between these statuses, and record that with this line.
