@@ -10,6 +10,7 @@ import ./access
 import ./account
 import ./facts
 import ./ledger { Ledger }
+import ./sales_return { Return }
 import ./state { Branch, BranchName, State }
 
 pub data Details {
@@ -74,6 +75,13 @@ export mutation update(
   id: Text,
   change: Edit<Details>,
 ) -> Details {
+  // New dates never leave a waiting or accepted return outside the days that the branch traded.
+  claim if succeeds {
+    db.branches.row(id)?.trading is some(dates) and every month: YearMonth {
+      if db.saved_return(id, month) is some(saved) { is_possible(saved, month, dates) }
+    }
+  }
+
   books = access.ledger_of(db, User.of_staff(staff), id)
   branch = checked(db, tx, id, change.over(details_of(books.branch)))
   check_returns_fit(books, branch.trading)
@@ -83,6 +91,10 @@ export mutation update(
 
 // For a branch that was added by mistake. One that has shut gets a closing date instead.
 export mutation remove(staff: Staff, edit db: State, id: Text, seen: Seen<Details>) {
+  claim if succeeds {
+    every month: YearMonth { (old db).saved_return(id, month) is none }
+  }
+
   books = access.ledger_of(db, User.of_staff(staff), id)
   seen.check_unchanged(details_of(books.branch))
   if books.returns.size > 0 {
@@ -116,12 +128,20 @@ fn checked(db: State, tx: Tx, id: Str, details: Details) -> Branch {
 }
 
 fn check_returns_fit(books: Ledger, dates: Trading) {
+  claim succeeds == every month, saved in books.returns { is_possible(saved, month, dates) }
+
   for month, saved in books.returns {
     if not saved.fits(dates.days_in(month)) {
       fail calls.invalid(
         "Those dates don't fit the return for {months.full_name(month)}. Send it back or reopen it first."
       )
     }
+  }
+}
+
+spec fn is_possible(saved: Return, month: YearMonth, dates: Trading) -> Bool {
+  if saved.status is not :sent_back {
+    dates.spans(month) and saved.entry.figures.days_open <= dates.days_in(month)
   }
 }
 

@@ -90,6 +90,21 @@ test "a branch needs an area, a name of its own and managers who exist" with sce
   })
 }
 
+test "a branch can't be renamed as another, or removed from a screen that's out of date"
+    with scenarios {
+  play(() => {
+    admin = set_up_area()
+    _ = admin.send(Server.branches.add(long_open("Quay")))
+    mill = admin.send(Server.branches.add(long_open("Mill")))
+    expect change_branch(admin, mill, branch => branch.name = "quay") fails e
+      and e.message == "Another branch has that name."
+
+    change_branch(admin, mill, branch => branch.closed = branch.opened)
+    expect admin.send(Server.branches.remove(mill, Seen.of(long_open("Mill")))) fails e
+      and e.code == "changed_elsewhere"
+  })
+}
+
 test "withdrawing an invitation takes that manager off their branches" with scenarios {
   play(() => {
     admin = set_up_area()
@@ -98,7 +113,9 @@ test "withdrawing an invitation takes that manager off their branches" with scen
       else panic("not listed")).id
     _ = admin.send(Server.branches.add(long_open("Quay", [ann_id, ann_id])))
     expect admin.send(Server.branches.list())[0].managers == ["Ann"]
+    _ = admin.send(Server.branches.add(long_open("Mill", [ann_id, invited("bo").1])))
     admin.send(Server.people.withdraw(ann_id))
     expect admin.send(Server.branches.list())[0].managers.is_empty()
+    expect admin.send(Server.branches.list())[1].managers == ["bo"]
   })
 }

@@ -111,6 +111,16 @@ test "a branch that has returns can't be removed, or given dates that they don't
   })
 }
 
+test "a month that a branch was shut for can't be turned into a closure" with scenarios {
+  play(() => {
+    OneBranch { admin, ann, quay } = one_branch()
+    _ = ann.send(handing_in(quay, "2027-02", entry_of(0, 0)))
+    expect change_branch(admin, quay, branch => branch.closed = day_of("2027-01-31")) fails e
+      and e.message.contains("February 2027")
+    change_branch(admin, quay, branch => branch.closed = day_of("2027-02-01"))
+  })
+}
+
 // ## Through the page
 
 test "a manager hands in a return, after being told of their mistakes" with scenarios, test_tabs {
