@@ -1,7 +1,8 @@
 import tasks
 import test_tabs { css }
-import server/scenarios { becomes_true, checkpoint, move_clock, wait }
+import server/scenarios { becomes_true, checkpoint, move_clock, set_peer, wait }
 import ./account { signed_in }
+import ./branches { change_branch }
 import ./comparison { SevenBranches, percent_in_style, seven_branches }
 import ./main { play }
 import ./returns { OneBranch, entry_of, handing_in, one_branch }
@@ -96,10 +97,10 @@ test "two area managers who remind a branch at once send one mail, until 12 hour
     (reminding, since) = (Server.chasing.remind(quay), checkpoint())
     replies = tasks.map_index(2, i => senders[i].post_call(reminding))
     expect replies.count(reply => reply.contains("already been reminded")) == 1
-    wait(11h)
+    wait(11h + 59m)
     expect admin.send(reminding) fails e and e.kind is :invalid
     expect since.outgoing_calls("MAIL ann@example.com").size == 1
-    wait(61m)
+    wait(2m)
     admin.send(reminding)
   })
 }
@@ -114,5 +115,26 @@ test "a reminder is refused if nothing is owed, or there's nobody to tell" with 
     admin.send(Server.people.set_disabled(ann_id, true))
     expect admin.send(Server.chasing.remind(wharf)) fails e
       and e.message == "Wharf has no manager who can sign in."
+  })
+}
+
+test "a reminder that's held up goes to each manager who is still there, and no other"
+    with scenarios {
+  play(() => {
+    OneBranch { admin, quay, .. } = one_branch()
+    (bo_id, cy_id, di_id) = (invited("bo").1, invited("cy").1, invited("di").1)
+    change_branch(admin, quay, branch => branch.manager_ids.extend([bo_id, cy_id, di_id]))
+    set_peer("smtp", :down)
+    since = checkpoint()
+    admin.send(Server.chasing.remind(quay))
+    wait(1m)
+
+    change_branch(admin, quay, branch => branch.manager_ids.retain(id => id != cy_id))
+    admin.send(Server.people.set_disabled(di_id, true))
+    set_peer("smtp", :ok)
+    wait(1h)
+    expect ["ann", "bo", "cy", "di"].map(
+      name => since.outgoing_calls("MAIL {name}@example.com").size
+    ) == [1, 1, 0, 0]
   })
 }
