@@ -1,4 +1,5 @@
 import ./bridge { line_of, sold }
+import ./figures { Gap, Standing }
 
 test "a day lost at a large branch isn't made up by one gained at a small one" {
   lines = [line_of(sold(2_000, 20), sold(1_000, 10)), line_of(sold(100, 10), sold(200, 20))]
@@ -33,4 +34,21 @@ test "it always agrees with the bridge" (lines: List<Line>) {
   step = copy bridge.between(lines).steps[0]
   expect (measure(lines)?.change() else 0) == step.amount
   expect (measure(lines)?.branch_count else 0) == step.branch_count
+}
+
+test "amounts per day are rounded to the nearest penny" {
+  expect measure([line_of(sold(200, 3), sold(0, 1))])?.from_days == -133.33
+  expect measure([line_of(sold(100, 3), sold(0, 1))])?.from_days == -66.67
+  expect Figures { sales: 200, days_open: 3 }.per_day() == 66.67
+  expect Figures { sales: 100, days_open: 3 }.per_day() == 33.33
+}
+
+test "a late branch moves no like-for-like figure, even per day" (
+  lines: List<Line>,
+  gap: Gap,
+  other: Standing,
+) {
+  for late in [line_of(:missing(gap), other), line_of(other, :missing(gap))] {
+    expect measure(lines + [late]) == measure(lines)
+  }
 }

@@ -121,6 +121,15 @@ test "a month that a branch was shut for can't be turned into a closure" with sc
   })
 }
 
+test "a new branch's return isn't set beside a month before it opened" with scenarios {
+  play(() => {
+    OneBranch { admin, ann, quay } = one_branch()
+    change_branch(admin, quay, branch => branch.opened = day_of("2027-01-31"))
+    expect read_sheet(ann, quay, "2027-01").benchmarks.is_empty()
+    expect read_sheet(ann, quay, "2027-02").benchmarks.map(it => it.month) == [month_of("2027-01")]
+  })
+}
+
 // ## Through the page
 
 test "a manager hands in a return, after being told of their mistakes" with scenarios, test_tabs {
