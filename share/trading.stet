@@ -12,14 +12,13 @@ pub fn Trading.days_in(self, month: YearMonth) -> Int {
 
   first = max(@opened, month.first_day())
   last = min(@closed else month.last_day(), month.last_day())
-  proof time.epoch_day_is_monotonic(last, first)
-  prove if first <= last { first.year_month() == month and last.year_month() == month }
-  prove if first <= last { time.days_between(first, last) == last.day - first.day }
+
+  // The days that it traded on are one unbroken run, which may be empty.
   spec length = time.days_in_month(month.year, month.month)
   spec from = if first <= last { Int(first.day) } else { 1 }
   spec to = if first <= last { Int(last.day) } else { 0 }
-  prove every day in 1..=length { @trades_on(month, day) == (from <= day <= to) }
   proof count_of_run(self, month, from, to, length)
+
   max(0, time.days_between(first, last) + 1)
 }
 

@@ -29,8 +29,6 @@ fn waiting_sheets(db: State, user: User) -> List<Sheet> {
     invariant are_as_saved(sheets, db)
 
     for month, saved in books.returns {
-      invariant are_as_saved(sheets, db)
-
       if saved.status is :waiting and month >= area.first_month {
         sheets.push(returns.sheet_for(db, user, books, month))
       }

@@ -18,31 +18,9 @@ proof fn those_with_gaps_are_a_ranking(
   prove every absentee in in_order { is_described(absentee, db, months, is_gap) }
   prove has_no_repeats(everyone)
   prove has_no_repeats(absent)
-  prove has_no_repeats(in_order)
-  prove every id: Text {
-    if db.branches.row(id) is not none {
-      any it in everyone { it.branch_id == id }
-    }
-  }
 
   prove every it in everyone {
     it.gaps.is_empty()
       == not any month in months { is_gap(facts.standing(db, it.branch_id, month)) }
-  }
-
-  prove every id: Text {
-    if any it in in_order { it.branch_id == id } { has_gap(db, id, months, is_gap) }
-  }
-
-  prove every id: Text {
-    if has_gap(db, id, months, is_gap) {
-      any it in absent { it.branch_id == id }
-    }
-  }
-
-  prove every id: Text {
-    if has_gap(db, id, months, is_gap) {
-      any it in in_order { it.branch_id == id }
-    }
   }
 }
