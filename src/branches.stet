@@ -47,6 +47,15 @@ pub fn listed(db: State, books: Ledger, due: [YearMonth]) -> ListedBranch {
 }
 
 export query list(user: User, db: State, now: Now) -> List<ListedBranch> {
+  // It has every branch that the user may see, and no other.
+  claim if db.area is not none {
+    succeeds
+      and result.map(branch => branch.id)
+        == db.branches.entries()
+          .filter(((_, saved)) => access.is_entitled(user, saved))
+          .map(((id, _)) => id)
+  }
+
   claim if succeeds and db.area?.months_due(now) is some(all_due) {
     every branch in result {
       branch.recent == facts.standings(db, branch.id, all_due[max(0, all_due.size - 12)..])
