@@ -13,6 +13,8 @@ refusing one, which the app calls *sending it back*.
   we put it last and say so. We don't show it as zero.
 - **Does a part month count as like for like?** A branch that opened or closed partway through one
   of the months is in, since it's accepted in both. The figure per day open allows for that.
+- **Whose are figures that two managers have handed in?** We say whoever did so last. So an area
+  manager who stands in at a branch can accept their figures once a colleague hands them in again.
 - **Is there more than one area?** We assume one to a server. Every area manager sees all of it.
 
 ## Rules that always hold
@@ -24,7 +26,7 @@ Who may see and do what:
 - Only a branch's own managers hand in its figures.
 - Only an area manager accepts, sends back or reopens a return, compares months, chases branches,
   or changes the branches and the area.
-- Nobody accepts or reopens figures that they handed in themselves.
+- Nobody accepts or reopens a return that they were the last to hand in.
 - An admin is an area manager who can also give out roles.
 
 Returns:
@@ -32,8 +34,11 @@ Returns:
 - A branch has at most one return for a month, and only hands it in once that month has ended.
 - A return that's waiting or accepted never has more days open than its branch traded that month.
 - A branch manager can't change a return once it's accepted.
-- A decision never changes the figures, and is only made on the ones that the area manager saw.
-- No return is ever deleted, and its history is only added to.
+- Sales can't be negative, and there are none without a day open.
+- A decision never changes the figures or their author, and is only made on the ones that the area
+  manager saw.
+- No return is ever deleted, and its history is only added to. Each line says who did what, with
+  which figures, and when.
 
 Comparisons:
 
@@ -48,7 +53,6 @@ Comparisons:
 - A branch owes a return for each month that it traded in, from the area's first month on.
 - A month ends at midnight in the area's time zone.
 - A branch that was shut all month hands in zero sales and zero days. That's a real zero.
-- Sales can't be negative, and there are none without a day open.
 - A return can be corrected while it's waiting. Sending one back takes a reason.
 - The bridge runs from the earlier month to the later, whichever was picked first.
 - "Last accepted sales" are those of the branch's latest accepted month, whenever it was accepted.

@@ -17,21 +17,35 @@ To check a change, run `stet prove --thorough` and `stet test --thorough --scrip
 
 ## What's proved, and what's tested
 
+The proofs run from the saved rows to what the server's queries return. src/facts.stet says what those rows mean, without calling the code that's checked.
+
 | Proved | Only tested |
 |-|-|
-| The parts of the bridge add up to the difference between the totals. Each total is the sum of the accepted sales, and a month with none has no total, not a zero | Giving the bridge the right branches and months, and the counts of branches |
-| Like for like has just the branches accepted in both months. A branch with a missing return adds nothing to it, or to openings or closures | Percentages, and the effect of days open |
-| A branch has figures for a month just when it traded and its return is accepted | Working out from its dates whether it traded |
-| Ranking puts larger last accepted sales first, and drops nobody. Those sales are from the latest accepted month | Picking the branches to rank, and reminders |
-| For every mutation: only a branch's managers hand in its figures, and only an area manager decides on them or changes the branches. Accepted figures can't change unless they're first reopened. Nobody accepts or reopens their own. Returns aren't deleted, and their history only grows | That what's allowed does succeed, and that a decision is on the figures that were shown |
-| A query or mutation can only read a saved return on behalf of an area manager or a manager of its branch | That no reply hints at another branch's returns, as by a count or a refusal |
+| A branch trades on each day from its opening to its closing, and has figures for a month just when it traded and its return is accepted. Each month is due from the first up to last month | Which month it is, in the area's time zone |
+| An area manager can compare any two months that are due, and nobody else can. Each branch that traded in either is in the comparison once, with what's saved for each month | |
+| Each total is the sum of its month's accepted sales, and counts the branches that it has and lacks. A month with none has no total, not a zero. The parts of the bridge add up to the difference between the totals | The amount that's shown beside each branch |
+| Like for like has just the branches accepted in both months. A branch with a missing return adds nothing to it, or to openings or closures | Percentages, the effect of days open, and the headline's count of like-for-like branches |
+| The list to chase has each branch that owes a return once, with just the months that it owes, and no other branch. Larger last accepted sales come first, and are from the latest accepted month. The same goes for a comparison's missing branches | The order of ties, the managers' names, and reminders: what they say, whom they reach and how often |
+| For every mutation: only a branch's managers hand in its figures, once the month has ended. Only an area manager decides on them, or changes the branches or the area. A decision changes neither the figures nor their author, who is whoever last handed them in. Nobody accepts or reopens a return whose author they are. Accepted figures can't change unless they're first reopened. There are no sales without a day open | Signing in, invitations and roles. That no two branches share a name |
+| For every mutation: returns aren't deleted, and each change to one adds just one line to its history, which says who did what, with which figures, and when | That the line has the reason that was typed, and how a history is shown |
+| From an up-to-date screen, a valid return or decision is taken. It changes that return and no other. A decision is only made on the version that the caller names, and the server sends each version with its own figures | That the page names the version that it showed. That the list to review leaves nothing out, and which buttons are offered |
+| Handing in a return, or changing a branch's dates, never leaves it waiting or accepted with more days than the branch traded. A branch with returns isn't removed | That valid changes to a branch are taken |
+| For every query and mutation: a saved return belongs to the branch that it's filed under, and is only read on behalf of an area manager or one of that branch's managers | |
+| Another branch's returns and reminders make no difference to the reply or refusal that a branch manager gets from their starting screen, the list of branches, a branch, a return, or handing one in | The same for the other routes, and for visitors. That only area managers learn an email address |
 
-That a month has ended, and that a return fits its branch's dates, are checked on every change. Nothing about the page is proved. Its tests read back the figures, lists and charts, and try stale screens, people acting at once, lost replies and restarts.
+Where the proofs stop:
+- They take the word of Stet's store, and of its sign-in for who is calling. Most say nothing of a call that panics, and none of how long a reply takes.
+- Two rules are checked on every change, and aren't proved for every mutation: that a return fits its branch's dates, and that only an area manager sets someone else's name.
+- The rules about changes don't cover returns that an earlier release saved. A new release does check their owners, and that they have no sales without a day open, and won't start otherwise.
+- Nothing about the page is proved. Its tests read back the figures, lists and charts, and try stale screens, people acting at once, lost replies and restarts.
+
+src/routes.tests plays generated steps on the server and on a plain model, and src/state.tests breaks each rule on purpose.
 
 ## Finding your way
 
 - share/bridge.stet and share/like_for_like.stet do the sums, and src/absence.stet ranks who is missing.
 - src/state.stet has what's saved and its rules, and src/access.stet says who may see and do what. Most other files in src/ export what the screens call.
+- Claims sit at the top of the functions that they're about, apart from those on secrecy, in src/privacy.stet. src/proofs/ has lemmas.
 - site/src/ is the page, which starts in app.stet.
 
 The page uses Stet's look, data tables, dialogs, menus, comboboxes, toasts and tooltips. The bridge and the rankings aren't data tables, since their order is their meaning and mustn't be sorted away. There are no tabs, so that a bridge is never read without the branches that it's missing. The charts are plain markup, since there's no part for them.
