@@ -91,6 +91,27 @@ test "figures that changed after the area manager saw them aren't accepted" with
   })
 }
 
+test "a return is handed in at most 20 times in a row, and a decision lets its branch go on"
+    with scenarios {
+  play(() => {
+    OneBranch { admin, ann, quay } = one_branch()
+    var was: Entry? = none
+    for _ in 0..2 {
+      for days in 1..=20 {
+        was = ann.send(handing_in(quay, "2027-02", entry_of(900, days), was: was))
+      }
+
+      expect ann.send(handing_in(quay, "2027-02", entry_of(5), was: was)) fails e
+        and e.message.contains("Ask your area manager to send it back")
+      admin.send(Server.review.send_back(as_it_is(admin, quay), "Go on."))
+    }
+
+    _ = ann.send(handing_in(quay, "2027-02", entry_of(5), was: was))
+    admin.send(Server.review.accept(as_it_is(admin, quay)))
+    expect read_sheet(ann, quay, "2027-02").history.size == 44
+  })
+}
+
 test "accepting races with sending back and correcting, and only takes the figures it saw"
     with scenarios {
   set_time_limit(5m)
