@@ -49,6 +49,13 @@ pub fn adds_to_history(was: Return?, now: Return?, user_id: Str) -> Bool {
     and if was is some(previous) { older == previous.history } else { older.is_empty() }
 }
 
+// A branch can't lengthen a history without end: its latest lines have to include a decision.
+pub fn waits_for_a_decision(now: Return?) -> Bool {
+  changed = now else return false
+  from = changed.history.size - 1 - sales_return.max_hand_ins_in_a_row
+  from < 0 or changed.history[from..].any(event => event.action is not :handed_in(_))
+}
+
 // The history's newest line says what this change did, with which figures, and when.
 pub fn tells_what_happened(was: Return?, now: Return?, at: Moment) -> Bool {
   changed = now else return false

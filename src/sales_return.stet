@@ -18,6 +18,10 @@ pub data Event { at: Moment, user_id: Text, action: Action }
 // `author_id` is whoever handed in this entry. The history is oldest first.
 pub data Return { entry: Entry, author_id: Text, status: Status, history: List<Event> }
 
+// Each change saves the whole history again, so without a limit one manager could fill the disk. A
+// decision starts the count afresh, so that no branch is ever stuck with the wrong figures.
+pub const max_hand_ins_in_a_row = 20
+
 pub fn handed_in(previous: Return?, entry: Entry, user_id: Str, at: Moment) -> Return {
   var history: List<Event> = previous?.history else []
   history.push(Event { at, user_id, action: :handed_in(entry) })

@@ -188,6 +188,13 @@ pub State is saved_state.Stored {
     kept_truth = tx.keeps_rule("a return's history says what was done, and when", is_truthful)
     proved require kept_truth
 
+    is_bounded = returns.all_changes(before.returns, (_, _, now) => {
+      return_rules.waits_for_a_decision(opened(now))
+    })
+
+    kept_bound = tx.keeps_rule("a return is only handed in so many times in a row", is_bounded)
+    proved require kept_bound
+
     has_ended = returns.all_changes(before.returns, (key, _, now) => {
       opened(now)?.status != :waiting
         or (area is some(set_up) and key.1 < set_up.this_month(tx.now))

@@ -210,6 +210,16 @@ test "a change adds just one line to a history" {
   }
 }
 
+// An earlier release may have saved more than 20.
+test "a return is only handed in 20 times in a row, but can always be decided on" {
+  (count, is_new) = (each(19, 20, 50), each(true, false))
+  var before = if is_new { with_quay() } else { with_return(:sent_back) }
+  for _ in 0..count { force(edit before, "ann", :waiting) }
+  expect is_allowed(before, "ann", db => force(edit db, "ann", :waiting)) == (count < 20)
+  expect is_allowed(before, "max", db => force(edit db, "max", :accepted))
+  expect is_allowed(before, "max", db => force(edit db, "max", :sent_back))
+}
+
 // Whether Max may move January's return between these statuses, and record that with this line.
 fn may_record(from: Status, to: Status, action: Action, at: Moment) -> Bool {
   is_allowed(with_max_standing_in(from), "max", db => {
