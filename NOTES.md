@@ -53,7 +53,9 @@ Comparisons:
 - A branch owes a return for each month that it traded in, from the area's first month on.
 - A month ends at midnight in the area's time zone.
 - A branch that was shut all month hands in zero sales and zero days. That's a real zero.
-- A return can be corrected while it's waiting. Sending one back takes a reason.
+- A return can be corrected while it's waiting. Once it has been handed in 20 times in a row, an
+  area manager has to send it back before it can be changed again.
+- Sending a return back takes a reason.
 - The bridge runs from the earlier month to the later, whichever was picked first.
 - "Last accepted sales" are those of the branch's latest accepted month, whenever it was accepted.
 - A branch whose return is only waiting for a decision isn't chased, but a comparison lists it.

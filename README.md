@@ -27,7 +27,7 @@ The proofs run from the saved rows to what the server's queries return. src/fact
 | Like for like has just the branches accepted in both months. A branch with a missing return adds nothing to it, or to openings or closures | Percentages, the effect of days open, and the headline's count of like-for-like branches |
 | The list to chase has each branch that owes a return once, with just the months that it owes, and no other branch. Larger last accepted sales come first, and are from the latest accepted month. The same goes for a comparison's missing branches | The order of ties, the managers' names, and reminders: what they say, whom they reach and how often |
 | For every mutation: only a branch's managers hand in its figures, once the month has ended. Only an area manager decides on them, or changes the branches or the area. A decision changes neither the figures nor their author, who is whoever last handed them in. Nobody accepts or reopens a return whose author they are. Accepted figures can't change unless they're first reopened. There are no sales without a day open | Signing in, invitations and roles. That no two branches share a name |
-| For every mutation: returns aren't deleted, and each change to one adds just one line to its history, which says who did what, with which figures, and when | That the line has the reason that was typed, and how a history is shown |
+| For every mutation: returns aren't deleted, and each change to one adds just one line to its history, which says who did what, with which figures, and when. None is handed in more than 20 times without a decision | That the line has the reason that was typed, and how a history is shown |
 | From an up-to-date screen, a valid return or decision is taken. It changes that return and no other. A decision is only made on the version that the caller names, and the server sends each version with its own figures | That the page names the version that it showed. That the list to review leaves nothing out, and which buttons are offered |
 | Handing in a return, or changing a branch's dates, never leaves it waiting or accepted with more days than the branch traded. A branch with returns isn't removed | That valid changes to a branch are taken |
 | For every query and mutation: a saved return belongs to the branch that it's filed under, and is only read on behalf of an area manager or one of that branch's managers | |

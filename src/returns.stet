@@ -92,12 +92,13 @@ export mutation hand_in(
   }
 
   // From a form that's up to date, possible figures are taken from a branch's manager for any month
-  // that's due and isn't accepted. Nothing else is.
+  // that's due and isn't accepted, up to 20 times in a row. Nothing else is.
   spec was = (old db).saved_return(branch_id, month)
   claim every typed: Entry {
     if identical(change, Edit.of(was?.entry, some(typed))) {
       succeeds
         == (was?.status != :accepted
+          and not ends_with_twenty_hand_ins(was)
           and is_welcome(old db, user.id, now, branch_id, month, typed.figures))
     }
   }
@@ -109,10 +110,17 @@ export mutation hand_in(
   }
 
   check_is_due(db.area_settings(), branch, month, now)
+  check_may_correct(previous)
   entry = change.over(previous?.entry) else fail calls.invalid("Enter the month's figures.")
   check_figures(entry.figures, branch.trading.days_in(month))
   db.put_return(branch_id, month, sales_return.handed_in(previous, entry, user.id, now))
   entry
+}
+
+spec fn ends_with_twenty_hand_ins(saved: Return?) -> Bool {
+  saved?.history is some(lines)
+    and lines.size >= 20
+    and every i in lines.size - 20..lines.size { lines[i].action is :handed_in(_) }
 }
 
 spec fn is_welcome(
@@ -141,6 +149,15 @@ fn check_is_due(area: Area, branch: Branch, month: YearMonth, now: Moment) {
 
   if not branch.trading.covers(month) {
     fail calls.invalid("{branch.name} wasn't trading in {name}.")
+  }
+}
+
+fn check_may_correct(previous: Return?) {
+  count = previous?.hand_ins_in_a_row() else return
+  if count >= sales_return.max_hand_ins_in_a_row {
+    fail calls.invalid(
+      "This has been handed in {count} times in a row. Ask your area manager to send it back first."
+    )
   }
 }
 

@@ -22,6 +22,11 @@ pub data Return { entry: Entry, author_id: Text, status: Status, history: List<E
 // decision starts the count afresh, so that no branch is ever stuck with the wrong figures.
 pub const max_hand_ins_in_a_row = 20
 
+pub fn Return.hand_ins_in_a_row(self) -> Int {
+  last_decision = @history.find_last_where(event => event.action is not :handed_in(_))
+  if last_decision is some(at) { @history.size - 1 - at } else { @history.size }
+}
+
 pub fn handed_in(previous: Return?, entry: Entry, user_id: Str, at: Moment) -> Return {
   var history: List<Event> = previous?.history else []
   history.push(Event { at, user_id, action: :handed_in(entry) })
