@@ -2,7 +2,7 @@ import test_tabs { BrowserTab, css }
 import server/scenarios { TestClient, becomes_true }
 import ../share/trading { day_of, month_of }
 import ./area { london, set_up_area }
-import ./branches { Details, long_open }
+import ./branches { Details, change_branch, long_open }
 import ./main { play }
 import ./people { invited }
 import ./returns { OneBranch, entry_of, handing_in, one_branch }
@@ -111,6 +111,22 @@ test "a month with nothing accepted shows no total and no fall" with scenarios, 
       "0 of 1 branch accepted",
     ]
     expect not tab.screen().contains("£0.00") and not tab.screen().contains("−")
+  })
+}
+
+test "there's a bridge from before the first branch opened, and to after the last one closed"
+    with scenarios, test_tabs {
+  play(() => {
+    OneBranch { admin, ann, quay } = one_branch()
+    change_branch(admin, quay, branch => {
+      (branch.opened, branch.closed) = (day_of("2027-01-01"), day_of("2027-01-31"))
+    })
+
+    file_return(ann, admin, quay, "2027-01", entry_of(900))
+    tab = admin.open_tab("/compare?base=2026-12&month=2027-01")
+    expect tab.texts(css(".bridge .amount")) == ["£0.00", "—", "+£900.00", "—", "—", "—", "£900.00"]
+    tab.visit("/compare")
+    expect tab.texts(css(".bridge .amount")) == ["£900.00", "—", "—", "−£900.00", "—", "—", "£0.00"]
   })
 }
 
