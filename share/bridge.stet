@@ -86,6 +86,10 @@ pub fn between(lines: [Line]) -> Bridge {
   claim (result.earlier.sales is none) == lines.all(line => line.earlier is not :accepted(_))
   claim (result.later.sales is none) == lines.all(line => line.later is not :accepted(_))
 
+  // Only a missing return can keep a total, and so the bridge, from being shown.
+  claim if result.earlier.sales is none { lines.any(line => line.earlier is :missing(_)) }
+  claim if result.later.sales is none { lines.any(line => line.later is :missing(_)) }
+
   // A total that lacks a branch is never shown as complete.
   claim result.earlier.accepted == lines.count(line => line.earlier is :accepted(_))
     and result.earlier.missing == lines.count(line => line.earlier is :missing(_))
