@@ -53,6 +53,7 @@ Comparisons:
 - A branch owes a return for each month that it traded in, from the area's first month on.
 - A month ends at midnight in the area's time zone.
 - A branch that was shut all month hands in zero sales and zero days. That's a real zero.
+- A month in which no branch traded totals zero. One whose returns are all missing has no total.
 - A return can be corrected while it's waiting. Once it has been handed in 20 times in a row, an
   area manager has to send it back before it can be changed again.
 - Sending a return back takes a reason.

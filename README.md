@@ -23,7 +23,7 @@ The proofs run from the saved rows to what the server's queries return. src/fact
 |-|-|
 | A branch trades on each day from its opening to its closing, and has figures for a month just when it traded and its return is accepted. Each month is due from the first up to last month | Which month it is, in the area's time zone |
 | An area manager can compare any two months that are due, and nobody else can. Each branch that traded in either is in the comparison once, with what's saved for each month | |
-| Each total is the sum of its month's accepted sales, and counts the branches that it has and lacks. A month with none has no total, not a zero. The parts of the bridge add up to the difference between the totals | The amount that's shown beside each branch |
+| Each total is the sum of its month's accepted sales, and counts the branches that it has and lacks. A month whose returns are all missing has no total, not a zero, and every other month has one. The parts of the bridge add up to the difference between the totals | The amount that's shown beside each branch |
 | Like for like has just the branches accepted in both months. A branch with a missing return adds nothing to it, or to openings or closures | Percentages, the effect of days open, and the headline's count of like-for-like branches |
 | The list to chase has each branch that owes a return once, with just the months that it owes, and no other branch. Larger last accepted sales come first, and are from the latest accepted month. The same goes for a comparison's missing branches | The order of ties, the managers' names, and reminders: what they say, whom they reach and how often |
 | For every mutation: only a branch's managers hand in its figures, once the month has ended. Only an area manager decides on them, or changes the branches or the area. A decision changes neither the figures nor their author, who is whoever last handed them in. Nobody accepts or reopens a return whose author they are. Accepted figures can't change unless they're first reopened. There are no sales without a day open | Signing in, invitations and roles. That no two branches share a name |

@@ -27,23 +27,22 @@ fn share_of_total(standing: Standing) -> Money {
   if standing is :accepted(figures) { figures.sales } else { 0 }
 }
 
-// The sum of a month's accepted returns, which is none if there aren't any, and how many branches
-// are in it and missing from it.
+// The sum of a month's accepted returns, and how many branches are in it and missing from it. The
+// sum is none if every branch that traded is missing, but a real zero if none traded.
 pub data Total { sales: Money?, accepted: Int, missing: Int }
 
 fn total_of(lines: [Line], standing_of: pure fn(Line) -> Standing) -> Total {
   claim (result.sales else 0) == lines.sum(line => accepted_sales(standing_of(line)))
-  claim (result.sales is none) == lines.all(line => standing_of(line) is not :accepted(_))
+  claim (result.sales is none)
+    == (lines.all(line => standing_of(line) is not :accepted(_))
+      and lines.any(line => standing_of(line) is :missing(_)))
   claim result.accepted == lines.count(line => standing_of(line) is :accepted(_))
   claim result.missing == lines.count(line => standing_of(line) is :missing(_))
 
   accepted = lines.count(line => standing_of(line) is :accepted(_))
+  missing = lines.count(line => standing_of(line) is :missing(_))
   sales = lines.sum(line => share_of_total(standing_of(line)))
-  Total {
-    sales: if accepted == 0 { none } else { sales },
-    accepted,
-    missing: lines.count(line => standing_of(line) is :missing(_)),
-  }
+  Total { sales: if accepted == 0 and missing > 0 { none } else { sales }, accepted, missing }
 }
 
 pub data Step { key part: Part, amount: Money, branch_count: Int }
@@ -82,9 +81,10 @@ pub fn between(lines: [Line]) -> Bridge {
   claim (result.earlier.sales else 0) == lines.sum(line => accepted_sales(line.earlier))
   claim (result.later.sales else 0) == lines.sum(line => accepted_sales(line.later))
 
-  // A month with no accepted return has no total, and not a total of zero.
-  claim (result.earlier.sales is none) == lines.all(line => line.earlier is not :accepted(_))
-  claim (result.later.sales is none) == lines.all(line => line.later is not :accepted(_))
+  // A month whose returns are all missing has no total, and not a total of zero.
+  claim every total in [result.earlier, result.later] {
+    (total.sales is none) == (total.accepted == 0 and total.missing > 0)
+  }
 
   // Only a missing return can keep a total, and so the bridge, from being shown.
   claim if result.earlier.sales is none { lines.any(line => line.earlier is :missing(_)) }

@@ -29,7 +29,7 @@ test "each kind of branch goes into its own part" {
 test "a month in which everyone was shut totals zero, but one that's all missing has no total" {
   found = between([line_of(sold(0, 0), :missing(:not_handed_in))])
   expect found.earlier.sales == 0 and found.later.sales is none
-  expect between([]).earlier == Total { sales: none, accepted: 0, missing: 0 }
+  expect between([]).earlier == Total { sales: 0, accepted: 0, missing: 0 }
 }
 
 test "thousands of the largest returns can be added up" {

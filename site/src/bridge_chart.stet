@@ -31,7 +31,7 @@ pub view BridgeChart(found: Comparison) {
     </ol>
     <Footnote found={found} difference={end - start} is_cut={bars.is_cut}/>
   } else {
-    <p class="empty">"There's no bridge until both months have an accepted return."</p>
+    <p class="empty">"There's no bridge while all of a month's returns are missing."</p>
   }
 }
 
