@@ -175,6 +175,17 @@ test "the bridge shows each part's branches, amount and bar" with scenarios, tes
   })
 }
 
+test "the bridge that's shown adds up in a currency that has no pennies" with scenarios, test_tabs {
+  play(() => {
+    OneBranch { admin, ann, quay } = one_branch()
+    _ = set_up_area(state.Area { ..london(), currency: "JPY" })
+    file_return(ann, admin, quay, "2027-01", entry_of(100.40))
+    file_return(ann, admin, quay, "2027-02", entry_of(100.60))
+    expect admin.open_tab("/compare").texts(css(".bridge .amount"))
+      == ["¥100.40", "+¥0.20", "—", "—", "—", "—", "¥100.60"]
+  })
+}
+
 pub fn percent_in_style(tab: BrowserTab, target: Str, property: Str) -> F64 {
   style = tab.attribute(target, "style") else ""
   rest = style.cut_text("{property}:").1 else panic("it has no such style")
