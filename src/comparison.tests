@@ -1,5 +1,6 @@
 import test_tabs { BrowserTab, css }
 import server/scenarios { TestClient, becomes_true }
+import ../share/figures { Money, Sales }
 import ../share/trading { day_of, month_of }
 import ./area { london, set_up_area }
 import ./branches { Details, change_branch, long_open }
@@ -183,6 +184,40 @@ test "the bridge that's shown adds up in a currency that has no pennies" with sc
     file_return(ann, admin, quay, "2027-02", entry_of(100.60))
     expect admin.open_tab("/compare").texts(css(".bridge .amount"))
       == ["¥100.40", "+¥0.20", "—", "—", "—", "—", "¥100.60"]
+  })
+}
+
+// These usually have no decimals, two and three.
+table Currency | code: Str {
+  yen          | "JPY"
+  pound        | "GBP"
+  dinar        | "KWD"
+}
+
+fn amount_in(shown: Str) -> Money {
+  digits = shown.bytes.filter(byte => byte is '0'..='9' | '.')
+  size = Money.read(digits.utf8_lossy()) else panic("that isn't an amount")
+  if shown.starts_with("−") { -size } else { size }
+}
+
+test "what's reviewed and bridged is shown to the penny" (
+  earlier: Sales,
+  later: Sales,
+  currency: Currency,
+) with scenarios, test_tabs {
+  set_time_limit(5m)
+  play(() => {
+    OneBranch { admin, ann, quay } = one_branch()
+    _ = set_up_area(state.Area { ..london(), currency: currency.code })
+    file_return(ann, admin, quay, "2027-01", entry_of(earlier))
+    _ = ann.send(handing_in(quay, "2027-02", entry_of(later)))
+    tab = admin.open_tab("/review")
+    expect amount_in(tab.texts(css(".figures dd"))[0]) == later
+
+    tab.click("Accept Quay, February 2027")
+    tab.visit("/compare")
+    amounts = tab.texts(css(".bridge .amount")).filter(shown => shown != "—")
+    expect amounts.map(amount_in) == [Money(earlier), Money(later) - earlier, Money(later)]
   })
 }
 
