@@ -61,6 +61,7 @@ Comparisons:
 - "Last accepted sales" are those of the branch's latest accepted month, whenever it was accepted.
 - A branch whose return is only waiting for a decision isn't chased, but a comparison lists it.
 - A reminder mails a branch's managers the months that it owes, at most once in 12 hours.
+- Amounts are entered and shown with two decimals, in any currency.
 - No two branches share a name. One that has any return can be closed, but not removed.
 - A branch's dates can't be changed so as to contradict a waiting or accepted return.
 - Moving the first month later hides earlier returns without deleting them, and they still count as

@@ -2,7 +2,8 @@
 import locale
 import ../../share/figures { Money, Standing }
 
-pub fn money(amount: Money, currency: Str) -> Text { locale.money(amount, currency) }
+// Amounts have two decimals in any currency. If yen were rounded, a bridge might not add up.
+pub fn money(amount: Money, currency: Str) -> Text { locale.money(amount, currency, decimals: 2) }
 
 pub fn signed_money(amount: Money, currency: Str) -> Text {
   "{sign(F64(amount.units))}{money(amount.abs(), currency)}"
