@@ -138,3 +138,33 @@ test "a reminder that's held up goes to each manager who is still there, and no 
     ) == [1, 1, 0, 0]
   })
 }
+
+test "a reminder that's held up isn't sent once everything is in" with scenarios {
+  play(() => {
+    OneBranch { admin, ann, quay } = one_branch()
+    set_peer("smtp", :down)
+    since = checkpoint()
+    admin.send(Server.chasing.remind(quay))
+    for month in ["2026-12", "2027-01", "2027-02"] {
+      file_return(ann, admin, quay, month, entry_of(900))
+    }
+
+    set_peer("smtp", :ok)
+    wait(1h)
+    expect since.outgoing_calls("MAIL ann@example.com").is_empty()
+  })
+}
+
+test "reminders that are held up don't pile up" with scenarios {
+  play(() => {
+    OneBranch { admin, quay, .. } = one_branch()
+    set_peer("smtp", :down)
+    since = checkpoint()
+    admin.send(Server.chasing.remind(quay))
+    wait(13h)
+    admin.send(Server.chasing.remind(quay))
+    set_peer("smtp", :ok)
+    wait(1h)
+    expect since.outgoing_calls("MAIL ann@example.com").size == 1
+  })
+}
