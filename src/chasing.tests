@@ -1,7 +1,9 @@
 import tasks
 import test_tabs { css }
 import server/scenarios { becomes_true, checkpoint, move_clock, set_peer, wait }
+import ../share/trading { day_of }
 import ./account { signed_in }
+import ./area { london, set_up_area }
 import ./branches { change_branch }
 import ./comparison { SevenBranches, percent_in_style, seven_branches }
 import ./main { play }
@@ -166,5 +168,55 @@ test "reminders that are held up don't pile up" with scenarios {
     set_peer("smtp", :ok)
     wait(1h)
     expect since.outgoing_calls("MAIL ann@example.com").size == 1
+  })
+}
+
+// What may happen while a reminder for December and January waits to be sent.
+data Meanwhile {
+  is_january_handed_in: Bool,
+  is_february_sent_back: Bool,
+  is_first_month_moved: Bool,
+  is_opening_moved: Bool,
+  is_reminded_again: Bool,
+}
+
+fn Meanwhile.happen(self, scene: OneBranch) {
+  OneBranch { admin, ann, quay } = scene
+  if @is_reminded_again {
+    wait(13h)
+    admin.send(Server.chasing.remind(quay))
+  }
+
+  if @is_january_handed_in { _ = ann.send(handing_in(quay, "2027-01", entry_of(900))) }
+  if @is_february_sent_back {
+    admin.send(Server.review.send_back(as_it_is(admin, quay), "No."))
+  }
+
+  if @is_first_month_moved { _ = set_up_area(london("2027-01")) }
+  if @is_opening_moved {
+    change_branch(admin, quay, branch => branch.opened = day_of("2027-01-01"))
+  }
+}
+
+test "a manager gets one reminder, of what the list to chase says when it's sent" (
+  meanwhile: Meanwhile,
+) with scenarios {
+  set_time_limit(5m)
+  play(() => {
+    scene = one_waiting()
+    set_peer("smtp", :down)
+    since = checkpoint()
+    scene.admin.send(Server.chasing.remind(scene.quay))
+    meanwhile.happen(scene)
+    set_peer("smtp", :ok)
+    wait(1h)
+
+    mailed = since.outgoing_calls("MAIL ann@example.com")
+      .map(sent => Text(sent.body.split_text("\n\n").list()[1]))
+    owed = scene.admin.send(Server.chasing.list()).branches.map(late => {
+      late.absentee.gaps.map(gap => months.full_name(gap.month)).join("\n")
+    })
+
+    expect mailed == owed
   })
 }
