@@ -60,7 +60,9 @@ Comparisons:
 - The bridge runs from the earlier month to the later, whichever was picked first.
 - "Last accepted sales" are those of the branch's latest accepted month, whenever it was accepted.
 - A branch whose return is only waiting for a decision isn't chased, but a comparison lists it.
-- A reminder mails a branch's managers the months that it owes, at most once in 12 hours.
+- A branch can be reminded once in 12 hours. That mails its managers, even those who are only
+  invited, the months that it owes when the mail goes out. A new reminder replaces one that's held
+  up. If a mail can't be delivered, only the server's log says so.
 - Amounts are entered and shown with two decimals, in any currency.
 - No two branches share a name. One that has any return can be closed, but not removed.
 - A branch's dates can't be changed so as to contradict a waiting or accepted return.

@@ -36,6 +36,7 @@ The proofs run from the saved rows to what the server's queries return. src/fact
 Where the proofs stop:
 - They take the word of Stet's store, and of its sign-in for who is calling. Most say nothing of a call that panics, and none of how long a reply takes.
 - Two rules are checked on every change, and aren't proved for every mutation: that a return fits its branch's dates, and that only an area manager sets someone else's name.
+- The job that mails reminders reads a branch's returns too. That it tells only that branch's managers, and no figures, is only tested.
 - The rules about changes don't cover returns that an earlier release saved. A new release does check their owners, and that they have no sales without a day open, and won't start otherwise.
 - Nothing about the page is proved. Its tests read back the figures, lists and charts, and try stale screens, people acting at once, lost replies and restarts.
 

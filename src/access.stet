@@ -56,7 +56,15 @@ pub fn ledger_of(db: State, user: User, id: Str) -> Ledger {
   claim if succeeds { result.id == id and result.is_as_saved(db) }
   claim if fails refusal { identical(refusal, no_such_branch()) }
 
-  reader = reader_for(db, user, id)
+  returns = returns_of(db, reader_for(db, user, id))
+  Ledger { id, branch: branch(db, user, id), returns }
+}
+
+// All the returns of the branch that the reader is for.
+pub fn returns_of(db: State, reader: Reader) -> Map<YearMonth, Return> {
+  claim every month: YearMonth { result.get(month) == db.saved_return(reader.owner, month) }
+
+  id = reader.owner
   var returns = Map<YearMonth, Return>()
   for row in db.returns.all().under(id) {
     invariant every month: YearMonth {
@@ -68,7 +76,7 @@ pub fn ledger_of(db: State, user: User, id: Str) -> Ledger {
     returns[row.key().1] = stored.read(reader) else panic("a return's owner is its branch")
   }
 
-  Ledger { id, branch: branch(db, user, id), returns }
+  returns
 }
 
 pub fn ledgers(db: State, user: User) -> List<Ledger> {

@@ -2,13 +2,12 @@
 import calls
 import server/backend { After, Now, Tx, User }
 import server/jobs { Queue }
-import ../share/months
 import ./absence { Absentee }
 import ./access
 import ./account
 import ./account_mail
 import ./branches
-import ./ledger { Ledger }
+import ./ledger
 import ./reminder_mail { Reminder, Reminders }
 import ./roles { Role }
 import ./state { Branch, State }
@@ -67,33 +66,27 @@ Reminding is backend.Change {
   fn save(self, user: User, edit db: State, edit tx: Tx) {
     access.check_is_area_manager(user)
     books = access.ledger_of(db, user, @branch_id)
-    owed = months_owed(db, books, tx.now)
+    if books.months_owed(db.area_settings(), tx.now).is_empty() {
+      fail calls.invalid("{books.branch.name} has handed everything in.")
+    }
+
     if db.reminded_at.get(@branch_id) is some(last_time) and tx.now < last_time + 12h {
       fail calls.invalid("{books.branch.name} has already been reminded in the last 12 hours.")
     }
 
+    // This takes the place of any earlier reminder that's still waiting to be sent.
+    Reminders {}.remove_for(edit tx, @branch_id)
     sender_name = account.name_of(db, user.id)
     for manager_id in recipients(tx, books.branch) {
       Reminders {}.add(edit tx, @branch_id, Reminder {
         branch_id: @branch_id,
         manager_id,
         sender_name,
-        months: copy owed,
       })
     }
 
     db.reminded_at.put(@branch_id, tx.now)
   }
-}
-
-// Fails if there are none.
-fn months_owed(db: State, books: Ledger, now: Moment) -> List<Text> {
-  owed = books.standings(db.area_settings().months_due(now)).filter(it => it.standing.is_owed())
-  if owed.is_empty() {
-    fail calls.invalid("{books.branch.name} has handed everything in.")
-  }
-
-  owed.map(it => months.full_name(it.month))
 }
 
 // Fails if there are none.

@@ -1,6 +1,7 @@
 import tasks
 import test_tabs { css }
 import server/scenarios { becomes_true, checkpoint, move_clock, set_peer, wait }
+import ../share/months
 import ../share/trading { day_of }
 import ./account { signed_in }
 import ./area { london, set_up_area }

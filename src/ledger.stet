@@ -3,7 +3,7 @@ import time { YearMonth }
 import ../share/figures { MonthStanding, Sales, Standing }
 import ./facts
 import ./sales_return { Return }
-import ./state { Branch, State }
+import ./state { Area, Branch, State }
 
 pub data Ledger { id: Text, branch: Branch, returns: Map<YearMonth, Return> }
 
@@ -48,6 +48,10 @@ pub fn Ledger.standings(self, months: [YearMonth]) -> List<MonthStanding> {
   }
 
   months.map(month => MonthStanding { month, standing: @standing(month) })
+}
+
+pub fn Ledger.months_owed(self, area: Area, now: Moment) -> List<YearMonth> {
+  area.months_due(now).filter(month => @standing(month).is_owed())
 }
 
 pub data LastAccepted { month: YearMonth, sales: Sales }

@@ -15,12 +15,14 @@ import server/saved_state
 import ./access
 import ./people
 import ./privacy
+import ./reminder_mail
 import ./routes
 import ./state { database }
 
 // Nothing else can look inside a saved return. This doesn't cover a copy of its figures.
 claim never uses private_rows.read_as except [
   access.reader_for,
+  reminder_mail.send_queued,
   state.State.rules,
   state.State.invariants,
 ]

@@ -74,7 +74,7 @@ pub type State {
   pub branches: store.Table<Text, Branch> = store.Table(),     // by id
   pub reminded_at: store.Table<Text, Moment> = store.Table(),  // by branch id
 
-  // Each row's owner is its branch, and only access.stet and the rules can look inside.
+  // Each row's owner is its branch, and main.stet lists the code that can look inside.
   pub returns: store.Table<ReturnKey, Private<Return>> = store.Table(),
 }
 
