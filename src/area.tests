@@ -56,6 +56,17 @@ test "bad settings are refused, and so is a branch manager" with scenarios {
   })
 }
 
+test "the longest search for a time zone doesn't tie the server up" with scenarios {
+  play(() => {
+    admin = signed_in("admin")
+    for _ in 0..20 {
+      expect admin.send(Server.area.time_zones("é ".repeat(300_000))).is_empty()
+    }
+
+    expect admin.send(Server.area.time_zones("SÃO paulo")) == ["America/Sao_Paulo"]
+  })
+}
+
 test "a month ends at midnight in the area's own time zone" {
   midnight_in_london = day_of("2027-03-01").start_of_day()
   expect london().last_month(midnight_in_london - 1s) == month_of("2027-01")
