@@ -16,7 +16,8 @@ fn shown(area: Area) -> Settings {
 export query settings(_: Staff, db: State) -> Settings? { db.area.map(shown) }
 
 export query time_zones(_: Staff, search: Text) -> List<Text> {
-  var found = tzdata.names().filter(name => text_search.contains(name, search.replace(" ", "_")))
+  wanted = text_search.fold(search.replace(" ", "_"))  // just once, since it may be long
+  var found = tzdata.names().filter(name => text_search.fold(name).contains(wanted))
   found.truncate(8)
   found
 }
