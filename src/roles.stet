@@ -11,6 +11,9 @@ pub table Role.rank(self) -> Int {
   :admin          => 5
 }
 
+// The claims on who may see and decide go by these ranks, so they'd all hold if two were the same.
+claim Role.branch_manager.rank() < Role.area_manager.rank() < Role.admin.rank()
+
 pub fn with_rank(rank: Int) -> Role {
   Role.all.filter(role => role.rank() <= rank).max_by(role => role.rank()) else :branch_manager
 }
