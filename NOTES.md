@@ -5,16 +5,30 @@ refusing one, which the app calls *sending it back*.
 
 ## Open questions
 
-- **May an accepted return ever be corrected?** Its branch can't touch it. We let an area manager
-  reopen it, with a reason. It then counts as missing until it's handed in and accepted again.
+Please answer the first five before a release, since each allows some harm today.
+
+- **May an area manager also manage a branch?** We say yes, so that they can stand in. They can then
+  reopen a colleague's accepted return there and hand in other figures, though someone else has to
+  accept those. They can also accept their own figures once a colleague hands them in again, even
+  unchanged, and that colleague may be an account that they invited. Barring them from every
+  decision on their own branch would stop most of that, but an area would then need two of them.
+- **Does a part month count as like for like?** A branch that opened or closed partway through one
+  of the months is in, since it's accepted in both. So beside a steady branch of its size, one that
+  opened on 31 January can make February +90% like for like, with nothing under openings. Only the
+  figure per day open allows for that. We could count such a branch as an opening or a closure.
+- **Does a month that a branch was shut count as its last accepted sales?** We say yes, so after a
+  refit the largest branch is chased after the smallest. We could go by its last month open.
+- **May people take any name?** They can, even a colleague's, and a history shows today's names. So
+  a manager can make their past returns read as another's. Names could be unique, or set by staff.
+- **Should an account's calls be limited?** They aren't, since everyone is invited. But each save is
+  remembered for a day, so a script that's signed in can use some 30 MB more memory a minute. A
+  limit would go in `routes.config`. Area managers can also add any number of branches or decisions.
+- **May an accepted return ever be corrected?** A branch manager can't touch it. We let an area
+  manager reopen it, with a reason. It then counts as missing until it's accepted again.
 - **Do the "full totals" include a guess for missing branches?** We say no. A total is the sum of
   the month's accepted returns, and always says how many branches it covers.
 - **Where does a branch with no accepted sales go on the list to chase?** Its size is unknown, so
   we put it last and say so. We don't show it as zero.
-- **Does a part month count as like for like?** A branch that opened or closed partway through one
-  of the months is in, since it's accepted in both. The figure per day open allows for that.
-- **Whose are figures that two managers have handed in?** We say whoever did so last. So an area
-  manager who stands in at a branch can accept their figures once a colleague hands them in again.
 - **Is there more than one area?** We assume one to a server. Every area manager sees all of it.
 
 ## Rules that always hold

@@ -24,11 +24,11 @@ The proofs run from the saved rows to what the server's queries return. src/fact
 | A branch trades on each day from its opening to its closing, and has figures for a month just when it traded and its return is accepted. Each month is due from the first up to last month | Which month it is, in the area's time zone |
 | An area manager can compare any two months that are due, and nobody else can. Each branch that traded in either is in the comparison once, with what's saved for each month | |
 | Each total is the sum of its month's accepted sales, and counts the branches that it has and lacks. A month whose returns are all missing has no total, not a zero, and every other month has one. The parts of the bridge add up to the difference between the totals | The amount that's shown beside each branch |
-| Like for like has just the branches accepted in both months. A branch with a missing return adds nothing to it, or to openings or closures | Percentages, the effect of days open, and the headline's count of like-for-like branches |
+| Like for like has just the branches accepted in both months. A branch with a missing return adds nothing to it, or to openings or closures | Percentages, the effect of days open, and the headline's like-for-like change and count of branches |
 | The list to chase has each branch that owes a return once, with just the months that it owes, and no other branch. Larger last accepted sales come first, and are from the latest accepted month. The same goes for a comparison's missing branches | The order of ties, the managers' names, and reminders: what they say, whom they reach and how often |
 | For every mutation: only a branch's managers hand in its figures, once the month has ended. Only an area manager decides on them, or changes the branches or the area. A decision changes neither the figures nor their author, who is whoever last handed them in. Nobody accepts or reopens a return whose author they are. Accepted figures can't change unless they're first reopened. There are no sales without a day open | Signing in, invitations and roles. That no two branches share a name |
-| For every mutation: returns aren't deleted, and each change to one adds just one line to its history, which says who did what, with which figures, and when. None is handed in more than 20 times without a decision | That the line has the reason that was typed, and how a history is shown |
-| From an up-to-date screen, a valid return or decision is taken. It changes that return and no other. A decision is only made on the version that the caller names, and the server sends each version with its own figures | That the page names the version that it showed. That the list to review leaves nothing out, and which buttons are offered |
+| For every mutation: returns aren't deleted, and each change to one adds just one line to its history, which says who did what, with which figures, and when. None is handed in more than 20 times without a decision | That the line has the reason that was typed, and how a history is shown. It goes by accounts, and shows whatever names they have now |
+| From an up-to-date screen, a valid decision is taken, and so is a valid return within that limit of 20. It changes that return and no other. A decision is only made on the version that the caller names, and the server sends each version with its own figures | That the page names the version that it showed. That the list to review leaves nothing out, the earlier months that a return is set beside, and which buttons are offered |
 | Handing in a return, or changing a branch's dates, never leaves it waiting or accepted with more days than the branch traded. A branch with returns isn't removed | That valid changes to a branch are taken |
 | For every query and mutation: a saved return belongs to the branch that it's filed under, and is only read on behalf of an area manager or one of that branch's managers | |
 | Another branch's returns and reminders make no difference to the reply or refusal that a branch manager gets from their starting screen, the list of branches, a branch, a return, or handing one in | The same for the other routes, and for visitors. That only area managers learn an email address |
