@@ -8,6 +8,7 @@ import ./main { play }
 import ./people { invited }
 import ./returns { OneBranch, entry_of, handing_in, one_branch }
 import ./review { as_it_is, file_return }
+import ./sales_return { Entry }
 
 pub data SevenBranches { admin: TestClient, ann: TestClient, abbey: Text, wharf: Text }
 
@@ -267,5 +268,111 @@ test "the download leaves a missing return's cells empty" with scenarios, test_t
       "Quay,Like for like,100.00,Accepted,1000.00,25,Accepted,1100.00,20",
       "Wharf,Missing in Feb 2027,-4000.00,Accepted,4000.00,20,Sent back,,",
     ]
+  })
+}
+
+// ## Part months
+
+// An area that collects returns from October 2026. Ann manages all of its branches.
+pub data Autumn { admin: TestClient, ann: TestClient, ann_id: Text }
+
+pub fn autumn() -> Autumn {
+  (admin, (ann, ann_id)) = (set_up_area(london("2026-10")), invited("ann"))
+  Autumn { admin, ann, ann_id }
+}
+
+// Adds a branch with these returns accepted, and gives its id.
+pub fn Autumn.add(
+  self,
+  name: Str,
+  october: Entry?,
+  november: Entry?,
+  opened: Str = "2019-04-01",
+  closed: Str? = none,
+) -> Text {
+  details = Details {
+    name,
+    opened: day_of(opened),
+    closed: closed.map(day_of),
+    manager_ids: [@ann_id],
+  }
+
+  id = @admin.send(Server.branches.add(details))
+  if october is some(entry) { file_return(@ann, @admin, id, "2026-10", entry) }
+  if november is some(entry) { file_return(@ann, @admin, id, "2026-11", entry) }
+  id
+}
+
+fn Autumn.open_comparison(self) -> BrowserTab {
+  @admin.open_tab("/compare?base=2026-10&month=2026-11")
+}
+
+fn bridge_amounts(tab: BrowserTab) -> List<Text> { tab.texts(css(".bridge .amount")) }
+
+fn ash_birch_and_cedar() -> Autumn {
+  scene = autumn()
+  _ = scene.add("Ash", entry_of(30_000, 26), entry_of(29_000, 25))
+  _ = scene.add("Birch", entry_of(3_000, 3), entry_of(30_000, 25), opened: "2026-10-29")
+  _ = scene.add("Cedar", entry_of(12_000, 26), entry_of(2_000, 4), closed: "2026-11-05")
+  scene
+}
+
+test "a part month is an opening or a closure, and not growth" with scenarios, test_tabs {
+  play(() => {
+    admin = ash_birch_and_cedar().admin
+    for picked in ["base=2026-10&month=2026-11", "base=2026-11&month=2026-10"] {
+      tab = admin.open_tab("/compare?{picked}")
+      expect bridge_amounts(tab)
+        == ["£45,000.00", "−£1,000.00", "+£27,000.00", "−£10,000.00", "—", "—", "£61,000.00"]
+      expect tab.texts(css(".bridge small"))[..3] == ["Ash", "Birch", "Cedar"]
+      shown = headline(tab)
+      expect shown[0] == "−3.3%" and shown[1].starts_with("−£1,000.00 at 1 branch ")
+      expect shown[2..4] == ["+0.5%", "Leaves out −£1,153.85 that's down to days open"]
+    }
+  })
+}
+
+test "one day short is a part month, and a closure if it's short at both ends"
+    with scenarios, test_tabs {
+  play(() => {
+    scene = autumn()
+    id = scene.add("Ash", entry_of(100), entry_of(130))
+    cases: List<(Text, Text, Text, List<Text>)> = [
+      ("2026-10-01", "2026-11-30", "+30.0%", ["+£30.00", "—", "—"]),
+      ("2026-10-02", "2026-11-30", "—", ["—", "+£30.00", "—"]),
+      ("2026-10-01", "2026-11-29", "—", ["—", "—", "+£30.00"]),
+      ("2026-10-02", "2026-11-29", "—", ["—", "—", "+£30.00"]),
+    ]
+    for (opened, closed, growth, parts) in cases {
+      change_branch(scene.admin, id, branch => {
+        (branch.opened, branch.closed) = (day_of(opened), day_of(closed))
+      })
+
+      tab = scene.open_comparison()
+      expect headline(tab)[0] == growth and bridge_amounts(tab)[1..4] == parts
+    }
+  })
+}
+
+test "a part month that's waiting is missing, and neither an opening nor a closure"
+    with scenarios, test_tabs {
+  play(() => {
+    scene = autumn()
+    _ = scene.add("Ash", entry_of(30_000, 26), entry_of(29_000, 25))
+    birch = scene.add("Birch", none, entry_of(30_000, 25), opened: "2026-10-29")
+    cedar = scene.add("Cedar", entry_of(12_000, 26), none, closed: "2026-11-05")
+    _ = scene.ann.send(handing_in(birch, "2026-10", entry_of(3_000, 3)))
+    _ = scene.ann.send(handing_in(cedar, "2026-11", entry_of(2_000, 4)))
+    expect bridge_amounts(scene.open_comparison())
+      == ["£42,000.00", "−£1,000.00", "—", "—", "+£30,000.00", "−£12,000.00", "£59,000.00"]
+  })
+}
+
+test "a refit isn't a part month, so it stays like for like" with scenarios, test_tabs {
+  play(() => {
+    scene = autumn()
+    _ = scene.add("Elm", entry_of(10_000, 26), entry_of(0, 0))
+    expect bridge_amounts(scene.open_comparison())
+      == ["£10,000.00", "−£10,000.00", "—", "—", "—", "—", "£0.00"]
   })
 }
