@@ -29,7 +29,7 @@ pub fn Trading.covers(self, month: YearMonth) -> Bool {
   @days_in(month) > 0
 }
 
-spec fn Trading.trades_on(self, month: YearMonth, day: Int) -> Bool {
+pub spec fn Trading.trades_on(self, month: YearMonth, day: Int) -> Bool {
   (month > @opened.year_month() or (month == @opened.year_month() and day >= @opened.day))
     and if @closed is some(last) {
       month < last.year_month() or (month == last.year_month() and day <= last.day)

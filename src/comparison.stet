@@ -4,7 +4,7 @@ part proofs/comparison
 import calls
 import time { YearMonth }
 import server/backend { Now, User }
-import ../share/bridge { Bridge, Line }
+import ../share/bridge { Bridge, Line, Part }
 import ../share/like_for_like { LikeForLike }
 import ../share/months
 import ./absence { Absentee }
@@ -57,6 +57,11 @@ export query compare(
     found.lines == saved_lines(db, found.earlier, found.later)
       and found.bridge == bridge.between(found.lines)
       and identical(found.like_for_like, like_for_like.measure(found.lines))
+  }
+
+  // No opening or closure reads as growth, and no steady branch is left out of it.
+  claim if succeeds and result is some(found) {
+    every line in found.lines { is_in_its_part(line, db, found.earlier, found.later) }
   }
 
   // No accepted sales are left out or counted twice, and no penny of the difference is unexplained.
@@ -122,6 +127,18 @@ fn lines_of(ledgers: [Ledger], earlier: YearMonth, later: YearMonth) -> List<Lin
   }
 
   everyone.filter(line => line.earlier is not :not_trading or line.later is not :not_trading)
+}
+
+// Like for like has just the branches with two whole months. Any other that's accepted in both is a
+// closure if it didn't see out the later month, and otherwise an opening.
+spec fn is_in_its_part(line: Line, db: State, earlier: YearMonth, later: YearMonth) -> Bool {
+  id = line.branch_id
+  is_steady = facts.has_whole_month(db, id, earlier) and facts.has_whole_month(db, id, later)
+  (line.part() == :like_for_like) == is_steady
+    and if not is_steady and line.earlier is :accepted(_) and line.later is :accepted(_) {
+      line.part()
+        == if facts.closes_before_end_of(db, id, later) { Part.closures } else { Part.openings }
+    }
 }
 
 spec fn saved_lines(db: State, earlier: YearMonth, later: YearMonth) -> [Line] {

@@ -23,6 +23,19 @@ pub spec fn accepted_total(db: State, month: YearMonth) -> Money {
   })
 }
 
+// The branch's return is accepted, and by its dates it traded on every day of the month.
+pub spec fn has_whole_month(db: State, id: Text, month: YearMonth) -> Bool {
+  standing(db, id, month) is :accepted(_)
+    and db.branches.row(id) is some(branch)
+    and every day in 1..=time.days_in_month(month.year, month.month) {
+      branch.trading.trades_on(month, day)
+    }
+}
+
+pub spec fn closes_before_end_of(db: State, id: Text, month: YearMonth) -> Bool {
+  db.branches.row(id)?.trading.closed is some(last) and last < month.last_day()
+}
+
 // `last` has the sales of the branch's latest accepted month, or is none if it has no such month.
 pub spec fn is_last_accepted(db: State, id: Text, last: LastAccepted?) -> Bool {
   is_accepted = if last is some(found) {
