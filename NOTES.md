@@ -5,17 +5,13 @@ refusing one, which the app calls *sending it back*.
 
 ## Open questions
 
-Please answer the first five before a release, since each allows some harm today.
+Please answer the first four before a release, since each allows some harm today.
 
 - **May an area manager also manage a branch?** We say yes, so that they can stand in. They can then
   reopen a colleague's accepted return there and hand in other figures, though someone else has to
   accept those. They can also accept their own figures once a colleague hands them in again, even
   unchanged, and that colleague may be an account that they invited. Barring them from every
   decision on their own branch would stop most of that, but an area would then need two of them.
-- **Does a part month count as like for like?** A branch that opened or closed partway through one
-  of the months is in, since it's accepted in both. So beside a steady branch of its size, one that
-  opened on 31 January can make February +90% like for like, with nothing under openings. Only the
-  figure per day open allows for that. We could count such a branch as an opening or a closure.
 - **Does a month that a branch was shut count as its last accepted sales?** We say yes, so after a
   refit the largest branch is chased after the smallest. We could go by its last month open.
 - **May people take any name?** They can, even a colleague's, and a history shows today's names. So
@@ -56,7 +52,8 @@ Returns:
 
 Comparisons:
 
-- Like for like uses only the branches that are accepted in both months.
+- Like for like has just the branches that are accepted in both months and, by their opening and
+  closing dates, traded every day of both. That goes for its count and its figures per day open too.
 - A missing return is never treated as zero sales, nor as an opening or a closure.
 - The parts of the bridge add up to the difference between the two totals, to the penny.
 - The list to chase puts first the branch with the largest last accepted sales.
@@ -71,6 +68,10 @@ Comparisons:
 - A return can be corrected while it's waiting. Once it has been handed in 20 times in a row, an
   area manager has to send it back before it can be changed again.
 - Sending a return back takes a reason.
+- A branch that's accepted in both months, but opened or closed partway through one, has its whole
+  change under closures if it closed before the later month's last day, and otherwise under openings.
+  Either can have either sign. Days open don't decide this, so a refit stays like for like.
+- A branch that traded only in the later month is an opening, even if it also closed in it.
 - The bridge runs from the earlier month to the later, whichever was picked first.
 - "Last accepted sales" are those of the branch's latest accepted month, whenever it was accepted.
 - A branch whose return is only waiting for a decision isn't chased, but a comparison lists it.

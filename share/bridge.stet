@@ -1,22 +1,31 @@
 // The bridge from one month's total to a later month's.
 import ./figures { Money, Standing }
+import ./trading { Shortfall }
 
 // Where one branch stands in the two months.
-pub data Line { key branch_id: Text, name: Text, earlier: Standing, later: Standing }
+pub data Line {
+  key branch_id: Text,
+  name: Text,
+  earlier: Standing,
+  later: Standing,
+  shortfall: Shortfall?,
+}
 
 // The two months' missing returns are kept apart, so that they can't cancel out and look small.
 pub type Part = like_for_like | openings | closures | missing_earlier | missing_later
 
 // This is none for a branch that's in neither total.
-pub fn Line.part(self) -> Part? { part_for(@earlier, @later) }
+pub fn Line.part(self) -> Part? { part_for(@earlier, @later, @shortfall) }
 
-table part_for(earlier: Standing, later: Standing) -> Part? {
-  :accepted(_) | :accepted(_) => :like_for_like
-  :not_trading | :accepted(_) => :openings
-  :accepted(_) | :not_trading => :closures
-  :missing(_)  | :accepted(_) => :missing_earlier
-  :accepted(_) | :missing(_)  => :missing_later
-  _            | _            => none
+table part_for(earlier: Standing, later: Standing, shortfall: Shortfall?) -> Part? {
+  :accepted(_) | :accepted(_) | none             => :like_for_like
+  :accepted(_) | :accepted(_) | some(:opened(_)) => :openings
+  :accepted(_) | :accepted(_) | some(:closed(_)) => :closures
+  :not_trading | :accepted(_) | _                => :openings
+  :accepted(_) | :not_trading | _                => :closures
+  :missing(_)  | :accepted(_) | _                => :missing_earlier
+  :accepted(_) | :missing(_)  | _                => :missing_later
+  _            | _            | _                => none
 }
 
 // How much of the difference between the totals is down to this branch.
@@ -106,10 +115,14 @@ pub fn between(lines: [Line]) -> Bridge {
 pub spec fn accepted_sales(standing: Standing) -> Money { standing.figures()?.sales else 0 }
 
 pub proof fn each_part_has_just_its_own_branches(line: Line) {
-  claim (line.part() == :like_for_like)
-    == (line.earlier is :accepted(_) and line.later is :accepted(_))
-  claim (line.part() == :openings) == (line.earlier is :not_trading and line.later is :accepted(_))
-  claim (line.part() == :closures) == (line.earlier is :accepted(_) and line.later is :not_trading)
+  spec is_in_both = line.earlier is :accepted(_) and line.later is :accepted(_)
+  claim (line.part() == :like_for_like) == (is_in_both and line.shortfall is none)
+  claim (line.part() == :openings)
+    == ((line.earlier is :not_trading and line.later is :accepted(_))
+      or (is_in_both and line.shortfall is some(:opened(_))))
+  claim (line.part() == :closures)
+    == ((line.earlier is :accepted(_) and line.later is :not_trading)
+      or (is_in_both and line.shortfall is some(:closed(_))))
   claim (line.part() == :missing_earlier)
     == (line.earlier is :missing(_) and line.later is :accepted(_))
   claim (line.part() == :missing_later)

@@ -1,11 +1,12 @@
 import ./figures { DaysOpen, Figures, Sales }
+import ./trading { day_of }
 
 pub fn sold(sales: Sales, days_open: DaysOpen = 20) -> Standing {
   :accepted(Figures { sales, days_open })
 }
 
-pub fn line_of(earlier: Standing, later: Standing) -> Line {
-  Line { branch_id: "", name: "", earlier, later }
+pub fn line_of(earlier: Standing, later: Standing, shortfall: Shortfall? = none) -> Line {
+  Line { branch_id: "", name: "", earlier, later, shortfall }
 }
 
 test "each kind of branch goes into its own part" {
@@ -24,6 +25,21 @@ test "each kind of branch goes into its own part" {
   expect found.later == Total { sales: 2_117.01, accepted: 4, missing: 3 }
   expect found.steps.map(step => "{step.amount} from {step.branch_count}")
     == ["-39.99 from 2", "7.00 from 1", "-300.00 from 1", "2000.00 from 1", "-10000.00 from 1"]
+}
+
+test "a part month's whole change is an opening or a closure, whatever its sign" {
+  found = between([
+    line_of(sold(100), sold(60), shortfall: :opened(day_of("2026-10-02"))),
+    line_of(sold(100), sold(107), shortfall: :closed(day_of("2026-11-29"))),
+  ])
+
+  expect found.steps[..3].map(step => "{step.amount} from {step.branch_count}")
+    == ["0.00 from 0", "-40.00 from 1", "7.00 from 1"]
+}
+
+test "a branch that opened and closed within the later month is an opening" {
+  expect line_of(:not_trading, sold(7), shortfall: :closed(day_of("2026-11-20"))).part()
+    == :openings
 }
 
 test "a month in which everyone was shut totals zero, but one that's all missing has no total" {

@@ -1,4 +1,4 @@
-// How the branches that are accepted in both months did, and how much of that was the calendar.
+// How the like-for-like branches did, and how much of that was the calendar.
 import ./bridge { Line }
 import ./figures { Figures, Money }
 
@@ -17,23 +17,15 @@ pub fn LikeForLike.growth(self) -> F64? { figures.growth(@earlier, @later) }
 
 data Pair { earlier: Figures, later: Figures }
 
-// Returns none if no branch is accepted in both months.
+// Returns none if no branch is like for like.
 pub fn measure(lines: [Line]) -> LikeForLike? {
-  claim (result is none)
-    == not lines.any(line => line.earlier is :accepted(_) and line.later is :accepted(_))
+  // It has the same branches as that part of the bridge.
+  spec steady = lines.filter(line => line.part() == :like_for_like)
+  claim (result is none) == steady.is_empty()
   claim if result is some(found) {
-    found.earlier
-        == lines.sum(line => if line.earlier is :accepted(was) and line.later is :accepted(_) {
-          Money(was.sales)
-        } else {
-          0
-        })
-      and found.later
-        == lines.sum(line => if line.earlier is :accepted(_) and line.later is :accepted(now) {
-          Money(now.sales)
-        } else {
-          0
-        })
+    found.branch_count == steady.size
+      and found.earlier == steady.sum(line => bridge.accepted_sales(line.earlier))
+      and found.later == steady.sum(line => bridge.accepted_sales(line.later))
   }
 
   pairs = lines.filter_map(pair_of)
@@ -55,6 +47,7 @@ pub fn measure(lines: [Line]) -> LikeForLike? {
 }
 
 fn pair_of(line: Line) -> Pair? {
+  if line.part() != :like_for_like { return none }
   Pair { earlier: try line.earlier.figures(), later: try line.later.figures() }
 }
 

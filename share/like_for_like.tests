@@ -1,5 +1,6 @@
 import ./bridge { line_of, sold }
 import ./figures { Gap, Standing }
+import ./trading { Shortfall }
 
 test "a day lost at a large branch isn't made up by one gained at a small one" {
   lines = [line_of(sold(2_000, 20), sold(1_000, 10)), line_of(sold(100, 10), sold(200, 20))]
@@ -51,4 +52,14 @@ test "a late branch moves no like-for-like figure, even per day" (
   for late in [line_of(:missing(gap), other), line_of(other, :missing(gap))] {
     expect measure(lines + [late]) == measure(lines)
   }
+}
+
+test "a part month moves no like-for-like figure, even per day" (
+  lines: List<Line>,
+  earlier: Figures,
+  later: Figures,
+  why: Shortfall,
+) {
+  partial = line_of(:accepted(earlier), :accepted(later), shortfall: why)
+  expect measure(lines + [partial]) == measure(lines)
 }

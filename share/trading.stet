@@ -29,11 +29,32 @@ pub fn Trading.covers(self, month: YearMonth) -> Bool {
   @days_in(month) > 0
 }
 
-pub spec fn Trading.trades_on(self, month: YearMonth, day: Int) -> Bool {
+// Why a branch didn't trade on every day of two months.
+pub type Shortfall = opened(Date) | closed(Date)
+
+// This is none if it did. One that both opened and closed counts as closed.
+pub fn Trading.shortfall(self, earlier: YearMonth, later: YearMonth) -> Shortfall? {
+  claim if earlier <= later {
+    (result is none) == (@trades_all_of(earlier) and @trades_all_of(later))
+  }
+
+  // Its days are one unbroken run, so only the first and the last matter.
+  prove if @trades_all_of(earlier) { @trades_on(earlier, 1) }
+  prove if @trades_all_of(later) { @trades_on(later, time.days_in_month(later.year, later.month)) }
+
+  if @closed is some(last) and last < later.last_day() { return :closed(last) }
+  if @opened > earlier.first_day() { :opened(@opened) } else { none }
+}
+
+spec fn Trading.trades_on(self, month: YearMonth, day: Int) -> Bool {
   (month > @opened.year_month() or (month == @opened.year_month() and day >= @opened.day))
     and if @closed is some(last) {
       month < last.year_month() or (month == last.year_month() and day <= last.day)
     }
+}
+
+pub spec fn Trading.trades_all_of(self, month: YearMonth) -> Bool {
+  every day in 1..=time.days_in_month(month.year, month.month) { @trades_on(month, day) }
 }
 
 pub spec fn Trading.spans(self, month: YearMonth) -> Bool {

@@ -94,6 +94,10 @@ export query compare(
   prove ledger.are_whole_area(ledgers, db)
   lines = lines_of(ledgers, earlier, later)
   proof lines_have_all_accepted_sales(lines, db, earlier, later)
+  prove every line in lines { is_in_its_part(line, db, earlier, later) } by {
+    saved_line_is_in_its_part(line, db, earlier, later)
+  }
+
   Comparison {
     currency: area.currency,
     choices,
@@ -118,6 +122,7 @@ fn lines_of(ledgers: [Ledger], earlier: YearMonth, later: YearMonth) -> List<Lin
     name: books.branch.name,
     earlier: books.standing(earlier),
     later: books.standing(later),
+    shortfall: books.branch.trading.shortfall(earlier, later),
   })
 
   prove every db: State {
@@ -154,5 +159,6 @@ spec fn saved_line(db: State, row: (Text, Branch), earlier: YearMonth, later: Ye
     name: branch.name,
     earlier: facts.standing(db, id, earlier),
     later: facts.standing(db, id, later),
+    shortfall: branch.trading.shortfall(earlier, later),
   }
 }

@@ -27,9 +27,7 @@ pub spec fn accepted_total(db: State, month: YearMonth) -> Money {
 pub spec fn has_whole_month(db: State, id: Text, month: YearMonth) -> Bool {
   standing(db, id, month) is :accepted(_)
     and db.branches.row(id) is some(branch)
-    and every day in 1..=time.days_in_month(month.year, month.month) {
-      branch.trading.trades_on(month, day)
-    }
+    and branch.trading.trades_all_of(month)
 }
 
 pub spec fn closes_before_end_of(db: State, id: Text, month: YearMonth) -> Bool {
