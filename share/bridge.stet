@@ -28,6 +28,11 @@ table part_for(earlier: Standing, later: Standing, shortfall: Shortfall?) -> Par
   _            | _            | _                => none
 }
 
+// The branch is accepted in both months, and only its dates keep it from being like for like.
+pub fn Line.has_part_month(self) -> Bool {
+  @earlier is :accepted(_) and @later is :accepted(_) and @shortfall is not none
+}
+
 // How much of the difference between the totals is down to this branch.
 fn Line.effect(self) -> Money { share_of_total(@later) - share_of_total(@earlier) }
 

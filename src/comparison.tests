@@ -332,6 +332,40 @@ test "a part month is an opening or a closure, and not growth" with scenarios, t
   })
 }
 
+test "the table and the download put a part month where the bridge does, and the page says why"
+    with scenarios, test_tabs {
+  play(() => {
+    tab = ash_birch_and_cedar().open_comparison()
+    expect headline(tab)[1]
+      == "−£1,000.00 at 1 branch accepted in both months and trading throughout"
+    expect tab.has_text(
+      css(".footnote"),
+      "leaves out Birch and Cedar, which opened or closed partway",
+    )
+    expect table_rows(tab) == [
+      "Ash Like for like £30,000.00 26 days £29,000.00 25 days −£1,000.00 −3.3% +0.5%",
+      "Birch Openings opened Oct 29, 2026 £3,000.00 3 days £30,000.00 25 days +£27,000.00 — —",
+      "Cedar Closures closed Nov 5, 2026 £12,000.00 26 days £2,000.00 4 days −£10,000.00 — —",
+    ]
+
+    tab.click("Download CSV")
+    expect tab.downloads()[0].text().replace(`"`, "").lines()[1..] == [
+      "Ash,Like for like,-1000.00,Accepted,30000.00,26,Accepted,29000.00,25",
+      "Birch,Openings,27000.00,Accepted,3000.00,3,Accepted,30000.00,25",
+      "Cedar,Closures,-10000.00,Accepted,12000.00,26,Accepted,2000.00,4",
+    ]
+  })
+}
+
+test "the headline says when a part month is why it has no figure" with scenarios, test_tabs {
+  play(() => {
+    scene = autumn()
+    _ = scene.add("Ash", entry_of(100), entry_of(130), opened: "2026-10-02")
+    expect headline(scene.open_comparison())[..3]
+      == ["—", "No branch is accepted in both months and trading throughout", "£100.00"]
+  })
+}
+
 test "one day short is a part month, and a closure if it's short at both ends"
     with scenarios, test_tabs {
   play(() => {

@@ -89,9 +89,13 @@ view Track(bar: Bar, kind: Literal) {
 
 view Footnote(found: Comparison, difference: Money, is_cut: Bool) {
   live outside = found.lines.filter(line => line.part() is none)
+  live partial = found.lines.filter(line => line.has_part_month())
 
   <p class="muted footnote">
     "The parts add up to {wording.signed_money(difference, found.currency)}, the difference between the two totals."
+    if not @partial.is_empty() {
+      " Like for like leaves out {names_of(@partial)}, which opened or closed partway through a month."
+    }
     if not @outside.is_empty() { " Neither total has a return from {names_of(@outside)}." }
     if is_cut { " The scale doesn't start at zero." }
   </p>

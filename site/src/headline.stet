@@ -7,12 +7,18 @@ import ../../src/comparison { Comparison }
 import ./wording { Blank, Growth }
 
 pub view Headline(found: Comparison) {
+  live basis = if found.lines.any(line => line.has_part_month()) {
+    "accepted in both months and trading throughout"
+  } else {
+    "accepted in both months"
+  }
+
   <dl class="stats">
     if found.like_for_like is some(measured) {
-      <LikeForLikeStats measured={measured} currency={found.currency}/>
+      <LikeForLikeStats measured={measured} basis={@basis} currency={found.currency}/>
     } else {
       <div>
-        <dt>"Like for like"</dt><dd><Blank/></dd><dd>"No branch is accepted in both months"</dd>
+        <dt>"Like for like"</dt><dd><Blank/></dd><dd>"No branch is {@basis}"</dd>
       </div>
     }
     <TotalStat month={found.earlier} total={found.bridge.earlier} currency={found.currency}/>
@@ -20,12 +26,12 @@ pub view Headline(found: Comparison) {
   </dl>
 }
 
-view LikeForLikeStats(measured: LikeForLike, currency: Str) {
+view LikeForLikeStats(measured: LikeForLike, basis: Str, currency: Str) {
   <div>
     <dt>"Like for like"</dt>
     <dd><Growth fraction={measured.growth()}/></dd>
     <dd>
-      "{wording.signed_money(measured.change(), currency)} at {wording.branches(measured.branch_count)} accepted in both months"
+      "{wording.signed_money(measured.change(), currency)} at {wording.branches(measured.branch_count)} {basis}"
     </dd>
   </div>
   <div>

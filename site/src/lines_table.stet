@@ -1,5 +1,6 @@
 // A comparison branch by branch, with the part of the bridge that each is in.
 import fields
+import locale
 import time { YearMonth }
 import extra/data_table
 import ../../share/bridge { Line, Part }
@@ -59,7 +60,7 @@ pub view LinesTable(found: Comparison) {
       line = found.lines.get(row.position) else return
       match field {
         "name" => <a href="/branches/{line.branch_id}">{line.name}</a>
-        "part" => "{part_title(row.part, found)}"
+        "part" => <PartCell line={line} found={found}/>
         "earlier" => <SalesCell
           line={line}
           month={found.earlier}
@@ -83,6 +84,20 @@ pub view LinesTable(found: Comparison) {
     }
   </data_table.Table>
   if @table.page_count > 1 { <data_table.Footer table={@table}/> }
+}
+
+view PartCell(line: Line, found: Comparison) {
+  <span>
+    "{part_title(line.part(), found)} "
+    if line.has_part_month() and line.shortfall is some(why) {
+      <small class="muted">
+        match why {
+          :opened(day) => "opened {locale.date(day)}"
+          :closed(day) => "closed {locale.date(day)}"
+        }
+      </small>
+    }
+  </span>
 }
 
 view SalesCell(line: Line, month: YearMonth, standing: Standing, currency: Str) {
