@@ -2,7 +2,7 @@ import tasks
 import test_tabs { css }
 import server/scenarios { TestClient, becomes_true, power_loss, start }
 import ./area { london, set_up_area }
-import ./branches { change_branch }
+import ./branches { change_branch, long_open }
 import ./main { play }
 import ./people { invited }
 import ./returns { OneBranch, entry_of, handing_in, one_branch, read_sheet }
@@ -250,5 +250,51 @@ test "a correction that arrives after acceptance is refused in plain words"
     admin.send(Server.review.accept(as_it_is(admin, quay)))
     expect becomes_true(15s, () => tab.has_text(css("body"), "has been accepted, so it can't"))
     expect read_sheet(ann, quay, "2027-02").entry == entry_of(900)
+  })
+}
+
+// ## An area manager's own branch
+
+// Zoe manages Quay with Ann.
+data StandingIn { admin: TestClient, ann: TestClient, zoe: TestClient, zoe_id: Text, quay: Text }
+
+fn standing_in(role: Role = :area_manager) -> StandingIn {
+  OneBranch { admin, ann, quay } = one_branch()
+  _ = set_up_area(london("2026-10"))
+  (zoe, zoe_id) = invited("zoe", role)
+  change_branch(admin, quay, branch => branch.manager_ids.push(zoe_id))
+  StandingIn { admin, ann, zoe, zoe_id, quay }
+}
+
+test "nobody accepts or reopens a colleague's return at their own branch" with scenarios {
+  play(() => {
+    StandingIn { admin, ann, zoe, quay, .. } = standing_in(each(Role.area_manager, Role.admin))
+    _ = ann.send(handing_in(quay, "2026-10", entry_of(30_000)))
+    expect zoe.send(Server.review.accept(as_it_is(zoe, quay, "2026-10"))) fails e
+      and e.kind is :forbidden
+    zoe.send(Server.review.send_back(as_it_is(zoe, quay, "2026-10"), "Check it."))
+
+    _ = ann.send(handing_in(quay, "2026-10", entry_of(30_000), was: entry_of(30_000)))
+    admin.send(Server.review.accept(as_it_is(admin, quay, "2026-10")))
+    reopening = Server.review.send_back(as_it_is(zoe, quay, "2026-10"), "Too low.")
+    expect zoe.send(reopening) fails e and e.kind is :forbidden
+    admin.send(reopening)
+
+    (bo, bo_id) = invited("bo")
+    birch = admin.send(Server.branches.add(long_open("Birch", [bo_id])))
+    file_return(bo, zoe, birch, "2026-10", entry_of(900))
+  })
+}
+
+test "someone who leaves their own branch can accept its returns, except those they handed in"
+    with scenarios {
+  play(() => {
+    StandingIn { ann, zoe, zoe_id, quay, .. } = standing_in()
+    _ = zoe.send(handing_in(quay, "2026-11", entry_of(900)))
+    _ = ann.send(handing_in(quay, "2026-12", entry_of(900)))
+    change_branch(zoe, quay, branch => branch.manager_ids.retain(id => id != zoe_id))
+    zoe.send(Server.review.accept(as_it_is(zoe, quay, "2026-12")))
+    expect zoe.send(Server.review.accept(as_it_is(zoe, quay, "2026-11"))) fails e
+      and e.message == "You handed this in, so ask another area manager."
   })
 }
