@@ -41,6 +41,11 @@ pub fn is_checked_by_another(was: Return?, now: Return?, user_id: Str) -> Bool {
     and now?.entry == waiting.entry
 }
 
+// Accepting a return puts its figures in the totals, and reopening it takes them out.
+pub fn touches_the_totals(was: Return?, now: Return?) -> Bool {
+  was?.status == :accepted or now?.status == :accepted
+}
+
 pub fn adds_to_history(was: Return?, now: Return?, user_id: Str) -> Bool {
   changed = now else return false
   newest = changed.history.last() else return false

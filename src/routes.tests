@@ -78,6 +78,10 @@ fn Model.standing(self, shop: Shop, month: Month) -> Standing {
   }
 }
 
+fn Model.is_impartial(self, who: Person, shop: Shop, filed: Filed) -> Bool {
+  filed.author != who and not @manages(who, shop)
+}
+
 fn Model.allows(self, step: Step) -> Bool {
   match step {
     :hand_in(who, shop, month, takings) => @manages(who, shop)
@@ -88,10 +92,11 @@ fn Model.allows(self, step: Step) -> Bool {
     :accept(who, shop, month) => who.is_area_manager
       and @filed(shop, month) is some(filed)
       and filed.status is :waiting
-      and filed.author != who
+      and @is_impartial(who, shop, filed)
     :send_back(who, shop, month) => who.is_area_manager
       and @filed(shop, month) is some(filed)
-      and (filed.status is :waiting or (filed.status is :accepted and filed.author != who))
+      and (filed.status is :waiting
+        or (filed.status is :accepted and @is_impartial(who, shop, filed)))
     :set_dates(shop, dates) => Month.all.all(month => {
       filed = @filed(shop, month) else return true
       filed.status is :sent_back or dates.allow(month, filed.takings)

@@ -174,6 +174,15 @@ pub State is saved_state.Stored {
     kept_checking = tx.keeps_rule("nobody accepts their own figures", is_checked)
     proved require kept_checking
 
+    is_impartial = returns.all_changes(before.returns, (key, was, now) => {
+      not return_rules.touches_the_totals(opened(was), opened(now))
+        or not before.manages(tx.user_id, key.0)
+    })
+
+    kept_impartial =
+      tx.keeps_rule("nobody accepts or reopens their own branch's return", is_impartial)
+    proved require kept_impartial
+
     is_recorded = returns.all_changes(before.returns, (_, was, now) => {
       return_rules.adds_to_history(opened(was), opened(now), tx.user_id)
     })

@@ -123,18 +123,29 @@ fn tamper(edit db: State, change: fn(edit Return)) {
   put(edit db, saved)
 }
 
-test "an area manager who stands in at a branch can't change figures or their author by deciding" {
+test "nobody changes figures or their author by deciding, even if they stand in at the branch" {
   (from, to) = each(
     (Status.waiting, Status.accepted),
     (Status.waiting, Status.sent_back),
     (Status.accepted, Status.sent_back),
   )
   before = with_max_standing_in(from)
-  expect is_allowed(before, "max", db => force(edit db, "max", to))
-  expect not is_allowed(before, "max", db => force(edit db, "max", to, entry_of(5)))
+  user = if from is :waiting and to is :sent_back { "max" } else { "meg" }
+  expect is_allowed(before, user, db => force(edit db, user, to))
+  expect not is_allowed(before, user, db => force(edit db, user, to, entry_of(5)))
+  expect not is_allowed(before, user, db => {
+    force(edit db, user, to)
+    tamper(edit db, saved => saved.author_id = user)
+  })
+}
+
+test "nobody accepts or reopens their own branch's return, even as they leave it" {
+  (from, to) = each((Status.waiting, Status.accepted), (Status.accepted, Status.sent_back))
+  before = with_max_standing_in(from)
+  expect not is_allowed(before, "max", db => force(edit db, "max", to))
   expect not is_allowed(before, "max", db => {
+    db.branches.put("quay", quay())
     force(edit db, "max", to)
-    tamper(edit db, saved => saved.author_id = "max")
   })
 }
 
@@ -222,7 +233,8 @@ test "a return is only handed in 20 times in a row, but can always be decided on
 
 // Whether Max may move January's return between these statuses, and record that with this line.
 fn may_record(from: Status, to: Status, action: Action, at: Moment) -> Bool {
-  is_allowed(with_max_standing_in(from), "max", db => {
+  before = if to is :waiting { with_max_standing_in(from) } else { with_return(from) }
+  is_allowed(before, "max", db => {
     force(edit db, "max", to)
     tamper(edit db, saved => {
       saved.history[saved.history.size - 1] = Event { at, user_id: "max", action: copy action }
