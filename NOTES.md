@@ -5,13 +5,8 @@ refusing one, which the app calls *sending it back*.
 
 ## Open questions
 
-Please answer the first four before a release, since each allows some harm today.
+Please answer the first three before a release, since each allows some harm today.
 
-- **May an area manager also manage a branch?** We say yes, so that they can stand in. They can then
-  reopen a colleague's accepted return there and hand in other figures, though someone else has to
-  accept those. They can also accept their own figures once a colleague hands them in again, even
-  unchanged, and that colleague may be an account that they invited. Barring them from every
-  decision on their own branch would stop most of that, but an area would then need two of them.
 - **Does a month that a branch was shut count as its last accepted sales?** We say yes, so after a
   refit the largest branch is chased after the smallest. We could go by its last month open.
 - **May people take any name?** They can, even a colleague's, and a history shows today's names. So
@@ -36,7 +31,8 @@ Who may see and do what:
 - Only a branch's own managers hand in its figures.
 - Only an area manager accepts, sends back or reopens a return, compares months, chases branches,
   or changes the branches and the area.
-- Nobody accepts or reopens a return that they were the last to hand in.
+- Nobody, not even an admin, accepts or reopens a return of a branch that they manage now, or one
+  that they were the last to hand in. Decisions that are already saved stand.
 - An admin is an area manager who can also give out roles.
 
 Returns:
@@ -68,6 +64,7 @@ Comparisons:
 - A return can be corrected while it's waiting. Once it has been handed in 20 times in a row, an
   area manager has to send it back before it can be changed again.
 - Sending a return back takes a reason.
+- An area manager who manages a branch can hand in its returns, and send back one that's waiting.
 - A branch that's accepted in both months, but opened or closed partway through one, has its whole
   change under closures if it closed before the later month's last day, and otherwise under openings.
   Either can have either sign. Days open don't decide this, so a refit stays like for like.

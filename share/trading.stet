@@ -40,7 +40,9 @@ pub fn Trading.shortfall(self, earlier: YearMonth, later: YearMonth) -> Shortfal
 
   // Its days are one unbroken run, so only the first and the last matter.
   prove if @trades_all_of(earlier) { @trades_on(earlier, 1) }
-  prove if @trades_all_of(later) { @trades_on(later, time.days_in_month(later.year, later.month)) }
+  prove if @trades_all_of(later) {
+    @trades_on(later, time.days_in_month(later.year, later.month))
+  }
 
   if @closed is some(last) and last < later.last_day() { return :closed(last) }
   if @opened > earlier.first_day() { :opened(@opened) } else { none }

@@ -114,22 +114,39 @@ pub fn hand_in_refusal(user: User, saved: Branch, status: Status?) -> Str? {
   none
 }
 
-pub fn accept_refusal(user: User, saved: Return) -> Str? {
-  decision_refusal(:accept, is_area_manager(user), saved.status, saved.author_id == user.id)
+pub fn accept_refusal(user: User, its_branch: Branch, saved: Return) -> Str? {
+  decision_refusal(:accept, is_area_manager(user), saved.status, stake_in(user, its_branch, saved))
 }
 
-pub fn send_back_refusal(user: User, saved: Return) -> Str? {
-  decision_refusal(:send_back, is_area_manager(user), saved.status, saved.author_id == user.id)
+pub fn send_back_refusal(user: User, its_branch: Branch, saved: Return) -> Str? {
+  decision_refusal(
+    :send_back,
+    is_area_manager(user),
+    saved.status,
+    stake_in(user, its_branch, saved),
+  )
 }
 
 type Decision = accept | send_back
 
+// What someone has to do with a return.
+type Stake = manager | author | neither
+
+fn stake_in(user: User, its_branch: Branch, saved: Return) -> Stake {
+  if manages(user, its_branch) { return :manager }
+  if saved.author_id == user.id { :author } else { :neither }
+}
+
+const own_branch = "You manage this branch, so another area manager must decide."
+const own_figures = "You handed this in, so ask another area manager."
+
 // The first row that matches wins.
-table decision_refusal(decision: Decision, may_decide: Bool, status: Status, is_own: Bool) -> Str? {
-  _          | false | _          | _    => "Only an area manager can decide on a return."
-  _          | _     | :sent_back | _    => "That return has already been sent back."
-  :accept    | _     | :accepted  | _    => "That return has already been accepted."
-  :accept    | _     | :waiting   | true => "You handed this in, so ask another area manager."
-  :send_back | _     | :accepted  | true => "You handed this in, so ask another area manager."
-  _          | _     | _          | _    => none
+table decision_refusal(decision: Decision, may_decide: Bool, status: Status, stake: Stake) -> Str? {
+  _          | false | _          | _        => "Only an area manager can decide on a return."
+  _          | _     | :sent_back | _        => "That return has already been sent back."
+  :accept    | _     | :accepted  | _        => "That return has already been accepted."
+  :send_back | _     | :waiting   | _        => none
+  _          | _     | _          | :manager => own_branch
+  _          | _     | _          | :author  => own_figures
+  _          | _     | _          | :neither => none
 }

@@ -62,8 +62,9 @@ pub fn sheet_for(db: State, user: User, books: Ledger, month: YearMonth) -> Shee
     history,
     benchmarks: books.standings(earlier).filter(it => it.standing is not :not_trading),
     may_hand_in: access.hand_in_refusal(user, books.branch, saved?.status) is none,
-    may_accept: saved is some(found) and access.accept_refusal(user, found) is none,
-    may_send_back: saved is some(found) and access.send_back_refusal(user, found) is none,
+    may_accept: saved is some(found) and access.accept_refusal(user, books.branch, found) is none,
+    may_send_back: saved is some(found)
+      and access.send_back_refusal(user, books.branch, found) is none,
   }
 }
 

@@ -48,18 +48,19 @@ spec fn are_as_saved(sheets: [Sheet], db: State) -> Bool {
 export mutation accept(user: User, edit db: State, now: Now, seen: Seen<Version>) {
   claim if succeeds { is_decided(old db, db, seen.value, :accepted) }
 
-  // An area manager can always accept someone else's waiting return, as it is now.
+  // An area manager can always accept a waiting return that they have no stake in, as it is now.
   claim if user.role >= Role.area_manager.rank()
       and identical(seen, Seen.of(seen.value))
       and return_at(old db, seen.value) is some(found)
       and found.status is :waiting
-      and found.author_id != user.id {
+      and is_impartial(old db, user, seen.value.branch_id, found) {
     succeeds
   }
 
   access.check_is_area_manager(user)
   var saved = as_seen(db, user, seen)
-  if access.accept_refusal(user, saved) is some(refusal) { fail calls.forbidden(refusal) }
+  branch = access.branch(db, user, seen.value.branch_id)
+  if access.accept_refusal(user, branch, saved) is some(refusal) { fail calls.forbidden(refusal) }
   saved.accept(user.id, now)
   db.put_return(seen.value.branch_id, seen.value.month, saved)
 }
@@ -74,17 +75,24 @@ export mutation send_back(
 ) {
   claim if succeeds { is_decided(old db, db, seen.value, :sent_back) }
 
-  // An area manager can always send a waiting return back, or reopen someone else's, as it is now.
+  // An area manager can always send a waiting return back, or reopen one that they have no stake
+  // in, as it is now.
   claim if user.role >= Role.area_manager.rank()
       and identical(seen, Seen.of(seen.value))
       and return_at(old db, seen.value) is some(found)
-      and (found.status is :waiting or (found.status is :accepted and found.author_id != user.id)) {
+      and (found.status is :waiting
+        or (found.status is :accepted
+          and is_impartial(old db, user, seen.value.branch_id, found))) {
     succeeds
   }
 
   access.check_is_area_manager(user)
   var saved = as_seen(db, user, seen)
-  if access.send_back_refusal(user, saved) is some(refusal) { fail calls.forbidden(refusal) }
+  branch = access.branch(db, user, seen.value.branch_id)
+  if access.send_back_refusal(user, branch, saved) is some(refusal) {
+    fail calls.forbidden(refusal)
+  }
+
   saved.send_back(reason, user.id, now)
   db.put_return(seen.value.branch_id, seen.value.month, saved)
 }
@@ -104,6 +112,12 @@ spec fn return_at(db: State, version: Version) -> Return? {
   _ = try db.branches.row(version.branch_id)
   saved = try db.saved_return(version.branch_id, version.month)
   if saved.history.size == version.revision { saved } else { none }
+}
+
+spec fn is_impartial(db: State, user: User, branch_id: Text, saved: Return) -> Bool {
+  saved.author_id != user.id
+    and db.branches.row(branch_id) is some(branch)
+    and not branch.manager_ids.has(user.id)
 }
 
 // The return was at the version that was seen, it now has this status, and no other has changed.
