@@ -17,6 +17,11 @@ pub fn check_is_area_manager(user: User) {
 
 pub fn manages(user: User, saved: Branch) -> Bool { saved.manager_ids.has(user.id) }
 
+// An area manager who also manages this branch.
+pub fn is_standing_in(user: User, saved: Branch) -> Bool {
+  is_area_manager(user) and manages(user, saved)
+}
+
 fn may_see(user: User, saved: Branch) -> Bool { is_area_manager(user) or manages(user, saved) }
 
 // The branches that the user may see, each with its id.

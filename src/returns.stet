@@ -30,6 +30,7 @@ pub data Sheet {
   may_hand_in: Bool,
   may_accept: Bool,
   may_send_back: Bool,
+  is_standing_in: Bool,
 }
 
 export query sheet(user: User, db: State, now: Now, branch_id: Text, month: YearMonth) -> Sheet {
@@ -65,6 +66,7 @@ pub fn sheet_for(db: State, user: User, books: Ledger, month: YearMonth) -> Shee
     may_accept: saved is some(found) and access.accept_refusal(user, books.branch, found) is none,
     may_send_back: saved is some(found)
       and access.send_back_refusal(user, books.branch, found) is none,
+    is_standing_in: access.is_standing_in(user, books.branch),
   }
 }
 

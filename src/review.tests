@@ -298,3 +298,25 @@ test "someone who leaves their own branch can accept its returns, except those t
       and e.message == "You handed this in, so ask another area manager."
   })
 }
+
+test "at their own branch, the page offers only sending back, and says who must decide"
+    with scenarios, test_tabs {
+  play(() => {
+    StandingIn { admin, ann, zoe, quay, .. } = standing_in()
+    _ = ann.send(handing_in(quay, "2026-10", entry_of(30_000)))
+    address = "/branches/{quay}/2026-10"
+    for tab in [zoe.open_tab("/review"), zoe.open_tab(address)] {
+      expect tab.is_visible("Send back Quay, October 2026")
+      expect not tab.is_visible("Accept Quay, October 2026")
+      expect tab.has_text(css("main"), "another area manager must decide whether to accept it")
+    }
+
+    admin.send(Server.review.accept(as_it_is(admin, quay, "2026-10")))
+    locked = zoe.open_tab(address)
+    expect locked.count(css("main button")) == 0
+    expect locked.has_text(css("main"), "another area manager must decide whether to reopen them")
+    for other in [ann, admin] {
+      expect other.open_tab(address).has_text(css("main"), "Only an area manager can reopen them.")
+    }
+  })
+}

@@ -30,7 +30,11 @@ pub view DecisionButtons(sheet: Sheet) {
     }
     if sheet.may_send_back {
       <button aria-label="{@verb} {@name}" on.click={@is_asking_why = true}>{@verb}</button>
-      if not sheet.may_accept and not @is_accepted {
+      if sheet.is_standing_in {
+        <small class="muted">
+          "You manage this branch, so another area manager must decide whether to accept it."
+        </small>
+      } else if not sheet.may_accept and not @is_accepted {
         <small class="muted">"You handed this in, so another area manager has to accept it."</small>
       }
     }

@@ -99,7 +99,14 @@ view ReadOnlyReturn(sheet: Sheet) {
     <div class="card stack"><FiguresSummary sheet={sheet}/></div>
   }
   if sheet.standing is :accepted(_) {
-    <p class="muted">"These figures are locked. Only an area manager can reopen them."</p>
+    <p class="muted">
+      "These figures are locked. "
+      if sheet.is_standing_in {
+        "You manage this branch, so another area manager must decide whether to reopen them."
+      } else {
+        "Only an area manager can reopen them."
+      }
+    </p>
   }
 }
 
