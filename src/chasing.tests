@@ -6,7 +6,7 @@ import ../share/trading { day_of }
 import ./account { signed_in }
 import ./area { london, set_up_area }
 import ./branches { change_branch }
-import ./comparison { SevenBranches, percent_in_style, seven_branches }
+import ./comparison { SevenBranches, autumn, percent_in_style, seven_branches }
 import ./main { play }
 import ./returns { OneBranch, entry_of, handing_in, one_branch }
 import ./review { as_it_is, file_return, one_waiting }
@@ -68,6 +68,28 @@ test "a branch owes one more return as each month ends" with scenarios, test_tab
     }
 
     expect becomes_true(15s, () => tab.is_visible("No branch owes a return."))
+  })
+}
+
+test "a branch that was shut for a refit is ranked by its last month open"
+    with scenarios, test_tabs {
+  play(() => {
+    scene = autumn()
+    _ = scene.add("Alder", none, entry_of(0, 0))
+    _ = scene.add("Gorse", none, entry_of(0, 3))
+    _ = scene.add("Fir", none, entry_of(50, 2))
+    _ = scene.add("Elm", entry_of(10_000, 26), entry_of(0, 0))
+    for address in ["/chase", "/compare?base=2026-11&month=2026-12"] {
+      tab = scene.admin.open_tab(address)
+      expect tab.texts(css(".ranking h3")) == ["Elm", "Fir", "Gorse", "Alder"]
+      expect tab.texts(css(".last-sales b")) == ["£10,000.00", "£50.00", "£0.00", "Size unknown"]
+      expect tab.texts(css(".last-sales small")) == [
+        "Last accepted, Oct 2026",
+        "Last accepted, Nov 2026",
+        "Last accepted, Nov 2026",
+        "No open month accepted",
+      ]
+    }
   })
 }
 
