@@ -34,17 +34,21 @@ pub spec fn closes_before_end_of(db: State, id: Text, month: YearMonth) -> Bool 
   db.branches.row(id)?.trading.closed is some(last) and last < month.last_day()
 }
 
-// `last` has the sales of the branch's latest accepted month, or is none if it has no such month.
+// A month says how large a branch is only if it's accepted, and the branch was open in it.
+spec fn shows_size(db: State, id: Text, month: YearMonth) -> Bool {
+  db.saved_return(id, month) is some(saved)
+    and saved.status is :accepted
+    and saved.entry.figures.days_open >= 1
+}
+
+// `last` has the sales of the latest such month, or is none if the branch has none.
 pub spec fn is_last_accepted(db: State, id: Text, last: LastAccepted?) -> Bool {
-  is_accepted = if last is some(found) {
-    db.saved_return(id, found.month) is some(saved)
-      and saved.status is :accepted
-      and saved.entry.figures.sales == found.sales
+  is_such_a_month = if last is some(found) {
+    shows_size(db, id, found.month)
+      and db.saved_return(id, found.month)?.entry.figures.sales == found.sales
   }
 
-  is_accepted and every month: YearMonth {
-    if db.saved_return(id, month)?.status == :accepted {
-      last is some(found) and month <= found.month
-    }
+  is_such_a_month and every month: YearMonth {
+    if shows_size(db, id, month) { last is some(found) and month <= found.month }
   }
 }

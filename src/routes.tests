@@ -30,6 +30,7 @@ table Takings | sales: Sales | days_open: figures.DaysOpen {
   usual       | 900          | 20
   small       | 70.01        | 10
   every_day   | 4_000        | 31
+  no_sales    | 0            | 3
   shut        | 0            | 0
   impossible  | 5            | 0
 }
@@ -131,8 +132,9 @@ fn Model.to_chase(self) -> List<Shop> {
   })
 
   late.sorted_by(shop => {
-    last =
-      Month.all.filter_map(month => @filed(shop, month)).last_where(it => it.status is :accepted)
+    last = Month.all
+      .filter_map(month => @filed(shop, month))
+      .last_where(it => it.status is :accepted and it.takings != :shut)
     (last is none, -(last?.takings.sales.units else 0))
   })
 }
