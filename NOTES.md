@@ -5,10 +5,8 @@ refusing one, which the app calls *sending it back*.
 
 ## Open questions
 
-Please answer the first three before a release, since each allows some harm today.
+Please answer the first two before a release, since each allows some harm today.
 
-- **Does a month that a branch was shut count as its last accepted sales?** We say yes, so after a
-  refit the largest branch is chased after the smallest. We could go by its last month open.
 - **May people take any name?** They can, even a colleague's, and a history shows today's names. So
   a manager can make their past returns read as another's. Names could be unique, or set by staff.
 - **Should an account's calls be limited?** They aren't, since everyone is invited. But each save is
@@ -53,6 +51,7 @@ Comparisons:
 - A missing return is never treated as zero sales, nor as an opening or a closure.
 - The parts of the bridge add up to the difference between the two totals, to the penny.
 - The list to chase puts first the branch with the largest last accepted sales.
+- A month with no day open never decides a branch's place on that list.
 
 ## Other rules that people will notice
 
@@ -70,7 +69,8 @@ Comparisons:
   Either can have either sign. Days open don't decide this, so a refit stays like for like.
 - A branch that traded only in the later month is an opening, even if it also closed in it.
 - The bridge runs from the earlier month to the later, whichever was picked first.
-- "Last accepted sales" are those of the branch's latest accepted month, whenever it was accepted.
+- "Last accepted sales" are those of the branch's latest accepted month with at least one day open,
+  whenever it was accepted. A branch with no such month is of unknown size.
 - A branch whose return is only waiting for a decision isn't chased, but a comparison lists it.
 - A branch can be reminded once in 12 hours. That mails its managers, even those who are only
   invited, the months that it owes when the mail goes out. A new reminder replaces one that's held

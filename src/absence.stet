@@ -53,7 +53,7 @@ fn absentee_of(books: Ledger, months: [YearMonth], is_gap: pure fn(Standing) -> 
   }
 }
 
-// Branches that tie are in order of name, and those with no accepted sales come last.
+// Branches that tie are in order of name, and those of unknown size come last.
 fn largest_first(absentees: [Absentee]) -> List<Absentee> {
   claim is_permutation(result, absentees)
   claim is_largest_first(result)

@@ -24,7 +24,7 @@ test "branches are chased in order of their latest accepted month's sales"
     expect becomes_true(15s, () => tab.texts(css(".ranking h3")) == ["Wharf", "Abbey", "Dock"])
     expect tab.texts(css(".last-sales b")) == ["£4,000.00", "£2,000.00", "Size unknown"]
     expect tab.texts(css(".last-sales small"))
-      == ["Last accepted, Jan 2027", "Last accepted, Feb 2027", "No accepted return yet"]
+      == ["Last accepted, Jan 2027", "Last accepted, Feb 2027", "No open month accepted"]
     expect percent_in_style(tab, css("li:nth-child(2) .weight"), "width") == 50
 
     _ = ann.send(handing_in(wharf, "2027-02", entry_of(5_000), was: entry_of(5)))

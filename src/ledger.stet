@@ -56,7 +56,7 @@ pub fn Ledger.months_owed(self, area: Area, now: Moment) -> List<YearMonth> {
 
 pub data LastAccepted { month: YearMonth, sales: Sales }
 
-// The latest month whose return is accepted, whatever order they were accepted in.
+// The latest accepted month with a day open, whatever order they were accepted in.
 pub fn Ledger.last_accepted(self) -> LastAccepted? {
   claim if result is some(last) {
     @returns.get(last.month) is some(found)
@@ -65,13 +65,21 @@ pub fn Ledger.last_accepted(self) -> LastAccepted? {
   }
 
   claim every other_month, other in @returns {
-    if other.status is :accepted { result is some(last) and other_month <= last.month }
+    if other.status is :accepted and other.entry.figures.days_open > 0 {
+      result is some(last) and other_month <= last.month
+    }
   }
 
   claim every db: State {
     if @is_as_saved(db) { facts.is_last_accepted(db, @id, result) }
   }
 
-  month = try @returns.keys().filter(it => @returns.get(it)?.status == :accepted).max()
+  open_months = @returns.keys().filter(it => {
+    @returns.get(it) is some(saved)
+      and saved.status is :accepted
+      and saved.entry.figures.days_open > 0
+  })
+
+  month = try open_months.max()
   LastAccepted { month, sales: (try @returns.get(month)).entry.figures.sales }
 }

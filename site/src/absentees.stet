@@ -37,7 +37,7 @@ pub view LastSales(absentee: Absentee, top: Absentee, currency: Str) {
       <small>"Last accepted, {months.short_name(last.month)}"</small>
     } else {
       <b>"Size unknown"</b>
-      <small>"No accepted return yet"</small>
+      <small>"No open month accepted"</small>
     }
   </div>
 }
