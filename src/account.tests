@@ -90,3 +90,11 @@ test "the first admin can give themselves a name" with scenarios, test_tabs {
     expect admin.send(Server.account.me()).name == "Max"
   })
 }
+
+test "nobody but an admin changes their own name" with scenarios {
+  play(() => {
+    (ann, _) = invited("ann", each(Role.branch_manager, Role.area_manager))
+    expect ann.send(Server.account.rename(Edit.of("ann", "bo"))) fails e and e.kind is :forbidden
+    expect ann.send(Server.account.me()).name == "ann"
+  })
+}
