@@ -115,6 +115,25 @@ pub State is saved_state.Stored {
     only_own_name = names.all_changes(before.names, (member_id, _, _) => member_id == tx.user_id)
     tx.guard_rule("only an area manager sets someone else's name", only_own_name or is_area_manager)
 
+    // Removing a name counts as changing it, or else it could be put back as another.
+    kept_names = tx.keeps_rule(
+      "a branch manager changes no name, even their own",
+      names.all_old_rows(before.names, _ => is_area_manager),
+    )
+    proved require kept_names
+
+    // This isn't proved, since inviting again and withdrawing leave it to the library to test
+    // ranks.
+    only_branch_managers = names.all_changes(before.names, (member_id, was, _) => {
+      member = tx.members.get(member_id) else return true
+      was is none or member.role < Role.area_manager.rank()
+    })
+
+    tx.guard_rule(
+      "only an admin renames an area manager or an admin",
+      only_branch_managers or tx.role >= Role.admin.rank(),
+    )
+
     kept_area =
       tx.keeps_rule("only an area manager changes the area", is_area_manager or area == before.area)
     proved require kept_area

@@ -36,6 +36,33 @@ test "only an area manager sets someone else's name" {
   expect is_allowed(with_quay(), user, db => db.names.put("ann", "Ann")) == (user != "bo")
 }
 
+// Whether the rules let someone with this role change or remove a member's name.
+fn may_rename(role: Role, their_role: Role, is_own: Bool, name: UserName?) -> Bool {
+  var joining = saved_state.fake_tx("", today())
+  id = members.add_account(edit joining, "ann", members.no_password(), database).id
+  members.set_role(edit joining, id, their_role.rank(), members.allowed_by_app(), database)
+  var tx = saved_state.fake_tx(if is_own { id } else { "other" }, today(), role.rank())
+  tx.members = joining.members
+
+  var before = with_quay()
+  before.names.insert(id, "Ann")
+  var after = copy before
+  if name is some(new_name) { after.names.put(id, new_name) } else { after.names.remove(id) }
+  saved_state.run_rules(before, after, edit tx)
+  tx.broken_rule is none
+}
+
+test "an admin renames anyone, an area manager a branch manager, and nobody else anyone" {
+  for name in [UserName.of("Bo"), none] {
+    for role in Role.all {
+      expect may_rename(role, role, true, name) == (role is :admin)
+      expect may_rename(:admin, role, false, name)
+      expect may_rename(:area_manager, role, false, name) == (role is :branch_manager)
+      expect not may_rename(:branch_manager, role, false, name)
+    }
+  }
+}
+
 test "only an area manager changes the branches" {
   user = each("ann", "bo", "max")
   taken = Branch { ..quay(), manager_ids: ["bo"] }
