@@ -5,10 +5,8 @@ refusing one, which the app calls *sending it back*.
 
 ## Open questions
 
-Please answer the first two before a release, since each allows some harm today.
+Please answer the first before a release, since it allows some harm today.
 
-- **May people take any name?** They can, even a colleague's, and a history shows today's names. So
-  a manager can make their past returns read as another's. Names could be unique, or set by staff.
 - **Should an account's calls be limited?** They aren't, since everyone is invited. But each save is
   remembered for a day, so a script that's signed in can use some 30 MB more memory a minute. A
   limit would go in `routes.config`. Area managers can also add any number of branches or decisions.
@@ -32,6 +30,7 @@ Who may see and do what:
 - Nobody, not even an admin, accepts or reopens a return of a branch that they manage now, or one
   that they were the last to hand in. Decisions that are already saved stand.
 - An admin is an area manager who can also give out roles.
+- Only an admin changes their own name.
 
 Returns:
 

@@ -15,6 +15,18 @@ pub fn check_is_area_manager(user: User) {
   if not is_area_manager(user) { fail calls.forbidden("That's only for area managers.") }
 }
 
+// Whether the user may change the name of someone with this rank, who may be themselves.
+pub fn may_rename(user: User, their_rank: Int) -> Bool {
+  user.role >= Role.admin.rank()
+    or (is_area_manager(user) and their_rank < Role.area_manager.rank())
+}
+
+pub fn check_may_rename(user: User, their_rank: Int) {
+  if not may_rename(user, their_rank) {
+    fail calls.forbidden("You aren't allowed to change that name.")
+  }
+}
+
 pub fn manages(user: User, saved: Branch) -> Bool { saved.manager_ids.has(user.id) }
 
 // An area manager who also manages this branch.

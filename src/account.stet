@@ -11,18 +11,22 @@ pub type UserName = state.UserName
 
 pub fn name_of(db: State, user_id: Str) -> Text { db.names.get(user_id) else "" }
 
-pub data Me { name: UserName, is_area_manager: Bool, is_admin: Bool }
+pub data Me { name: UserName, is_area_manager: Bool, is_admin: Bool, may_rename: Bool }
 
 export query me(user: User, db: State) -> Me {
   Me {
     name: name_of(db, user.id),
     is_area_manager: access.is_area_manager(user),
     is_admin: user.role >= Role.admin.rank(),
+    may_rename: access.may_rename(user, user.role),
   }
 }
 
 // The first admin starts out as "Admin", and their name is on every decision that they make.
 export mutation rename(user: User, edit db: State, change: Edit<UserName>) -> UserName {
+  claim if succeeds { user.role >= Role.admin.rank() }
+
+  access.check_may_rename(user, user.role)
   name = change.over(db.names.get(user.id) else panic("every account has a name"))
   db.names.put(user.id, name)
   name

@@ -1,5 +1,5 @@
 // Scenes get their users from `joined`, `signed_in` and `join_by_form`, and from people.tests.
-import test_tabs { BrowserTab, open_tab }
+import test_tabs { BrowserTab, css, open_tab }
 import server/scenarios {
   Checkpoint, Reply, TestClient, anonymous, as_user, becomes_true, checkpoint, last_as_reply,
 }
@@ -96,5 +96,14 @@ test "nobody but an admin changes their own name" with scenarios {
     (ann, _) = invited("ann", each(Role.branch_manager, Role.area_manager))
     expect ann.send(Server.account.rename(Edit.of("ann", "bo"))) fails e and e.kind is :forbidden
     expect ann.send(Server.account.me()).name == "ann"
+  })
+}
+
+test "the account page says whom to ask for another name" with scenarios, test_tabs {
+  play(() => {
+    (role, whom) = each((Role.branch_manager, "your area manager"), (Role.area_manager, "an admin"))
+    tab = invited("ann", role).0.open_tab("/account")
+    expect tab.has_text(css("main"), "Your name is ann. To have it changed, ask {whom}.")
+    expect not tab.is_visible("Change name")
   })
 }

@@ -9,7 +9,12 @@ view AccountScreen() at "/account" in Shell {
 
   <title>"Your account"</title>
   <h1>"Your account"</h1>
-  <NameForm name={@me.name}/>
+  if @me.may_rename {
+    <NameForm name={@me.name}/>
+  } else {
+    whom = if @me.is_area_manager { "an admin" } else { "your area manager" }
+    <p>"Your name is "<b>{@me.name}</b>". To have it changed, ask {whom}."</p>
+  }
   <PasswordForm/>
 }
 
