@@ -30,7 +30,8 @@ Who may see and do what:
 - Nobody, not even an admin, accepts or reopens a return of a branch that they manage now, or one
   that they were the last to hand in. Decisions that are already saved stand.
 - An admin is an area manager who can also give out roles.
-- Only an admin changes their own name.
+- An area manager may change a branch manager's name, and an admin anyone's, including their own.
+  Nobody else changes a name, even their own.
 
 Returns:
 
@@ -75,6 +76,7 @@ Comparisons:
   invited, the months that it owes when the mail goes out. A new reminder replaces one that's held
   up. If a mail can't be delivered, only the server's log says so.
 - Amounts are entered and shown with two decimals, in any currency.
+- People's names needn't be unique, and a history shows today's.
 - No two branches share a name. One that has any return can be closed, but not removed.
 - A branch's dates can't be changed so as to contradict a waiting or accepted return.
 - Moving the first month later hides earlier returns without deleting them, and they still count as

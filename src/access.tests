@@ -1,4 +1,4 @@
-import calls { Seen }
+import calls { Edit, Seen }
 import server/access_test { Customer }
 import server/scenarios { Reply, TestClient, anonymous }
 import server/two_worlds { Worlds }
@@ -70,10 +70,11 @@ fn pry(outsider: TestClient, branch_ids: [Text]) {
 // List what a lower role may use after `except`, so that a route that's added later is refused too.
 const only_for_admins = """
   /_calls/people/* except /_calls/people/list /_calls/people/invite /_calls/people/withdraw
-  /_calls/people/set_disabled
+  /_calls/people/set_disabled /_calls/people/rename
   """
 
 const only_for_area_managers: List<Text> = [
+  "/_calls/account/rename",
   "/_calls/area/*",
   "/_calls/branches/* except /_calls/branches/list",
   "/_calls/chasing/*",
@@ -104,11 +105,16 @@ fn set_up_users(name: Str) -> Customer {
   _ = manager.send(handing_in(id, "2027-01", entry, was: entry))
   file_return(manager, area_manager, id, "2027-02", entry)
   _ = read_sheet(manager, id, "2027-01")
+  _ = admin.send(Server.account.rename(Edit.of("Admin", "Admin")))
   Customer {
     people: [manager],
     staff: [copy admin, copy area_manager],  // They may see every branch.
     staff_only: only_for_area_managers,
-    refused: [(signed_out, "/_calls/account/me"), (area_manager, only_for_admins)],
+    refused: [
+      (signed_out, "/_calls/account/me"),
+      (area_manager, "/_calls/account/rename"),
+      (area_manager, only_for_admins),
+    ],
     leavers: [(leaver, admin.new_call(Server.people.set_disabled(leaver_id, true)))],
   }
 }

@@ -1,12 +1,14 @@
 // What staff and admins do to other people's accounts. Each can change those of a lower rank, and
-// admins can also demote or disable each other. Nobody can change their own, so an admin is always
-// left.
+// admins can also demote or disable each other. Nobody can demote or disable themselves, so an
+// admin is always left.
 //
 // Nothing here sets a password or an address, since whoever can do that can sign in as anyone, and
 // read what's private to them. People choose their own passwords, by a link that's mailed to them.
-import server/backend { After, Staff, Tx }
+import calls { Edit }
+import server/backend { After, Staff, Tx, User }
 import server/members
 import server/password_reset
+import ./access
 import ./account
 import ./account { UserName }
 import ./account_mail
@@ -29,12 +31,13 @@ pub fn add_first_admin() {
 
 pub data Person {
   key id: Text,
-  name: Text,
+  name: UserName,
   email: Text,
   role: Role,
   is_invited: Bool,
   is_disabled: Bool,
   may_change: Bool,
+  may_rename: Bool,
 }
 
 export query list(staff: Staff) -> List<Person> {
@@ -47,6 +50,7 @@ export query list(staff: Staff) -> List<Person> {
     is_disabled: member.disabled,
     may_change: member.role < staff.role
       or (member.role == staff.role and staff.role >= Role.admin.rank() and member.id != staff.id),
+    may_rename: access.may_rename(User.of_staff(staff), member.role),
   })
 }
 
@@ -74,6 +78,25 @@ export mutation withdraw(staff: Staff, edit db: State, edit tx: Tx, id: Text) {
   members.withdraw_invitation(edit tx, id, members.as_staff(staff), database)
   db.names.remove(id)
   branches.remove_manager(edit db, id)
+}
+
+// A history shows today's names, so this also changes how their past lines read.
+export mutation rename(
+  staff: Staff,
+  edit db: State,
+  edit tx: Tx,
+  id: Text,
+  change: Edit<UserName>,
+) -> UserName {
+  claim if succeeds {
+    db.names.row(id) == result and db.names.differs_only_at(old db.names, id)
+  }
+
+  member = tx.members.get(id) else fail calls.not_found("They no longer have an account.")
+  access.check_may_rename(User.of_staff(staff), member.role)
+  name = change.over(db.names.get(id) else panic("every account has a name"))
+  db.names.put(id, name)
+  name
 }
 
 export mutation set_role(staff: Staff, edit _db: State, edit tx: Tx, id: Text, role: Role) {

@@ -1,9 +1,11 @@
-import test_tabs { open_tab }
+import tasks
+import test_tabs { css, open_tab }
 import server/scenarios { TestClient, anonymous, checkpoint }
 import ./account { mailed_code, signed_in }
 import ./main { play }
 import ./people
 import ./reset
+import ./review { one_waiting }
 import ./roles { Role }
 
 // Returns someone whom the admin has invited, and their account's id.
@@ -57,5 +59,99 @@ test "an admin can disable another, even the first, but not themselves" with sce
     ann.send(Server.people.set_disabled(id_of(ann, "admin"), true))
     expect first.send(Server.people.list()) fails e and e.kind is :signed_out
     expect ann.send(Server.people.set_disabled(ann_id, true)) fails e and e.kind is :forbidden
+  })
+}
+
+// ## Names
+
+fn renaming(id: Str, was: UserName, name: UserName) -> calls.ExportCall<UserName> {
+  Server.people.rename(id, Edit.of(was, name))
+}
+
+fn all_names(staff: TestClient) -> List<Text> {
+  staff.send(Server.people.list()).sorted_by(it => it.email[..]).map(it => Text(it.name))
+}
+
+test "an area manager renames a branch manager, and their history follows"
+    with scenarios, test_tabs {
+  play(() => {
+    quay = one_waiting().quay
+    tab = invited("zoe", :area_manager).0.open_tab("/people")
+    expect not tab.is_visible("Change zoe@example.com")
+    expect not tab.is_visible("Change admin@example.com")
+    tab.click("Change ann@example.com")
+    tab.click("Change name")
+    tab.type("Name for ann@example.com", "Ann Lee")
+    tab.click("Save")
+    expect tab.is_visible("Ann Lee") and not tab.is_visible("Save")
+    tab.visit("/branches/{quay}/2027-02")
+    expect tab.texts(css(".history p")) == ["Ann Lee handed in £900.00 for 20 days"]
+  })
+}
+
+test "an admin's own row offers only a change of name" with scenarios, test_tabs {
+  play(() => {
+    admin = signed_in("admin")
+    tab = admin.open_tab("/people")
+    tab.click("Change admin@example.com")
+    expect tab.texts(css("main [role=menuitem]")) == ["Change name"]
+    tab.click("Change name")
+    tab.type("Name for admin@example.com", "Max")
+    tab.click("Save")
+    expect admin.send(Server.account.me()).name == "Max"
+  })
+}
+
+test "each role renames just whom it may, and names needn't be unique" with scenarios {
+  play(() => {
+    _ = (invited("ann"), invited("bo"), invited("max", :admin))
+    _ = (invited("meg", :area_manager), invited("zoe", :area_manager))
+    (who, expected) = each(
+      ("ann", "Admin ann bo max meg zoe"),
+      ("zoe", "Admin Lee Lee max meg zoe"),
+      ("max", "Lee Lee Lee Lee Lee Lee"),
+    )
+    (admin, caller) = (signed_in("admin"), signed_in(who))
+    for person in admin.send(Server.people.list()) {
+      _ = caller.send(renaming(person.id, person.name, "Lee")) catch e {
+        expect e.kind is :forbidden
+      }
+    }
+
+    expect all_names(admin).join(" ") == expected
+  })
+}
+
+test "an area manager can't change an equal's name by inviting them again" with scenarios {
+  play(() => {
+    (admin, (zoe, _)) = (signed_in("admin"), invited("zoe", :area_manager))
+    admin.send(Server.people.invite("ann", "ann@example.com", :branch_manager))
+    admin.send(Server.people.invite("meg", "meg@example.com", :area_manager))
+    expect zoe.send(Server.people.invite("Lee", "meg@example.com", :branch_manager)) fails e
+      and e.kind is :forbidden
+    expect zoe.send(Server.people.invite("Lee", "zoe@example.com", :branch_manager)) fails e
+      and e.code == "taken"
+    zoe.send(Server.people.invite("Lee", "ann@example.com", :branch_manager))
+    expect all_names(admin) == ["Admin", "Lee", "meg", "zoe"]
+  })
+}
+
+test "there's no name to change once an invitation is withdrawn" with scenarios {
+  play(() => {
+    (zoe, _) = invited("zoe", :area_manager)
+    zoe.send(Server.people.invite("ann", "ann@example.com", :branch_manager))
+    ann_id = id_of(zoe, "ann")
+    zoe.send(Server.people.withdraw(ann_id))
+    expect zoe.send(renaming(ann_id, "ann", "Lee")) fails e and e.kind is :not_found
+  })
+}
+
+test "of two who change a name at once, one is refused" with scenarios {
+  play(() => {
+    (staff, (ann, ann_id)) = ([signed_in("admin"), invited("zoe", :area_manager).0], invited("ann"))
+    replies = tasks.map_index(2, i => staff[i].post_call(renaming(ann_id, "ann", "Ann {i}")))
+    winner = replies.find_where(reply => reply.status() == 200) else panic("both were refused")
+    expect replies[1 - winner].contains("changed_elsewhere")
+    expect ann.send(Server.account.me()).name == "Ann {winner}"
   })
 }

@@ -1,7 +1,9 @@
 // The area managers' list of accounts. Anyone else gets the error page.
+import editing { Draft }
 import fields
 import icons { Icon }
 import extra/data_table
+import widgets/dialog
 import widgets/menus
 import widgets/toasts
 import ../../src/account
@@ -34,6 +36,7 @@ view PeopleScreen() at "/people" in Shell {
 }
 
 view PeopleTable(everyone: List<Person>, is_admin: Bool) {
+  var renaming_id: Text? = none
   live rows = everyone.map(it => PersonRow {
     id: it.id,
     name: it.name,
@@ -53,7 +56,9 @@ view PeopleTable(everyone: List<Person>, is_admin: Bool) {
     view cell(row, field) {
       person = everyone.first_where(it => it.id == row.id) else return
       match field {
-        "actions" => if person.may_change { <PersonMenu person={person} is_admin={is_admin}/> }
+        "actions" => if person.may_change or person.may_rename {
+          <PersonMenu person={person} is_admin={is_admin} on.rename={@renaming_id = person.id}/>
+        }
         "role" => {
           "{row.role} "
           if person.is_invited { <span class="badge">"Invited"</span> }
@@ -64,25 +69,63 @@ view PeopleTable(everyone: List<Person>, is_admin: Bool) {
     }
   </data_table.Table>
   if @table.page_count > 1 { <data_table.Footer table={@table}/> }
+  if everyone.first_where(it => it.id == @renaming_id) is some(person) {
+    <RenameDialog person={person} on.close={@renaming_id = none}/>
+  }
 }
 
-view PersonMenu(person: Person, is_admin: Bool) {
+view PersonMenu(person: Person, is_admin: Bool, on.rename) {
   <menus.Menu class="ghost icon small" aria-label="Change {person.email}">
     view label() { <Icon name={icons.ellipsis}/> }
-    for role in Role.all.filter(it => is_admin and it != person.role) key role {
-      <menus.MenuItem on.click={await Server.people.set_role(person.id, role)}>
-        "Make {role_title(role).lower_ascii()}"
-      </menus.MenuItem>
+    if person.may_rename {
+      <menus.MenuItem on.click={on.rename()}>"Change name"</menus.MenuItem>
     }
-    <menus.MenuItem on.click={await Server.people.set_disabled(person.id, not person.is_disabled)}>
-      if person.is_disabled { "Enable" } else { "Disable" }
-    </menus.MenuItem>
-    if person.is_invited {
-      <menus.MenuItem on.click={await Server.people.withdraw(person.id)}>
-        "Withdraw invitation"
+    if person.may_change {
+      for role in Role.all.filter(it => is_admin and it != person.role) key role {
+        <menus.MenuItem on.click={await Server.people.set_role(person.id, role)}>
+          "Make {role_title(role).lower_ascii()}"
+        </menus.MenuItem>
+      }
+      <menus.MenuItem
+        on.click={await Server.people.set_disabled(person.id, not person.is_disabled)}
+      >
+        if person.is_disabled { "Enable" } else { "Disable" }
       </menus.MenuItem>
+      if person.is_invited {
+        <menus.MenuItem on.click={await Server.people.withdraw(person.id)}>
+          "Withdraw invitation"
+        </menus.MenuItem>
+      }
     }
   </menus.Menu>
+}
+
+view RenameDialog(person: Person, on.close) {
+  var draft = Draft.of(person.name)
+
+  <dialog.Dialog aria-label="Change a name" on.close={on.close()}>
+    <form
+      edits={edit @draft}
+      key={person.id}
+      on.submit={
+        await Server.people.rename(person.id, form)
+        on.close()
+      }
+    >
+      <h2>"Change a name"</h2>
+      <Field
+        label="Name for {person.email}"
+        hint="It's also shown beside all that they've already done."
+        value={edit @draft}
+        required
+        autocomplete="off"
+      />
+      <footer>
+        <button type="button" on.click={on.close()}>"Cancel"</button>
+        <button class="primary">"Save"</button>
+      </footer>
+    </form>
+  </dialog.Dialog>
 }
 
 view InvitationForm(is_admin: Bool) {
