@@ -43,7 +43,7 @@ p.alert { max-width: none }
 .gaps { display: flex; flex-wrap: wrap; gap: 0.25rem; margin-top: 0.25rem }
 a.badge, .badge-link { text-decoration: none }
 .last-sales { display: grid; flex: 0 0 max(9rem, 28%); justify-items: end; gap: 0.125rem; font-variant-numeric: tabular-nums }
-.last-sales small { color: var(--muted-foreground) }
+.last-sales small { color: var(--muted-foreground); text-align: end }
 .reminder { display: grid; flex: 0 0 11rem; justify-items: end; gap: 0.25rem; margin-inline-start: auto }
 .weight { height: 0.5rem; border: 1px solid var(--warning-mark); border-radius: 2px; background: var(--hatching) }
 
