@@ -5,18 +5,7 @@ refusing one, which the app calls *sending it back*.
 
 ## Open questions
 
-Please answer the first before a release, since it allows some harm today.
-
-- **Should an account's calls be limited?** They aren't, since everyone is invited. But each save is
-  remembered for a day, so a script that's signed in can use some 30 MB more memory a minute. A
-  limit would go in `routes.config`. Area managers can also add any number of branches or decisions.
-- **May an accepted return ever be corrected?** A branch manager can't touch it. We let an area
-  manager reopen it, with a reason. It then counts as missing until it's accepted again.
-- **Do the "full totals" include a guess for missing branches?** We say no. A total is the sum of
-  the month's accepted returns, and always says how many branches it covers.
-- **Where does a branch with no accepted sales go on the list to chase?** Its size is unknown, so
-  we put it last and say so. We don't show it as zero.
-- **Is there more than one area?** We assume one to a server. Every area manager sees all of it.
+There are none.
 
 ## Rules that always hold
 
@@ -55,6 +44,9 @@ Comparisons:
 
 ## Other rules that people will notice
 
+- There is one area to a server, and every area manager sees all of it.
+- Calls aren't limited per account, since everyone is invited and can be disabled.
+- A total holds only accepted returns, with no guess for the rest, and says how many it covers.
 - A return is *missing* until it's accepted, so also while it's waiting or sent back.
 - A branch owes a return for each month that it traded in, from the area's first month on.
 - A month ends at midnight in the area's time zone.
@@ -63,6 +55,7 @@ Comparisons:
 - A return can be corrected while it's waiting. Once it has been handed in 20 times in a row, an
   area manager has to send it back before it can be changed again.
 - Sending a return back takes a reason.
+- An accepted return may be reopened, with a reason. It's then missing until it's accepted again.
 - An area manager who manages a branch can hand in its returns, and send back one that's waiting.
 - A branch that's accepted in both months, but opened or closed partway through one, has its whole
   change under closures if it closed before the later month's last day, and otherwise under openings.
@@ -70,7 +63,7 @@ Comparisons:
 - A branch that traded only in the later month is an opening, even if it also closed in it.
 - The bridge runs from the earlier month to the later, whichever was picked first.
 - "Last accepted sales" are those of the branch's latest accepted month with at least one day open,
-  whenever it was accepted. A branch with no such month is of unknown size.
+  whenever it was accepted. A branch with no such month is of unknown size, and goes last.
 - A branch whose return is only waiting for a decision isn't chased, but a comparison lists it.
 - A branch can be reminded once in 12 hours. That mails its managers, even those who are only
   invited, the months that it owes when the mail goes out. A new reminder replaces one that's held

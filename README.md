@@ -2,7 +2,7 @@
 
 A monthly sales return that compares like with like while branches are still missing.
 
-Branch managers hand in each month's sales and days open, and an area manager accepts them or sends them back. The app compares any two months using only the branches accepted in both, with and without the effect of days open. It then bridges to the full totals, with separate amounts for openings, closures and missing returns. The list to chase starts with the largest last accepted sales, and can mail a reminder. NOTES.md has the rules and the open questions.
+Branch managers hand in each month's sales and days open, and an area manager accepts them or sends them back. The app compares any two months using only the branches that are accepted in both and traded every day of both, with and without the effect of days open. It then bridges to the full totals, with separate amounts for openings, closures and missing returns. The list to chase starts with the largest last accepted sales, and can mail a reminder. NOTES.md has the rules.
 
 ## Starting it
 
@@ -15,6 +15,12 @@ Open http://127.0.0.1:8080 and sign in. Set up the area, invite the managers und
 
 To check a change, run `stet prove --thorough` and `stet test --thorough --scripts`. After changing a saved type, run `stet accept`.
 
+## Limits
+
+- Nobody accepts or reopens a return of a branch that they manage, so such a branch needs another area manager. But an area manager can take themselves off a branch, decide on any of its returns that they weren't the last to hand in, and put themselves back. The history shows the decision, but not the change of managers.
+- Names needn't be unique, and a history shows today's. So whoever may change a name can still make that person's lines read as another's.
+- Calls aren't limited per account, since everyone is invited and can be disabled. Each save is remembered for a day, so a script that's signed in can use some 30 MB more memory a minute.
+
 ## What's proved, and what's tested
 
 The proofs run from the saved rows to what the server's queries return. src/facts.stet says what those rows mean, without calling the code that's checked.
@@ -24,9 +30,10 @@ The proofs run from the saved rows to what the server's queries return. src/fact
 | A branch trades on each day from its opening to its closing, and has figures for a month just when it traded and its return is accepted. Each month is due from the first up to last month | Which month it is, in the area's time zone |
 | An area manager can compare any two months that are due, and nobody else can. Each branch that traded in either is in the comparison once, with what's saved for each month | |
 | Each total is the sum of its month's accepted sales, and counts the branches that it has and lacks. A month whose returns are all missing has no total, not a zero, and every other month has one. The parts of the bridge add up to the difference between the totals | The amount that's shown beside each branch |
-| Like for like has just the branches accepted in both months. A branch with a missing return adds nothing to it, or to openings or closures | Percentages, the effect of days open, and the headline's like-for-like change and count of branches |
-| The list to chase has each branch that owes a return once, with just the months that it owes, and no other branch. Larger last accepted sales come first, and are from the latest accepted month. The same goes for a comparison's missing branches | The order of ties, the managers' names, and reminders: what they say, whom they reach and how often |
-| For every mutation: only a branch's managers hand in its figures, once the month has ended. Only an area manager decides on them, or changes the branches or the area. A decision changes neither the figures nor their author, who is whoever last handed them in. Nobody accepts or reopens a return whose author they are. Accepted figures can't change unless they're first reopened. There are no sales without a day open | Signing in, invitations and roles. That no two branches share a name |
+| Like for like's sales and count have just the branches that are accepted in both months and traded every day of both. Any other that's accepted in both has its whole change under closures if it closed before the later month's last day, and otherwise under openings. A branch with a missing return adds nothing to any of the three | Percentages, the figures per day open, the headline's like-for-like change, and the date that's shown for a part month |
+| The list to chase has each branch that owes a return once, with just the months that it owes, and no other branch. Larger last accepted sales come first, and are from the latest accepted month with a day open. A branch with no such month comes last. The same goes for a comparison's missing branches | The order of ties, the managers' names, and reminders: what they say, whom they reach and how often |
+| For every mutation: only a branch's managers hand in its figures, once the month has ended. Only an area manager decides on them, or changes the branches or the area. A decision changes neither the figures nor their author, who is whoever last handed them in. Nobody accepts or reopens a return whose author they are, or one of a branch that they manage. Accepted figures can't change unless they're first reopened. There are no sales without a day open | Signing in, invitations and roles. That no two branches share a name |
+| For every mutation: a branch manager changes no name, even their own. A change under People changes just that person's name | That area managers and admins can change the names that they may |
 | For every mutation: returns aren't deleted, and each change to one adds just one line to its history, which says who did what, with which figures, and when. None is handed in more than 20 times without a decision | That the line has the reason that was typed, and how a history is shown. It goes by accounts, and shows whatever names they have now |
 | From an up-to-date screen, a valid decision is taken, and so is a valid return within that limit of 20. It changes that return and no other. A decision is only made on the version that the caller names, and the server sends each version with its own figures | That the page names the version that it showed. That the list to review leaves nothing out, the earlier months that a return is set beside, and which buttons are offered |
 | Handing in a return, or changing a branch's dates, never leaves it waiting or accepted with more days than the branch traded. A branch with returns isn't removed | That valid changes to a branch are taken |
@@ -35,7 +42,7 @@ The proofs run from the saved rows to what the server's queries return. src/fact
 
 Where the proofs stop:
 - They take the word of Stet's store, and of its sign-in for who is calling. Most say nothing of a call that panics, and none of how long a reply takes.
-- Two rules are checked on every change, and aren't proved for every mutation: that a return fits its branch's dates, and that only an area manager sets someone else's name.
+- Three rules are checked on every change, and aren't proved for every mutation: that a return fits its branch's dates, that only an area manager names someone else's new account, and that only an admin renames an area manager or an admin.
 - The job that mails reminders reads a branch's returns too. That it tells only that branch's managers, and no figures, is only tested.
 - The rules about changes don't cover returns that an earlier release saved. A new release does check their owners, and that they have no sales without a day open, and won't start otherwise.
 - Nothing about the page is proved. Its tests read back the figures, lists and charts, and try stale screens, people acting at once, lost replies and restarts.
