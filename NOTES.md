@@ -1,7 +1,9 @@
 # Notes
 
 A *return* is one branch's sales and days open for one month. The brief also uses that word for
-refusing one, which the app calls *sending it back*.
+refusing one, which the app calls *sending it back*. A comparison is of two *periods* of equal
+length, from 1 to 12 consecutive months. Their first months are a *pair*, as are their second, and
+so on.
 
 ## Open questions
 
@@ -14,8 +16,8 @@ Who may see and do what:
 - A visitor sees nothing. People get an account only by invitation.
 - A branch manager sees only the branches that they manage now, and nothing of any other.
 - Only a branch's own managers hand in its figures.
-- Only an area manager accepts, sends back or reopens a return, compares months, chases branches,
-  or changes the branches and the area.
+- Only an area manager accepts, sends back or reopens a return, compares months or periods, chases
+  branches, or changes the branches and the area.
 - Nobody, not even an admin, accepts or reopens a return of a branch that they manage now, or one
   that they were the last to hand in. Decisions that are already saved stand.
 - An admin is an area manager who can also give out roles.
@@ -35,10 +37,16 @@ Returns:
 
 Comparisons:
 
-- Like for like has just the branches that are accepted in both months and, by their opening and
-  closing dates, traded every day of both. That goes for its count and its figures per day open too.
-- A missing return is never treated as zero sales, nor as an opening or a closure.
+- Periods that share a month, or hold one that isn't due, are never compared.
+- In each pair, like for like has just the branches that are accepted in both months and, by their
+  opening and closing dates, traded every day of both. That goes for its count and its figures per
+  day open too.
+- A missing return is never treated as zero sales, nor as an opening or a closure. It never keeps
+  its branch's other pairs out of like for like.
+- A period's totals and parts are the sums of its pairs', to the penny. Percentages come from those
+  sums, and a part counts each of its branches once.
 - The parts of the bridge add up to the difference between the two totals, to the penny.
+- The month in which the financial year starts affects only "Quarter to date" and "Year to date".
 - The list to chase puts first the branch with the largest last accepted sales.
 - A month with no day open never decides a branch's place on that list.
 
@@ -51,7 +59,7 @@ Comparisons:
 - A branch owes a return for each month that it traded in, from the area's first month on.
 - A month ends at midnight in the area's time zone.
 - A branch that was shut all month hands in zero sales and zero days. That's a real zero.
-- A month in which no branch traded totals zero. One whose returns are all missing has no total.
+- A period in which no branch traded totals zero. One whose returns are all missing has no total.
 - A return can be corrected while it's waiting. Once it has been handed in 20 times in a row, an
   area manager has to send it back before it can be changed again.
 - Sending a return back takes a reason.
@@ -61,7 +69,19 @@ Comparisons:
   change under closures if it closed before the later month's last day, and otherwise under openings.
   Either can have either sign. Days open don't decide this, so a refit stays like for like.
 - A branch that traded only in the later month is an opening, even if it also closed in it.
-- The bridge runs from the earlier month to the later, whichever was picked first.
+- The bridge runs from the earlier period to the later, whichever was picked first. One wholly
+  missing month doesn't stop a longer period's bridge.
+- A choice that's refused stays in the address and the pickers, with the reason. Changing the length
+  never moves the last months, even if the periods then overlap.
+- The financial year starts in January until that's changed. "Quarter to date" and "Year to date"
+  end with the later period's last month, and compare with the same months a year before. A
+  shortcut is offered only if all of its months are due.
+- The share of the earlier total that like for like rests on is rounded to the nearest whole
+  percent, and a half goes up. There's none without like for like, or if that total is zero.
+- In the download of the bridge, a part with no branch is 0.00. Without both totals, all five parts
+  are empty.
+- "Who is missing" starts with the four largest branches. For longer periods, a button shows the
+  rest.
 - "Last accepted sales" are those of the branch's latest accepted month with at least one day open,
   whenever it was accepted. A branch with no such month is of unknown size, and goes last.
 - A branch whose return is only waiting for a decision isn't chased, but a comparison lists it.
