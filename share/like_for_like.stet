@@ -1,5 +1,5 @@
 // How the like-for-like branches did, and how much of that was the calendar.
-import ./bridge { Line }
+import ./bridge { Line, Total }
 import ./figures { Figures, Money }
 
 // `from_days` is the part of the change that's down to being open for more or fewer days, and
@@ -14,6 +14,14 @@ pub data LikeForLike {
 
 pub fn LikeForLike.change(self) -> Money { @later - @earlier }
 pub fn LikeForLike.growth(self) -> F64? { figures.growth(@earlier, @later) }
+
+// How much of the earlier total it rests on, to the nearest whole percent.
+pub fn LikeForLike.percent_of(self, earlier_total: Total) -> Int? {
+  claim (result is none) == (earlier_total.sales is none or earlier_total.sales == 0)
+
+  whole = i128((try earlier_total.sales).units)
+  if whole == 0 { none } else { Int((200 * i128(@earlier.units) + whole) / (2 * whole)) }
+}
 
 data Pair { earlier: Figures, later: Figures }
 

@@ -1,5 +1,5 @@
 import ./bridge { line_of, sold }
-import ./figures { Gap, Standing }
+import ./figures { Gap, Sales, Standing }
 import ./trading { Shortfall }
 
 test "a day lost at a large branch isn't made up by one gained at a small one" {
@@ -62,4 +62,19 @@ test "a part month moves no like-for-like figure, even per day" (
 ) {
   partial = line_of(:accepted(earlier), :accepted(later), shortfall: why)
   expect measure(lines + [partial]) == measure(lines)
+}
+
+fn percent_resting_on(steady: Sales, closed: Sales) -> Int? {
+  lines = [line_of(sold(steady), sold(1)), line_of(sold(closed), :not_trading)]
+  measure(lines)?.percent_of(bridge.between(lines).earlier)
+}
+
+test percent_resting_on {
+  9_500, 6_800                           => 58
+  14.49, 85.51                           => 14
+  14.50, 85.50                           => 15
+  0, 5                                   => 0
+  5, 0                                   => 100
+  0, 0                                   => none
+  999_999_999_999.99, 999_999_999_999.99 => 50
 }

@@ -64,6 +64,7 @@ test "the headline uses only branches accepted in both months, and follows an ac
     expect headline(tab) == [
       "+4.0%",
       "+£60.00 at 2 branches accepted in both months",
+      "Rests on £1,500.00, or 26% of the earlier total",
       "+20.0%",
       "Leaves out −£200.00 that's down to days open",
       "£5,800.00",
@@ -327,7 +328,8 @@ test "a part month is an opening or a closure, and not growth" with scenarios, t
       expect tab.texts(css(".bridge small"))[..3] == ["Ash", "Birch", "Cedar"]
       shown = headline(tab)
       expect shown[0] == "−3.3%" and shown[1].starts_with("−£1,000.00 at 1 branch ")
-      expect shown[2..4] == ["+0.5%", "Leaves out −£1,153.85 that's down to days open"]
+      expect shown[2] == "Rests on £30,000.00, or 67% of the earlier total"
+      expect shown[3..5] == ["+0.5%", "Leaves out −£1,153.85 that's down to days open"]
     }
   })
 }

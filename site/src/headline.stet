@@ -15,7 +15,7 @@ pub view Headline(found: Comparison) {
 
   <dl class="stats">
     if found.like_for_like is some(measured) {
-      <LikeForLikeStats measured={measured} basis={@basis} currency={found.currency}/>
+      <LikeForLikeStats measured={measured} basis={@basis} earlier_total={found.bridge.earlier} currency={found.currency}/>
     } else {
       <div>
         <dt>"Like for like"</dt><dd><Blank/></dd><dd>"No branch is {@basis}"</dd>
@@ -26,13 +26,18 @@ pub view Headline(found: Comparison) {
   </dl>
 }
 
-view LikeForLikeStats(measured: LikeForLike, basis: Str, currency: Str) {
+view LikeForLikeStats(measured: LikeForLike, basis: Str, earlier_total: Total, currency: Str) {
   <div>
     <dt>"Like for like"</dt>
     <dd><Growth fraction={measured.growth()}/></dd>
     <dd>
       "{wording.signed_money(measured.change(), currency)} at {wording.branches(measured.branch_count)} {basis}"
     </dd>
+    if measured.percent_of(earlier_total) is some(percent) {
+      <dd>
+        "Rests on {wording.money(measured.earlier, currency)}, or {percent}% of the earlier total"
+      </dd>
+    }
   </div>
   <div>
     <dt>"Like for like, per day open"</dt>
