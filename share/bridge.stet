@@ -76,9 +76,13 @@ fn step_for(lines: [Line], part: Part) -> Step {
 
 pub data Bridge { earlier: Total, steps: List<Step>, later: Total }
 
+pub fn Bridge.has_both_totals(self) -> Bool {
+  @earlier.sales is not none and @later.sales is not none
+}
+
 // There's nothing to show for a branch that's in neither total, or if a month has no total.
 pub fn Bridge.effect_of(self, line: Line) -> Money? {
-  if @earlier.sales is none or @later.sales is none or line.part() is none { return none }
+  if not @has_both_totals() or line.part() is none { return none }
   line.effect()
 }
 

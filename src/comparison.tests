@@ -272,6 +272,46 @@ test "the download leaves a missing return's cells empty" with scenarios, test_t
   })
 }
 
+// Presses the button, and gives the file's rows without their quotes.
+pub fn downloaded_rows(tab: BrowserTab, button: Str) -> List<Text> {
+  tab.click(button)
+  [.., file] = tab.downloads() else panic("nothing was downloaded")
+  file.text().replace(`"`, "").lines().map(row => Text(row))
+}
+
+test "the bridge's download has both totals and the five parts" with scenarios, test_tabs {
+  play(() => {
+    tab = seven_branches().admin.open_tab("/compare")
+    expect downloaded_rows(tab, "Download bridge") == [
+      "Total or part,Amount (GBP),Returns accepted,Returns owed",
+      "January 2027 total so far,5800.00,4,5",
+      "Like for like,60.00,,",
+      "Openings,70.00,,",
+      "Closures,-300.00,,",
+      "Missing in Jan 2027,2000.00,,",
+      "Missing in Feb 2027,-4000.00,,",
+      "February 2027 total so far,3630.00,4,6",
+    ]
+    expect tab.downloads()[0].name == "bridge-2027-01-to-2027-02.csv"
+  })
+}
+
+test "the bridge's download has zero for an unused part, and nothing for an unknown one"
+    with scenarios, test_tabs {
+  play(() => {
+    OneBranch { admin, ann, quay } = one_branch()
+    file_return(ann, admin, quay, "2026-12", entry_of(800))
+    file_return(ann, admin, quay, "2027-01", entry_of(900))
+    for (month, expected) in [
+      ("2026-12", "800.00 100.00 0.00 0.00 0.00 0.00 900.00"),
+      ("2027-02", "900.00"),
+    ] {
+      rows = downloaded_rows(admin.open_tab("/compare?month={month}"), "Download bridge")
+      expect rows[1..].map(row => Text(row.split(',').list()[1])).join(" ").trim() == expected
+    }
+  })
+}
+
 // ## Part months
 
 // An area that collects returns from October 2026. Ann manages all of its branches.

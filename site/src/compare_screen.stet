@@ -41,7 +41,13 @@ view Report(found: Comparison) {
   <Headline found={found}/>
   <div class="with-aside">
     <section>
-      <h2>"From one total to the other"</h2><BridgeChart found={found}/>
+      <header>
+        <h2>"From one total to the other"</h2>
+        <button class="ghost small" on.click={spreadsheet.download_bridge(found)}>
+          <Icon name={icons.download}/>"Download bridge"
+        </button>
+      </header>
+      <BridgeChart found={found}/>
     </section>
     <section>
       <h2>"Who is missing, largest first"</h2>
@@ -51,7 +57,7 @@ view Report(found: Comparison) {
   <section>
     <header>
       <h2>"Branch by branch"</h2>
-      <button class="ghost small" on.click={spreadsheet.download(found)}>
+      <button class="ghost small" on.click={spreadsheet.download_branches(found)}>
         <Icon name={icons.download}/>"Download CSV"
       </button>
     </header>

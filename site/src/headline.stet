@@ -48,11 +48,13 @@ view LikeForLikeStats(measured: LikeForLike, basis: Str, earlier_total: Total, c
   </div>
 }
 
+pub fn total_title(month: YearMonth, total: Total) -> Text {
+  "{months.full_name(month)} total{if total.missing > 0 { " so far" } else { "" }}"
+}
+
 view TotalStat(month: YearMonth, total: Total, currency: Str) {
   <div>
-    <dt>
-      "{months.full_name(month)} total" if total.missing > 0 { " so far" }
-    </dt>
+    <dt>{total_title(month, total)}</dt>
     <dd>
       if total.sales is some(sales) { {wording.money(sales, currency)} } else { <Blank/> }
     </dd>

@@ -1,18 +1,24 @@
-// A comparison as a CSV file.
+// A comparison as CSV files.
 import browser
 import csv
-import ../../share/figures { Standing }
+import time { YearMonth }
+import ../../share/bridge { Total }
+import ../../share/figures { Money, Standing }
 import ../../share/months
 import ../../src/comparison { Comparison }
 import ./bridge_chart { part_title }
+import ./headline { total_title }
 import ./wording
 
-pub fn download(found: Comparison) {
+pub fn download_branches(found: Comparison) { download("sales", found, branches_csv(found)) }
+pub fn download_bridge(found: Comparison) { download("bridge", found, bridge_csv(found)) }
+
+fn download(subject: Str, found: Comparison, text: Str) {
   // Excel needs the byte-order mark to read the file as UTF-8.
-  Files.download(File(["\u{feff}", csv_of(found)], "sales-{found.earlier}-to-{found.later}.csv"))
+  Files.download(File(["\u{feff}", text], "{subject}-{found.earlier}-to-{found.later}.csv"))
 }
 
-fn csv_of(found: Comparison) -> Text {
+fn branches_csv(found: Comparison) -> Text {
   var sheet = csv.Writer.for_people(',', [:words])
   var headings: List<Text> = ["Branch", "Part", "In the bridge ({found.currency})"]
   for name in [found.earlier, found.later].map(months.short_name) {
@@ -21,7 +27,7 @@ fn csv_of(found: Comparison) -> Text {
 
   sheet.write_row(headings)
   for line in found.lines.sorted_by(it => it.name[..]) {
-    effect = if found.bridge.effect_of(line) is some(amount) { "{amount}" } else { "" }
+    effect = amount_cell(found.bridge.effect_of(line))
     start: List<Text> = [line.name, part_title(line.part(), found), effect]
     sheet.write_row(start + cells(line.earlier) + cells(line.later))
   }
@@ -34,4 +40,26 @@ fn cells(standing: Standing) -> List<Text> {
   title = Text(wording.standing_title(standing))
   accepted = standing.figures() else return [title, "", ""]
   [title, "{accepted.sales}", "{accepted.days_open}"]
+}
+
+fn bridge_csv(found: Comparison) -> Text {
+  var sheet = csv.Writer.for_people(',', [:words])
+  sheet.write_row(["Total or part", "Amount ({found.currency})", "Returns accepted", "Returns owed"])
+  sheet.write_row(total_row(found.earlier, found.bridge.earlier))
+  for step in found.bridge.steps {
+    amount = amount_cell(if found.bridge.has_both_totals() { step.amount } else { none })
+    sheet.write_row([part_title(step.part, found), amount, "", ""])
+  }
+
+  sheet.write_row(total_row(found.later, found.bridge.later))
+  sheet.take_text()
+}
+
+fn total_row(month: YearMonth, total: Total) -> List<Text> {
+  owed = total.accepted + total.missing
+  [total_title(month, total), amount_cell(total.sales), "{total.accepted}", "{owed}"]
+}
+
+fn amount_cell(amount: Money?) -> Text {
+  if amount is some(known) { "{known}" } else { "" }
 }
