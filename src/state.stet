@@ -7,6 +7,7 @@ import server/members
 import server/private_rows { Private }
 import server/saved_state
 import server/store
+import ../share/periods { Period, ordinal }
 import ../share/trading { Trading }
 import ./return_rules
 import ./roles { Role }
@@ -42,22 +43,8 @@ pub fn Area.months_due(self, now: Moment) -> List<YearMonth> {
 
   last = @last_month(now)
   prove ordinal(last) == ordinal(@this_month(now)) - 1
-
-  // This isn't `through`, which claims nothing that a proof could use.
-  due = List.filled_by(max(0, @first_month.months_until(last) + 1), step => {
-    @first_month.plus_months(step) else panic("it's no later than last month")
-  })
-
-  prove due.size == max(0, ordinal(last) - ordinal(@first_month) + 1)
-  prove every i in 0..due.size { ordinal(due[i]) == ordinal(@first_month) + i }
-  prove every month: YearMonth {
-    if @first_month <= month <= last { due[ordinal(month) - ordinal(@first_month)] == month }
-  }
-
-  due
+  Period { first: @first_month, last }.months()
 }
-
-spec fn ordinal(month: YearMonth) -> Int { 12 * month.year + month.month }
 
 pub type BranchName = Text
   where not it.is_blank() and it.char_count() <= 60, "Enter a name of up to 60 characters."
