@@ -1,10 +1,11 @@
-// The bridge from one month's total to a later month's.
+// The bridge from one period's total to a later period's. It's made from the lines of all their
+// pairs of months, so a branch may have several.
 import ./figures { Money, Standing }
 import ./trading { Shortfall }
 
-// Where one branch stands in the two months.
+// Where one branch stands in one pair of months.
 pub data Line {
-  key branch_id: Text,
+  branch_id: Text,
   name: Text,
   earlier: Standing,
   later: Standing,
@@ -41,8 +42,8 @@ fn share_of_total(standing: Standing) -> Money {
   if standing is :accepted(figures) { figures.sales } else { 0 }
 }
 
-// The sum of a month's accepted returns, and how many branches are in it and missing from it. The
-// sum is none if every branch that traded is missing, but a real zero if none traded.
+// The sum of a period's accepted returns, and how many it has and lacks. The sum is none if all of
+// them are missing, but a real zero if no branch traded.
 pub data Total { sales: Money?, accepted: Int, missing: Int }
 
 fn total_of(lines: [Line], standing_of: pure fn(Line) -> Standing) -> Total {
@@ -59,10 +60,24 @@ fn total_of(lines: [Line], standing_of: pure fn(Line) -> Standing) -> Total {
   Total { sales: if accepted == 0 and missing > 0 { none } else { sales }, accepted, missing }
 }
 
+pub fn count_branches(lines: [Line]) -> Int {
+  claim result == branches_among(lines)
+
+  Set.of(lines.map(line => line.branch_id)).size
+}
+
+// A branch counts at its first line, and at no other.
+pub spec fn branches_among(lines: [Line]) -> Int {
+  last = lines.last() else return 0
+  others = lines[..lines.size - 1]
+  branches_among(others) + if others.any(line => line.branch_id == last.branch_id) { 0 } else { 1 }
+}
+
 pub data Step { key part: Part, amount: Money, branch_count: Int }
 
 fn step_for(lines: [Line], part: Part) -> Step {
-  claim result.part == part and result.branch_count == lines.count(line => line.part() == part)
+  claim result.part == part
+    and result.branch_count == branches_among(lines.filter(line => line.part() == part))
   claim result.amount == lines.sum(line => {
     if line.part() == part { accepted_sales(line.later) - accepted_sales(line.earlier) } else { 0 }
   })
@@ -70,7 +85,7 @@ fn step_for(lines: [Line], part: Part) -> Step {
   Step {
     part,
     amount: lines.sum(line => if line.part() == part { line.effect() } else { 0 }),
-    branch_count: lines.count(line => line.part() == part),
+    branch_count: count_branches(lines.filter(line => line.part() == part)),
   }
 }
 
@@ -80,7 +95,7 @@ pub fn Bridge.has_both_totals(self) -> Bool {
   @earlier.sales is not none and @later.sales is not none
 }
 
-// There's nothing to show for a branch that's in neither total, or if a month has no total.
+// There's nothing to show for a branch that's in neither total, or if a period has no total.
 pub fn Bridge.effect_of(self, line: Line) -> Money? {
   if not @has_both_totals() or line.part() is none { return none }
   line.effect()
@@ -95,11 +110,11 @@ pub fn between(lines: [Line]) -> Bridge {
   // What's claimed of `step_for` is true of the bridge's own steps.
   claim result.steps == Part.all.map(part => step_for(lines, part))
 
-  // Each total is the sum of that month's accepted sales.
+  // Each total is the sum of that period's accepted sales.
   claim (result.earlier.sales else 0) == lines.sum(line => accepted_sales(line.earlier))
   claim (result.later.sales else 0) == lines.sum(line => accepted_sales(line.later))
 
-  // A month whose returns are all missing has no total, and not a total of zero.
+  // A period whose returns are all missing has no total, and not a total of zero.
   claim every total in [result.earlier, result.later] {
     (total.sales is none) == (total.accepted == 0 and total.missing > 0)
   }
@@ -108,7 +123,7 @@ pub fn between(lines: [Line]) -> Bridge {
   claim if result.earlier.sales is none { lines.any(line => line.earlier is :missing(_)) }
   claim if result.later.sales is none { lines.any(line => line.later is :missing(_)) }
 
-  // A total that lacks a branch is never shown as complete.
+  // A total that lacks a return is never shown as complete.
   claim result.earlier.accepted == lines.count(line => line.earlier is :accepted(_))
     and result.earlier.missing == lines.count(line => line.earlier is :missing(_))
   claim result.later.accepted == lines.count(line => line.later is :accepted(_))

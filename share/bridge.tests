@@ -9,8 +9,13 @@ pub fn line_of(earlier: Standing, later: Standing, shortfall: Shortfall? = none)
   Line { branch_id: "", name: "", earlier, later, shortfall }
 }
 
+// Makes each line another branch's.
+pub fn one_each(lines: [Line]) -> List<Line> {
+  List.filled_by(lines.size, i => Line { ..lines[i], branch_id: "{i}" })
+}
+
 test "each kind of branch goes into its own part" {
-  found = between([
+  found = between(one_each([
     line_of(sold(100), sold(110.01)),
     line_of(sold(50), sold(0, 0)),
     line_of(:not_trading, sold(7)),
@@ -19,12 +24,25 @@ test "each kind of branch goes into its own part" {
     line_of(sold(10_000), :missing(:waiting)),
     line_of(:missing(:not_handed_in), :missing(:not_handed_in)),
     line_of(:not_trading, :missing(:not_handed_in)),
-  ])
+  ]))
 
   expect found.earlier == Total { sales: 10_450, accepted: 4, missing: 2 }
   expect found.later == Total { sales: 2_117.01, accepted: 4, missing: 3 }
   expect found.steps.map(step => "{step.amount} from {step.branch_count}")
     == ["-39.99 from 2", "7.00 from 1", "-300.00 from 1", "2000.00 from 1", "-10000.00 from 1"]
+}
+
+test "a part counts a branch once, and a total counts each of its returns" {
+  found = between([
+    line_of(sold(100), sold(110)),
+    Line { ..line_of(sold(5), sold(6)), branch_id: "other" },
+    line_of(sold(200), :missing(:waiting)),
+    line_of(sold(300), sold(320)),
+  ])
+
+  expect found.later == Total { sales: 436, accepted: 3, missing: 1 }
+  expect found.steps.map(step => "{step.amount} from {step.branch_count}")
+    == ["31.00 from 2", "0.00 from 0", "0.00 from 0", "0.00 from 0", "-200.00 from 1"]
 }
 
 test "a part month's whole change is an opening or a closure, whatever its sign" {
@@ -57,10 +75,11 @@ test "the amounts that are listed branch by branch add up to each part" (lines: 
   found = between(lines)
   has_both_totals = found.earlier.sales is not none and found.later.sales is not none
   for step in found.steps {
-    amounts =
-      lines.filter(line => line.part() == step.part).filter_map(line => found.effect_of(line))
+    in_part = lines.filter(line => line.part() == step.part)
+    amounts = in_part.filter_map(line => found.effect_of(line))
+    expect step_for(one_each(lines), step.part).branch_count == in_part.size
     if has_both_totals {
-      expect amounts.sum() == step.amount and amounts.size == step.branch_count
+      expect amounts.sum() == step.amount and amounts.size == in_part.size
     } else {
       expect amounts.is_empty()
     }

@@ -31,7 +31,7 @@ pub fn measure(lines: [Line]) -> LikeForLike? {
   spec steady = lines.filter(line => line.part() == :like_for_like)
   claim (result is none) == steady.is_empty()
   claim if result is some(found) {
-    found.branch_count == steady.size
+    found.branch_count == bridge.branches_among(steady)
       and found.earlier == steady.sum(line => bridge.accepted_sales(line.earlier))
       and found.later == steady.sum(line => bridge.accepted_sales(line.later))
   }
@@ -46,7 +46,7 @@ pub fn measure(lines: [Line]) -> LikeForLike? {
   earlier = pairs.sum(pair => Money(pair.earlier.sales))
   later = pairs.sum(pair => Money(pair.later.sales))
   LikeForLike {
-    branch_count: pairs.size,
+    branch_count: bridge.count_branches(lines.filter(line => line.part() == :like_for_like)),
     earlier,
     later,
     from_days: (later - earlier) - (actual - expected),
@@ -59,8 +59,8 @@ fn pair_of(line: Line) -> Pair? {
   Pair { earlier: try line.earlier.figures(), later: try line.later.figures() }
 }
 
-// What the branch would have sold in the later month's days. This is done branch by branch, since
-// a day at a large one is worth more than a day at a small one.
+// What the branch would have sold in the later month's days. This is done line by line, since a day
+// at a large branch or in a busy month is worth more than others.
 fn at_earlier_rate(pair: Pair) -> Money {
   Money(pair.earlier.sales).mul_div(pair.later.days_open, pair.earlier.days_open, :half_even)
     else panic("31 times the largest sales still fit")

@@ -1,10 +1,10 @@
-import ./bridge { line_of, sold }
+import ./bridge { line_of, one_each, sold }
 import ./figures { Gap, Sales, Standing }
 import ./trading { Shortfall }
 
 test "a day lost at a large branch isn't made up by one gained at a small one" {
   lines = [line_of(sold(2_000, 20), sold(1_000, 10)), line_of(sold(100, 10), sold(200, 20))]
-  expect measure(lines) == LikeForLike {
+  expect measure(one_each(lines)) == LikeForLike {
     branch_count: 2,
     earlier: 2_100,
     later: 1_200,
@@ -13,11 +13,22 @@ test "a day lost at a large branch isn't made up by one gained at a small one" {
   }
 }
 
+test "one branch's earlier rate is worked out pair by pair, and it counts once" {
+  lines = [line_of(sold(1_000, 25), sold(1_100, 25)), line_of(sold(4_000, 25), sold(4_150, 20))]
+  expect measure(lines) == LikeForLike {
+    branch_count: 1,
+    earlier: 5_000,
+    later: 5_250,
+    from_days: -800,
+    growth_per_day: 0.25,
+  }
+}
+
 test "a month's refit counts against sales, but not against sales per day" {
   lines = [
     line_of(sold(500), sold(0, 0)), line_of(sold(0, 0), sold(70)), line_of(sold(100), sold(125)),
   ]
-  expect measure(lines) == LikeForLike {
+  expect measure(one_each(lines)) == LikeForLike {
     branch_count: 3,
     earlier: 600,
     later: 195,
