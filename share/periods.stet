@@ -1,5 +1,6 @@
 // Runs of consecutive months, and which two of them can be compared.
 import time { YearMonth }
+import ./months
 
 pub const max_length = 12
 
@@ -7,6 +8,19 @@ pub const max_length = 12
 pub data Period { first: YearMonth, last: YearMonth }
 
 pub fn Period.is_one_month(self) -> Bool { @first == @last }
+
+pub fn Period.full_name(self) -> Text {
+  @name(time.month_names[@first.month - 1], months.full_name(@last))
+}
+
+pub fn Period.short_name(self) -> Text {
+  @name(months.three_letters(@first), months.short_name(@last))
+}
+
+fn Period.name(self, start: Str, end: Str) -> Text {
+  if @is_one_month() { return end }
+  if @first.year == @last.year { "{start} to {end}" } else { "{start} {@first.year} to {end}" }
+}
 
 // Oldest first.
 pub fn Period.months(self) -> List<YearMonth> {
@@ -49,6 +63,11 @@ pub fn Pick.periods(self, due: [YearMonth]) -> (Period, Period) fails Refusal {
   }
 
   (earlier, later)
+}
+
+pub fn Pick.is_allowed(self, due: [YearMonth]) -> Bool {
+  _ = @periods(due) catch _ { return false }
+  true
 }
 
 fn due_period(last: YearMonth, length: Int, due: [YearMonth]) -> Period {

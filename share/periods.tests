@@ -34,3 +34,9 @@ test "the ends of the calendar, and lengths outside 1 to 12, are refused" {
     expect picking("2025-12", "2026-12", length) fails e and e == :bad_length
   }
 }
+
+test "a name gives each year once" {
+  expect period_of("2026-12", "2026-12").full_name() == "December 2026"
+  expect period_of("2026-10", "2026-12").full_name() == "October to December 2026"
+  expect period_of("2025-11", "2026-01").short_name() == "Nov 2025 to Jan 2026"
+}

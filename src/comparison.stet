@@ -6,7 +6,7 @@ import time { YearMonth }
 import server/backend { Now, User }
 import ../share/bridge { Bridge, Line, Part }
 import ../share/like_for_like { LikeForLike }
-import ../share/months
+import ../share/periods { Period, Pick, Refusal }
 import ./absence { Absentee }
 import ./access
 import ./facts
@@ -14,19 +14,20 @@ import ./ledger { Ledger }
 import ./roles { Role }
 import ./state { Branch, State }
 
-// `base` and `month` are as they were picked, and `earlier` and `later` are those two in order.
 pub data Comparison {
   currency: Text,
-  choices: List<YearMonth>,
-  base: YearMonth,
-  month: YearMonth,
-  earlier: YearMonth,
-  later: YearMonth,
+  earlier: Period,
+  later: Period,
   lines: List<Line>,
   bridge: Bridge,
   like_for_like: LikeForLike?,
   absentees: List<Absentee>,
 }
+
+pub type Outcome = compared(Comparison) | refused(Refusal)
+
+// Even a pick that's refused comes with the choices, so that the page can offer another.
+pub data Answer { choices: List<YearMonth>, pick: Pick, outcome: Outcome }
 
 // Unless told otherwise, this compares the latest month with the one before. It returns none until
 // two months have ended.
@@ -36,80 +37,84 @@ export query compare(
   now: Now,
   base: YearMonth?,
   month: YearMonth?,
-) -> Comparison? {
-  // An area manager can compare any two months that are due, and nobody can compare any others.
+) -> Answer? {
   spec due = db.area?.months_due(now) else []
-  spec are_due =
-    (if base is some(picked) { due.has(picked) }) and (if month is some(picked) { due.has(picked) })
-  claim succeeds == (user.role >= Role.area_manager.rank() and (due.size < 2 or are_due))
+  claim succeeds == (user.role >= Role.area_manager.rank())
   claim if succeeds { (result is none) == (due.size < 2) }
 
-  // They're the months that were asked for, and the bridge runs from the earlier to the later.
-  claim if succeeds and result is some(found) {
-    found.base == (base else due[due.size - 2])
-      and found.month == (month else due[due.size - 1])
-      and found.earlier == min(found.base, found.month)
-      and found.later == max(found.base, found.month)
+  // An area manager can compare any two periods that are due and apart, and no others.
+  claim if succeeds and result is some(answer) {
+    answer.pick.base == (base else due[due.size - 2])
+      and answer.pick.month == (month else due[due.size - 1])
+      and (answer.outcome is :compared(_)) == answer.pick.is_comparable(due)
+  }
+
+  // They're the periods that were asked for, and the bridge runs from the earlier to the later.
+  claim if succeeds and result is some(answer) and answer.outcome is :compared(found) {
+    answer.pick.stands_for(found.earlier, found.later)
   }
 
   // Every branch that traded in either month is in the sums once, with what's saved for each month.
-  claim if succeeds and result is some(found) {
-    found.lines == saved_lines(db, found.earlier, found.later)
+  claim if succeeds and result?.outcome is some(:compared(found)) {
+    found.lines == saved_lines(db, found.earlier.last, found.later.last)
       and found.bridge == bridge.between(found.lines)
       and identical(found.like_for_like, like_for_like.measure(found.lines))
   }
 
   // No opening or closure reads as growth, and no steady branch is left out of it.
-  claim if succeeds and result is some(found) {
-    every line in found.lines { is_in_its_part(line, db, found.earlier, found.later) }
+  claim if succeeds and result?.outcome is some(:compared(found)) {
+    every line in found.lines {
+      is_in_its_part(line, db, found.earlier.last, found.later.last)
+    }
   }
 
   // No accepted sales are left out or counted twice, and no penny of the difference is unexplained.
-  claim if succeeds and result is some(found) {
-    (found.bridge.earlier.sales else 0) == facts.accepted_total(db, found.earlier)
-      and (found.bridge.later.sales else 0) == facts.accepted_total(db, found.later)
+  claim if succeeds and result?.outcome is some(:compared(found)) {
+    (found.bridge.earlier.sales else 0) == facts.accepted_total(db, found.earlier.last)
+      and (found.bridge.later.sales else 0) == facts.accepted_total(db, found.later.last)
       and if found.bridge.earlier.sales is some(start) and found.bridge.later.sales is some(end) {
         found.bridge.steps.sum(step => step.amount) == end - start
       }
   }
 
-  // Every branch that's missing from either month is named, largest first.
-  claim if succeeds and result is some(found) {
-    absence.is_ranking(found.absentees, db, [found.earlier, found.later], it => it is :missing(_))
+  // Every branch that's missing from either period is named, largest first.
+  claim if succeeds and result?.outcome is some(:compared(found)) {
+    absence.is_ranking(
+      found.absentees,
+      db,
+      found.earlier.months() + found.later.months(),
+      it => it is :missing(_),
+    )
   }
 
   access.check_is_area_manager(user)
   area = try db.area
   choices = area.months_due(now)
   [.., previous, latest] = choices else return none
-  (first, second) = (base else previous, month else latest)
-  for picked in [first, second] {
-    if not choices.has(picked) {
-      fail calls.invalid("There are no returns for {months.full_name(picked)}.")
-    }
+  pick = Pick { base: base else previous, month: month else latest }
+  (earlier, later) = pick.periods(choices) catch refusal {
+    return Answer { choices, pick, outcome: :refused(refusal) }
   }
 
-  (earlier, later) = (min(first, second), max(first, second))
   ledgers = access.ledgers(db, user)
   prove ledger.are_whole_area(ledgers, db)
-  lines = lines_of(ledgers, earlier, later)
-  proof lines_have_all_accepted_sales(lines, db, earlier, later)
-  prove every line in lines { is_in_its_part(line, db, earlier, later) } by {
-    saved_line_is_in_its_part(line, db, earlier, later)
+  lines = lines_of(ledgers, earlier.last, later.last)
+  proof lines_have_all_accepted_sales(lines, db, earlier.last, later.last)
+  prove every line in lines { is_in_its_part(line, db, earlier.last, later.last) } by {
+    saved_line_is_in_its_part(line, db, earlier.last, later.last)
   }
 
-  Comparison {
+  compared = Comparison {
     currency: area.currency,
-    choices,
-    base: first,
-    month: second,
     earlier,
     later,
     bridge: bridge.between(lines),
     like_for_like: like_for_like.measure(lines),
     lines,
-    absentees: absence.ranked(ledgers, [earlier, later], it => it is :missing(_)),
+    absentees: absence.ranked(ledgers, earlier.months() + later.months(), it => it is :missing(_)),
   }
+
+  Answer { choices, pick, outcome: :compared(compared) }
 }
 
 fn lines_of(ledgers: [Ledger], earlier: YearMonth, later: YearMonth) -> List<Line> {

@@ -138,11 +138,21 @@ test "only an area manager compares, and only months that are due" with scenario
     OneBranch { admin, ann, .. } = one_branch()
     expect ann.send(Server.comparison.compare(none, none)) fails e and e.kind is :forbidden
     for month in ["2026-11", "2027-03"] {
-      expect admin.send(Server.comparison.compare(none, month_of(month))) fails e
-        and e.kind is :invalid
+      expect admin.send(Server.comparison.compare(none, month_of(month)))?.outcome
+        == :refused(:not_due(month_of(month)))
     }
 
     expect set_up_area(london("2027-02")).send(Server.comparison.compare(none, none)) is none
+  })
+}
+
+test "a month that isn't due can be picked again" with scenarios, test_tabs {
+  play(() => {
+    tab = one_branch().admin.open_tab("/compare?base=2027-02&month=2027-03")
+    expect tab.is_visible("There are no returns for March 2027, as it isn't due.")
+    expect tab.value("Month") == "2027-03" and not tab.is_visible("Month on month")
+    tab.type("Month", "January 2027")
+    expect tab.is_visible("February 2027 against January 2027")
   })
 }
 

@@ -1,9 +1,8 @@
 // The bridge, drawn as a statement with a bar beside each amount.
 import locale
-import time { YearMonth }
 import ../../share/bridge { Line, Part, Step }
 import ../../share/figures { Money }
-import ../../share/months
+import ../../share/periods { Period }
 import ../../src/comparison { Comparison }
 import ./waterfall { Bar }
 import ./wording { Blank }
@@ -13,8 +12,8 @@ pub fn part_title(part: Part?, found: Comparison) -> Text {
     some(:like_for_like) => "Like for like"
     some(:openings) => "Openings"
     some(:closures) => "Closures"
-    some(:missing_earlier) => "Missing in {months.short_name(found.earlier)}"
-    some(:missing_later) => "Missing in {months.short_name(found.later)}"
+    some(:missing_earlier) => "Missing in {found.earlier.short_name()}"
+    some(:missing_later) => "Missing in {found.later.short_name()}"
     none => "In neither total"
   }
 }
@@ -23,11 +22,11 @@ pub view BridgeChart(found: Comparison) {
   if found.bridge.earlier.sales is some(start) and found.bridge.later.sales is some(end) {
     bars = waterfall.lay_out(start, found.bridge.steps.map(step => step.amount))
     <ol class="bridge" class.cut={bars.is_cut}>
-      <TotalRow month={found.earlier} sales={start} bar={bars.start} currency={found.currency}/>
+      <TotalRow period={found.earlier} sales={start} bar={bars.start} currency={found.currency}/>
       for i, step in found.bridge.steps {
         <StepRow found={found} step={step} bar={bars.steps[i]}/>
       }
-      <TotalRow month={found.later} sales={end} bar={bars.end} currency={found.currency}/>
+      <TotalRow period={found.later} sales={end} bar={bars.end} currency={found.currency}/>
     </ol>
     <Footnote found={found} difference={end - start} is_cut={bars.is_cut}/>
   } else {
@@ -35,9 +34,9 @@ pub view BridgeChart(found: Comparison) {
   }
 }
 
-view TotalRow(month: YearMonth, sales: Money, bar: Bar, currency: Str) {
+view TotalRow(period: Period, sales: Money, bar: Bar, currency: Str) {
   <li class="total">
-    <div><b>"{months.full_name(month)} accepted"</b></div>
+    <div><b>"{period.full_name()} accepted"</b></div>
     <Track bar={bar} kind="level"/>
     <span class="amount">{wording.money(sales, currency)}</span>
   </li>
@@ -52,8 +51,8 @@ view StepRow(found: Comparison, step: Step, bar: Bar) {
       <small>
         match step.part {
           _ if step.branch_count == 0 => "None in the totals"
-          :missing_earlier => "{months.short_name(found.later)} sales of {@names}"
-          :missing_later => "{months.short_name(found.earlier)} sales of {@names}"
+          :missing_earlier => "{found.later.short_name()} sales of {@names}"
+          :missing_later => "{found.earlier.short_name()} sales of {@names}"
           else => "{@names}"
         }
       </small>

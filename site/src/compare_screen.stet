@@ -1,32 +1,34 @@
 // Any two months, compared like for like and then bridged to the full totals.
 import icons { Icon }
-import router
 import time { YearMonth }
-import ../../share/months
 import ../../src/comparison { Comparison }
 import ./absentees { MissingList }
 import ./bridge_chart { BridgeChart }
 import ./headline { Headline }
 import ./layout { Shell }
 import ./lines_table { LinesTable }
+import ./period_picker { PeriodPicker, reason_for }
 import ./spreadsheet
 
 view CompareScreen(base: YearMonth? = none, month: YearMonth? = none) at "/compare" in Shell {
-  live found = await Server.comparison.compare(base, month)
+  live answer = await Server.comparison.compare(base, month)
 
   <title>"Compare months"</title>
-  if @found is some(found) {
-    <h1>"{months.full_name(found.later)} against {months.full_name(found.earlier)}"</h1>
-    <MonthPicker found={found}/>
-    if found.earlier == found.later {
-      <p class="empty">"Pick two different months."</p>
-    } else if found.lines.is_empty() {
-      <div class="empty">
+  if @answer is some(answer) {
+    <h1>
+      match answer.outcome {
+        :compared(found) => "{found.later.full_name()} against {found.earlier.full_name()}"
+        :refused(_) => "Compare months"
+      }
+    </h1>
+    <PeriodPicker answer={answer}/>
+    match answer.outcome {
+      :refused(why) => <p class="empty" role="status">{reason_for(why, answer.pick)}</p>
+      :compared(found) if found.lines.is_empty() => <div class="empty">
         <p>"No branch was trading in either month."</p>
         <a href="/branches">"Add your branches"</a>
       </div>
-    } else {
-      <Report found={found}/>
+      :compared(found) => <Report found={found}/>
     }
   } else {
     <h1>"Compare months"</h1>
@@ -63,46 +65,4 @@ view Report(found: Comparison) {
     </header>
     <LinesTable found={found}/>
   </section>
-}
-
-fn address(base: YearMonth, month: YearMonth) -> Href { "/compare?base={base}&month={month}" }
-
-view MonthPicker(found: Comparison) {
-  <div class="row">
-    <MonthSelect
-      label="Month"
-      choices={found.choices}
-      picked={found.month}
-      on.pick={router.push(address(found.base, value))}
-    />
-    <span class="muted">"and"</span>
-    <MonthSelect
-      label="Compared with"
-      choices={found.choices}
-      picked={found.base}
-      on.pick={router.push(address(value, found.month))}
-    />
-    <Shortcut found={found} months_back={1} label="Month on month"/>
-    <Shortcut found={found} months_back={12} label="Year on year"/>
-  </div>
-}
-
-view MonthSelect(label: Str, choices: List<YearMonth>, picked: YearMonth, on.pick: YearMonth) {
-  <select aria-label={label} value={picked} on.change={on.pick(value)}>
-    for choice in choices.reversed() key "{choice}" {
-      <option value="{choice}">{months.full_name(choice)}</option>
-    }
-  </select>
-}
-
-view Shortcut(found: Comparison, months_back: Int, label: Str) {
-  if found.later.plus_months(-months_back) is some(base) and found.choices.has(base) {
-    <button
-      class="ghost"
-      aria-pressed={base == found.earlier}
-      on.click={router.push(address(base, found.later))}
-    >
-      {label}
-    </button>
-  }
 }

@@ -1,8 +1,7 @@
 // The figures at the top of a comparison.
-import time { YearMonth }
 import ../../share/bridge { Total }
 import ../../share/like_for_like { LikeForLike }
-import ../../share/months
+import ../../share/periods { Period }
 import ../../src/comparison { Comparison }
 import ./wording { Blank, Growth }
 
@@ -21,8 +20,8 @@ pub view Headline(found: Comparison) {
         <dt>"Like for like"</dt><dd><Blank/></dd><dd>"No branch is {@basis}"</dd>
       </div>
     }
-    <TotalStat month={found.earlier} total={found.bridge.earlier} currency={found.currency}/>
-    <TotalStat month={found.later} total={found.bridge.later} currency={found.currency}/>
+    <TotalStat period={found.earlier} total={found.bridge.earlier} currency={found.currency}/>
+    <TotalStat period={found.later} total={found.bridge.later} currency={found.currency}/>
   </dl>
 }
 
@@ -48,13 +47,13 @@ view LikeForLikeStats(measured: LikeForLike, basis: Str, earlier_total: Total, c
   </div>
 }
 
-pub fn total_title(month: YearMonth, total: Total) -> Text {
-  "{months.full_name(month)} total{if total.missing > 0 { " so far" } else { "" }}"
+pub fn total_title(period: Period, total: Total) -> Text {
+  "{period.full_name()} total{if total.missing > 0 { " so far" } else { "" }}"
 }
 
-view TotalStat(month: YearMonth, total: Total, currency: Str) {
+view TotalStat(period: Period, total: Total, currency: Str) {
   <div>
-    <dt>{total_title(month, total)}</dt>
+    <dt>{total_title(period, total)}</dt>
     <dd>
       if total.sales is some(sales) { {wording.money(sales, currency)} } else { <Blank/> }
     </dd>

@@ -6,7 +6,6 @@ import extra/data_table
 import ../../share/bridge { Line, Part }
 import ../../share/figures { Money, Standing }
 import ../../share/like_for_like
-import ../../share/months
 import ../../src/comparison { Comparison }
 import ./bridge_chart { part_title }
 import ./wording { Blank, Growth, StandingBadge }
@@ -47,8 +46,8 @@ pub view LinesTable(found: Comparison) {
   live columns = [
     data_table.column("name", "Branch"),
     data_table.column("part", "Part"),
-    data_table.column("earlier", months.short_name(found.earlier)),
-    data_table.column("later", months.short_name(found.later)),
+    data_table.column("earlier", found.earlier.short_name()),
+    data_table.column("later", found.later.short_name()),
     data_table.column("effect", "In the bridge"),
     data_table.column("growth", "Growth"),
     data_table.column("growth_per_day", "Per day open"),
@@ -63,13 +62,13 @@ pub view LinesTable(found: Comparison) {
         "part" => <PartCell line={line} found={found}/>
         "earlier" => <SalesCell
           line={line}
-          month={found.earlier}
+          month={found.earlier.last}
           standing={line.earlier}
           currency={found.currency}
         />
         "later" => <SalesCell
           line={line}
-          month={found.later}
+          month={found.later.last}
           standing={line.later}
           currency={found.currency}
         />

@@ -1,10 +1,9 @@
 // A comparison as CSV files.
 import browser
 import csv
-import time { YearMonth }
 import ../../share/bridge { Total }
 import ../../share/figures { Money, Standing }
-import ../../share/months
+import ../../share/periods { Period }
 import ../../src/comparison { Comparison }
 import ./bridge_chart { part_title }
 import ./headline { total_title }
@@ -15,13 +14,13 @@ pub fn download_bridge(found: Comparison) { download("bridge", found, bridge_csv
 
 fn download(subject: Str, found: Comparison, text: Str) {
   // Excel needs the byte-order mark to read the file as UTF-8.
-  Files.download(File(["\u{feff}", text], "{subject}-{found.earlier}-to-{found.later}.csv"))
+  Files.download(File(["\u{feff}", text], "{subject}-{found.earlier.last}-to-{found.later.last}.csv"))
 }
 
 fn branches_csv(found: Comparison) -> Text {
   var sheet = csv.Writer.for_people(',', [:words])
   var headings: List<Text> = ["Branch", "Part", "In the bridge ({found.currency})"]
-  for name in [found.earlier, found.later].map(months.short_name) {
+  for name in [found.earlier, found.later].map(period => period.short_name()) {
     headings.append(["{name} status", "{name} sales", "{name} days open"])
   }
 
@@ -55,9 +54,9 @@ fn bridge_csv(found: Comparison) -> Text {
   sheet.take_text()
 }
 
-fn total_row(month: YearMonth, total: Total) -> List<Text> {
+fn total_row(period: Period, total: Total) -> List<Text> {
   owed = total.accepted + total.missing
-  [total_title(month, total), amount_cell(total.sales), "{total.accepted}", "{owed}"]
+  [total_title(period, total), amount_cell(total.sales), "{total.accepted}", "{owed}"]
 }
 
 fn amount_cell(amount: Money?) -> Text {

@@ -1,0 +1,63 @@
+// Picking what to compare. The address keeps the pick.
+import router
+import time { YearMonth }
+import ../../share/months
+import ../../share/periods { Pick, Refusal }
+import ../../src/comparison { Answer }
+
+fn address(pick: Pick) -> Href { "/compare?base={pick.base}&month={pick.month}" }
+
+pub fn reason_for(refusal: Refusal, pick: Pick) -> Text {
+  match refusal {
+    :bad_length => "Pick a length from 1 to {periods.max_length} months."
+    :not_due(month) => "There are no returns for {months.full_name(month)}, as it isn't due."
+    :overlap(_) if pick.length == 1 => "Pick two different months."
+    :overlap(in_both) => "Both periods hold {in_both.full_name()}. Pick two that share no month."
+  }
+}
+
+pub view PeriodPicker(answer: Answer) {
+  <div class="row">
+    <MonthSelect
+      label="Month"
+      choices={answer.choices}
+      picked={answer.pick.month}
+      on.pick={router.push(address(Pick { ..answer.pick, month: value }))}
+    />
+    <span class="muted">"and"</span>
+    <MonthSelect
+      label="Compared with"
+      choices={answer.choices}
+      picked={answer.pick.base}
+      on.pick={router.push(address(Pick { ..answer.pick, base: value }))}
+    />
+    <Shortcut answer={answer} months_back={1} label="Month on month"/>
+    <Shortcut answer={answer} months_back={12} label="Year on year"/>
+  </div>
+}
+
+view MonthSelect(label: Str, choices: List<YearMonth>, picked: YearMonth, on.pick: YearMonth) {
+  <select aria-label={label} value={picked} on.change={on.pick(value)}>
+    if not choices.has(picked) {
+      <option value="{picked}" disabled>{months.full_name(picked)}</option>
+    }
+    for choice in choices.reversed() key "{choice}" {
+      <option value="{choice}">{months.full_name(choice)}</option>
+    }
+  </select>
+}
+
+view Shortcut(answer: Answer, months_back: Int, label: Str) {
+  live last = max(answer.pick.base, answer.pick.month)
+  live offer = @last.plus_months(-months_back).map(base => Pick { base, month: @last })
+
+  if @offer is some(offer) and offer.is_allowed(answer.choices) {
+    <button
+      class="ghost"
+      aria-pressed={offer.base == min(answer.pick.base, answer.pick.month)}
+      on.click={router.push(address(offer))}
+    >
+      {label}
+    </button>
+  }
+}
