@@ -136,6 +136,7 @@ pub fn between(lines: [Line]) -> Bridge {
   }
 }
 
+pub spec fn Bridge.amount_of(self, part: Part) -> Money { @steps.get(Int(part))?.amount else 0 }
 pub spec fn accepted_sales(standing: Standing) -> Money { standing.figures()?.sales else 0 }
 
 pub proof fn each_part_has_just_its_own_branches(line: Line) {

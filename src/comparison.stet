@@ -1,4 +1,4 @@
-// Two months side by side.
+// Two periods side by side.
 part proofs/comparison
 
 import calls
@@ -6,6 +6,7 @@ import time { YearMonth }
 import server/backend { Now, User }
 import ../share/bridge { Bridge, Line, Part }
 import ../share/like_for_like { LikeForLike }
+import ../share/pairs { MonthPair, all_lines }
 import ../share/periods { Period, Pick, Refusal }
 import ./absence { Absentee }
 import ./access
@@ -14,11 +15,12 @@ import ./ledger { Ledger }
 import ./roles { Role }
 import ./state { Branch, State }
 
+// `pairs` are oldest first, and the sums that follow are over all of them.
 pub data Comparison {
   currency: Text,
   earlier: Period,
   later: Period,
-  lines: List<Line>,
+  pairs: List<MonthPair>,
   bridge: Bridge,
   like_for_like: LikeForLike?,
   absentees: List<Absentee>,
@@ -37,6 +39,7 @@ export query compare(
   now: Now,
   base: YearMonth?,
   month: YearMonth?,
+  length: Int = 1,
 ) -> Answer? {
   spec due = db.area?.months_due(now) else []
   claim succeeds == (user.role >= Role.area_manager.rank())
@@ -46,6 +49,7 @@ export query compare(
   claim if succeeds and result is some(answer) {
     answer.pick.base == (base else due[due.size - 2])
       and answer.pick.month == (month else due[due.size - 1])
+      and answer.pick.length == length
       and (answer.outcome is :compared(_)) == answer.pick.is_comparable(due)
   }
 
@@ -54,24 +58,26 @@ export query compare(
     answer.pick.stands_for(found.earlier, found.later)
   }
 
-  // Every branch that traded in either month is in the sums once, with what's saved for each month.
+  // First months are paired, then second months, and each pair is compared as it would be alone.
   claim if succeeds and result?.outcome is some(:compared(found)) {
-    found.lines == saved_lines(db, found.earlier.last, found.later.last)
-      and found.bridge == bridge.between(found.lines)
-      and identical(found.like_for_like, like_for_like.measure(found.lines))
+    found.pairs.map(pair => pair.earlier) == found.earlier.months()
+      and found.pairs.map(pair => pair.later) == found.later.months()
+      and every pair in found.pairs { is_as_saved(pair, db) }
   }
 
-  // No opening or closure reads as growth, and no steady branch is left out of it.
+  // The periods' sums have every pair's lines, and come to the sums of the pairs' own.
   claim if succeeds and result?.outcome is some(:compared(found)) {
-    every line in found.lines {
-      is_in_its_part(line, db, found.earlier.last, found.later.last)
-    }
+    found.bridge == bridge.between(all_lines(found.pairs))
+      and identical(found.like_for_like, like_for_like.measure(all_lines(found.pairs)))
+      and is_sum_of(found.bridge, found.pairs)
   }
 
   // No accepted sales are left out or counted twice, and no penny of the difference is unexplained.
   claim if succeeds and result?.outcome is some(:compared(found)) {
-    (found.bridge.earlier.sales else 0) == facts.accepted_total(db, found.earlier.last)
-      and (found.bridge.later.sales else 0) == facts.accepted_total(db, found.later.last)
+    (found.bridge.earlier.sales else 0)
+        == found.pairs.sum(pair => facts.accepted_total(db, pair.earlier))
+      and (found.bridge.later.sales else 0)
+        == found.pairs.sum(pair => facts.accepted_total(db, pair.later))
       and if found.bridge.earlier.sales is some(start) and found.bridge.later.sales is some(end) {
         found.bridge.steps.sum(step => step.amount) == end - start
       }
@@ -91,30 +97,57 @@ export query compare(
   area = try db.area
   choices = area.months_due(now)
   [.., previous, latest] = choices else return none
-  pick = Pick { base: base else previous, month: month else latest }
+  pick = Pick { base: base else previous, month: month else latest, length }
   (earlier, later) = pick.periods(choices) catch refusal {
     return Answer { choices, pick, outcome: :refused(refusal) }
   }
 
   ledgers = access.ledgers(db, user)
   prove ledger.are_whole_area(ledgers, db)
-  lines = lines_of(ledgers, earlier.last, later.last)
-  proof lines_have_all_accepted_sales(lines, db, earlier.last, later.last)
-  prove every line in lines { is_in_its_part(line, db, earlier.last, later.last) } by {
-    saved_line_is_in_its_part(line, db, earlier.last, later.last)
-  }
-
+  (earlier_months, later_months) = (earlier.months(), later.months())
+  paired = List.filled_by(length, i => pair_of(ledgers, earlier_months[i], later_months[i]))
+  lines = all_lines(paired)
   compared = Comparison {
     currency: area.currency,
+    earlier,
+    later,
+    pairs: paired,
+    bridge: bridge.between(lines),
+    like_for_like: like_for_like.measure(lines),
+    absentees: absence.ranked(ledgers, earlier_months + later_months, it => it is :missing(_)),
+  }
+
+  Answer { choices, pick, outcome: :compared(compared) }
+}
+
+fn pair_of(ledgers: [Ledger], earlier: YearMonth, later: YearMonth) -> MonthPair {
+  require earlier < later
+  claim result.earlier == earlier and result.later == later
+  claim every db: State {
+    if ledger.are_whole_area(ledgers, db) { is_as_saved(result, db) }
+  }
+
+  lines = lines_of(ledgers, earlier, later)
+  prove every db: State {
+    if ledger.are_whole_area(ledgers, db) {
+      lines.sum(line => bridge.accepted_sales(line.earlier)) == facts.accepted_total(db, earlier)
+        and lines.sum(line => bridge.accepted_sales(line.later)) == facts.accepted_total(db, later)
+        and every line in lines { is_in_its_part(line, db, earlier, later) }
+    }
+  } by {
+    lines_have_all_accepted_sales(lines, db, earlier, later)
+    prove every line in lines { is_in_its_part(line, db, earlier, later) } by {
+      saved_line_is_in_its_part(line, db, earlier, later)
+    }
+  }
+
+  MonthPair {
     earlier,
     later,
     bridge: bridge.between(lines),
     like_for_like: like_for_like.measure(lines),
     lines,
-    absentees: absence.ranked(ledgers, earlier.months() + later.months(), it => it is :missing(_)),
   }
-
-  Answer { choices, pick, outcome: :compared(compared) }
 }
 
 fn lines_of(ledgers: [Ledger], earlier: YearMonth, later: YearMonth) -> List<Line> {
@@ -137,6 +170,33 @@ fn lines_of(ledgers: [Ledger], earlier: YearMonth, later: YearMonth) -> List<Lin
   }
 
   everyone.filter(line => line.earlier is not :not_trading or line.later is not :not_trading)
+}
+
+// ## What's claimed of a comparison
+
+spec fn is_sum_of(whole: Bridge, paired: [MonthPair]) -> Bool {
+  (whole.earlier.sales else 0) == paired.sum(pair => pair.bridge.earlier.sales else 0)
+    and whole.earlier.accepted == paired.sum(pair => pair.bridge.earlier.accepted)
+    and whole.earlier.missing == paired.sum(pair => pair.bridge.earlier.missing)
+    and (whole.later.sales else 0) == paired.sum(pair => pair.bridge.later.sales else 0)
+    and whole.later.accepted == paired.sum(pair => pair.bridge.later.accepted)
+    and whole.later.missing == paired.sum(pair => pair.bridge.later.missing)
+    and every part: Part {
+      whole.amount_of(part) == paired.sum(pair => pair.bridge.amount_of(part))
+    }
+}
+
+spec fn is_as_saved(pair: MonthPair, db: State) -> Bool {
+  // Every branch that traded in either month is in the sums once, with what's saved for each month.
+  pair.lines == saved_lines(db, pair.earlier, pair.later)
+    and pair.bridge == bridge.between(pair.lines)
+    and identical(pair.like_for_like, like_for_like.measure(pair.lines))
+    // No accepted sales are left out or counted twice.
+    and (pair.bridge.earlier.sales else 0) == facts.accepted_total(db, pair.earlier)
+    and (pair.bridge.later.sales else 0) == facts.accepted_total(db, pair.later)
+    // No opening or closure reads as growth, and no steady branch is left out of it, whatever it's
+    // missing in other months.
+    and every line in pair.lines { is_in_its_part(line, db, pair.earlier, pair.later) }
 }
 
 // Like for like has just the branches with two whole months. Any other that's accepted in both is a

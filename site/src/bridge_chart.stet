@@ -2,6 +2,7 @@
 import locale
 import ../../share/bridge { Line, Part, Step }
 import ../../share/figures { Money }
+import ../../share/pairs { all_lines }
 import ../../share/periods { Period }
 import ../../src/comparison { Comparison }
 import ./waterfall { Bar }
@@ -43,7 +44,7 @@ view TotalRow(period: Period, sales: Money, bar: Bar, currency: Str) {
 }
 
 view StepRow(found: Comparison, step: Step, bar: Bar) {
-  live names = names_of(found.lines.filter(line => line.part() == step.part))
+  live names = names_of(all_lines(found.pairs).filter(line => line.part() == step.part))
 
   <li>
     <div>
@@ -87,8 +88,8 @@ view Track(bar: Bar, kind: Literal) {
 }
 
 view Footnote(found: Comparison, difference: Money, is_cut: Bool) {
-  live outside = found.lines.filter(line => line.part() is none)
-  live partial = found.lines.filter(line => line.has_part_month())
+  live outside = all_lines(found.pairs).filter(line => line.part() is none)
+  live partial = all_lines(found.pairs).filter(line => line.has_part_month())
 
   <p class="muted footnote">
     "The parts add up to {wording.signed_money(difference, found.currency)}, the difference between the two totals."

@@ -1,6 +1,7 @@
 // Any two months, compared like for like and then bridged to the full totals.
 import icons { Icon }
 import time { YearMonth }
+import ../../share/pairs { all_lines }
 import ../../src/comparison { Comparison }
 import ./absentees { MissingList }
 import ./bridge_chart { BridgeChart }
@@ -24,7 +25,7 @@ view CompareScreen(base: YearMonth? = none, month: YearMonth? = none) at "/compa
     <PeriodPicker answer={answer}/>
     match answer.outcome {
       :refused(why) => <p class="empty" role="status">{reason_for(why, answer.pick)}</p>
-      :compared(found) if found.lines.is_empty() => <div class="empty">
+      :compared(found) if all_lines(found.pairs).is_empty() => <div class="empty">
         <p>"No branch was trading in either month."</p>
         <a href="/branches">"Add your branches"</a>
       </div>

@@ -1,12 +1,13 @@
 // The figures at the top of a comparison.
 import ../../share/bridge { Total }
 import ../../share/like_for_like { LikeForLike }
+import ../../share/pairs { all_lines }
 import ../../share/periods { Period }
 import ../../src/comparison { Comparison }
 import ./wording { Blank, Growth }
 
 pub view Headline(found: Comparison) {
-  live basis = if found.lines.any(line => line.has_part_month()) {
+  live basis = if all_lines(found.pairs).any(line => line.has_part_month()) {
     "accepted in both months and trading throughout"
   } else {
     "accepted in both months"

@@ -6,6 +6,7 @@ import extra/data_table
 import ../../share/bridge { Line, Part }
 import ../../share/figures { Money, Standing }
 import ../../share/like_for_like
+import ../../share/pairs { all_lines }
 import ../../src/comparison { Comparison }
 import ./bridge_chart { part_title }
 import ./wording { Blank, Growth, StandingBadge }
@@ -24,8 +25,7 @@ data LineRow {
 
 LineRow is fields.Fields
 
-fn row_for(found: Comparison, position: Int) -> LineRow {
-  line = found.lines[position]
+fn row_for(found: Comparison, position: Int, line: Line) -> LineRow {
   measured = like_for_like.measure([line])
   LineRow {
     position,
@@ -40,8 +40,9 @@ fn row_for(found: Comparison, position: Int) -> LineRow {
 }
 
 pub view LinesTable(found: Comparison) {
+  live lines = all_lines(found.pairs)
   live rows = List
-    .filled_by(found.lines.size, position => row_for(found, position))
+    .filled_by(@lines.size, position => row_for(found, position, @lines[position]))
     .sorted_by(row => row.name[..])
   live columns = [
     data_table.column("name", "Branch"),
@@ -56,7 +57,7 @@ pub view LinesTable(found: Comparison) {
 
   <data_table.Table table={@table} label="Branch by branch">
     view cell(row, field) {
-      line = found.lines.get(row.position) else return
+      line = @lines.get(row.position) else return
       match field {
         "name" => <a href="/branches/{line.branch_id}">{line.name}</a>
         "part" => <PartCell line={line} found={found}/>

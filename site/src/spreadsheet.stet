@@ -3,6 +3,7 @@ import browser
 import csv
 import ../../share/bridge { Total }
 import ../../share/figures { Money, Standing }
+import ../../share/pairs { all_lines }
 import ../../share/periods { Period }
 import ../../src/comparison { Comparison }
 import ./bridge_chart { part_title }
@@ -25,7 +26,7 @@ fn branches_csv(found: Comparison) -> Text {
   }
 
   sheet.write_row(headings)
-  for line in found.lines.sorted_by(it => it.name[..]) {
+  for line in all_lines(found.pairs).sorted_by(it => it.name[..]) {
     effect = amount_cell(found.bridge.effect_of(line))
     start: List<Text> = [line.name, part_title(line.part(), found), effect]
     sheet.write_row(start + cells(line.earlier) + cells(line.later))
