@@ -53,7 +53,7 @@ pub fn seven_branches() -> SevenBranches {
 
 fn id_in(ids: Map<Text, Text>, name: Str) -> Text { ids.get(name) else panic("no such branch") }
 
-fn headline(tab: BrowserTab) -> List<Text> { tab.texts(css(".stats dd")) }
+pub fn headline(tab: BrowserTab) -> List<Text> { tab.texts(css(".stats dd")) }
 
 test "the headline uses only branches accepted in both months, and follows an acceptance"
     with scenarios, test_tabs {
@@ -358,7 +358,7 @@ fn Autumn.open_comparison(self) -> BrowserTab {
   @admin.open_tab("/compare?base=2026-10&month=2026-11")
 }
 
-fn bridge_amounts(tab: BrowserTab) -> List<Text> { tab.texts(css(".bridge .amount")) }
+pub fn bridge_amounts(tab: BrowserTab) -> List<Text> { tab.texts(css(".bridge .amount")) }
 
 fn ash_birch_and_cedar() -> Autumn {
   scene = autumn()

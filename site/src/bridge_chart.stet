@@ -31,7 +31,7 @@ pub view BridgeChart(found: Comparison) {
     </ol>
     <Footnote found={found} difference={end - start} is_cut={bars.is_cut}/>
   } else {
-    <p class="empty">"There's no bridge while all of a month's returns are missing."</p>
+    <p class="empty">"There's no bridge while all of a {found.later.noun()}'s returns are missing."</p>
   }
 }
 
@@ -52,6 +52,7 @@ view StepRow(found: Comparison, step: Step, bar: Bar) {
       <small>
         match step.part {
           _ if step.branch_count == 0 => "None in the totals"
+          :missing_earlier | :missing_later if not found.later.is_one_month() => "Sales of {@names} in the paired months"
           :missing_earlier => "{found.later.short_name()} sales of {@names}"
           :missing_later => "{found.earlier.short_name()} sales of {@names}"
           else => "{@names}"
@@ -94,17 +95,18 @@ view Footnote(found: Comparison, difference: Money, is_cut: Bool) {
   <p class="muted footnote">
     "The parts add up to {wording.signed_money(difference, found.currency)}, the difference between the two totals."
     if not @partial.is_empty() {
-      " Like for like leaves out {names_of(@partial)}, which opened or closed partway through a month."
+      " Like for like leaves out {names_of(@partial)}, which opened or closed partway through a month"
+      if found.later.is_one_month() { "." } else { ", only for that month's pair." }
     }
-    if not @outside.is_empty() { " Neither total has a return from {names_of(@outside)}." }
+    if not @outside.is_empty() {
+      " Neither total has a return from {names_of(@outside)}"
+      if found.later.is_one_month() { "." } else { " for at least one pair of months." }
+    }
     if is_cut { " The scale doesn't start at zero." }
   </p>
 }
 
 fn names_of(lines: [Line]) -> Text {
-  if lines.size > 3 {
-    wording.branches(lines.size)
-  } else {
-    locale.list(lines.map(line => line.name).sorted())
-  }
+  names = Map.of(lines, line => (line.branch_id, line.name)).values()
+  if names.size > 3 { wording.branches(names.size) } else { locale.list(names.sorted()) }
 }

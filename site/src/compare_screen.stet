@@ -1,4 +1,4 @@
-// Any two months, compared like for like and then bridged to the full totals.
+// Any two periods, compared like for like and then bridged to the full totals.
 import icons { Icon }
 import time { YearMonth }
 import ../../share/pairs { all_lines }
@@ -11,8 +11,8 @@ import ./lines_table { LinesTable }
 import ./period_picker { PeriodPicker, reason_for }
 import ./spreadsheet
 
-view CompareScreen(base: YearMonth? = none, month: YearMonth? = none) at "/compare" in Shell {
-  live answer = await Server.comparison.compare(base, month)
+view CompareScreen(base: YearMonth? = none, month: YearMonth? = none, length: Int = 1) at "/compare" in Shell {
+  live answer = await Server.comparison.compare(base, month, length)
 
   <title>"Compare months"</title>
   if @answer is some(answer) {
@@ -26,7 +26,7 @@ view CompareScreen(base: YearMonth? = none, month: YearMonth? = none) at "/compa
     match answer.outcome {
       :refused(why) => <p class="empty" role="status">{reason_for(why, answer.pick)}</p>
       :compared(found) if all_lines(found.pairs).is_empty() => <div class="empty">
-        <p>"No branch was trading in either month."</p>
+        <p>"No branch was trading in either {found.later.noun()}."</p>
         <a href="/branches">"Add your branches"</a>
       </div>
       :compared(found) => <Report found={found}/>
@@ -57,6 +57,7 @@ view Report(found: Comparison) {
       <MissingList absentees={found.absentees} currency={found.currency}/>
     </section>
   </div>
+  if not found.later.is_one_month() { return }
   <section>
     <header>
       <h2>"Branch by branch"</h2>

@@ -7,10 +7,11 @@ import ../../src/comparison { Comparison }
 import ./wording { Blank, Growth }
 
 pub view Headline(found: Comparison) {
+  live both = if found.later.is_one_month() { "both months" } else { "both months of a pair" }
   live basis = if all_lines(found.pairs).any(line => line.has_part_month()) {
-    "accepted in both months and trading throughout"
+    "accepted in {@both} and trading throughout"
   } else {
-    "accepted in both months"
+    "accepted in {@both}"
   }
 
   <dl class="stats">
@@ -53,13 +54,16 @@ pub fn total_title(period: Period, total: Total) -> Text {
 }
 
 view TotalStat(period: Period, total: Total, currency: Str) {
+  live owed = total.accepted + total.missing
+  live all_owed = if period.is_one_month() { wording.branches(@owed) } else { wording.returns(@owed) }
+
   <div>
     <dt>{total_title(period, total)}</dt>
     <dd>
       if total.sales is some(sales) { {wording.money(sales, currency)} } else { <Blank/> }
     </dd>
     <dd class.warning={total.missing > 0}>
-      "{total.accepted} of {wording.branches(total.accepted + total.missing)} accepted"
+      "{total.accepted} of {@all_owed} accepted"
     </dd>
   </div>
 }

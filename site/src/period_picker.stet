@@ -5,7 +5,10 @@ import ../../share/months
 import ../../share/periods { Pick, Refusal }
 import ../../src/comparison { Answer }
 
-fn address(pick: Pick) -> Href { "/compare?base={pick.base}&month={pick.month}" }
+fn address(pick: Pick) -> Href {
+  if pick.length == 1 { return "/compare?base={pick.base}&month={pick.month}" }
+  "/compare?base={pick.base}&month={pick.month}&length={pick.length}"
+}
 
 pub fn reason_for(refusal: Refusal, pick: Pick) -> Text {
   match refusal {
@@ -18,6 +21,11 @@ pub fn reason_for(refusal: Refusal, pick: Pick) -> Text {
 
 pub view PeriodPicker(answer: Answer) {
   <div class="row">
+    <LengthSelect
+      picked={answer.pick.length}
+      on.pick={router.push(address(Pick { ..answer.pick, length: value }))}
+    />
+    if answer.pick.length != 1 { <span class="muted">"to"</span> }
     <MonthSelect
       label="Month"
       choices={answer.choices}
@@ -34,6 +42,17 @@ pub view PeriodPicker(answer: Answer) {
     <Shortcut answer={answer} months_back={1} label="Month on month"/>
     <Shortcut answer={answer} months_back={12} label="Year on year"/>
   </div>
+}
+
+view LengthSelect(picked: Int, on.pick: Int) {
+  <select aria-label="Length" value={picked} on.change={on.pick(value)}>
+    if not 1 <= picked <= periods.max_length {
+      <option value="{picked}" disabled>"Length"</option>
+    }
+    for length in 1..=periods.max_length {
+      <option value="{length}">{length.with_noun("month", "months")}</option>
+    }
+  </select>
 }
 
 view MonthSelect(label: Str, choices: List<YearMonth>, picked: YearMonth, on.pick: YearMonth) {
@@ -54,7 +73,7 @@ view Shortcut(answer: Answer, months_back: Int, label: Str) {
   if @offer is some(offer) and offer.is_allowed(answer.choices) {
     <button
       class="ghost"
-      aria-pressed={offer.base == min(answer.pick.base, answer.pick.month)}
+      aria-pressed={offer.length == answer.pick.length and offer.base == min(answer.pick.base, answer.pick.month)}
       on.click={router.push(address(offer))}
     >
       {label}

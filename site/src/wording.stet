@@ -19,6 +19,7 @@ pub fn sign(number: F64) -> Str {
 
 pub fn days(count: Int) -> Text { count.with_noun("day", "days") }
 pub fn branches(count: Int) -> Text { count.with_noun("branch", "branches") }
+pub fn returns(count: Int) -> Text { count.with_noun("return", "returns") }
 
 pub table standing_title(standing: Standing) -> Str {
   :not_trading             => "Not trading"

@@ -1,0 +1,203 @@
+// Scenes that compare periods longer than a month.
+import test_tabs { BrowserTab, css }
+import server/scenarios { TestClient, becomes_true }
+import ../share/trading { day_of, month_of }
+import ./area { london, set_up_area }
+import ./branches { Details }
+import ./comparison { bridge_amounts, downloaded_rows, headline }
+import ./main { play }
+import ./people { invited }
+import ./returns { entry_of, handing_in }
+import ./review { as_it_is, file_return }
+import ./sales_return { Entry }
+import ../share/figures { DaysOpen, Sales }
+
+const the_quarters = "/compare?base=2025-12&month=2026-12&length=3"
+const their_months: List<Text> = ["2025-10", "2025-11", "2025-12", "2026-10", "2026-11", "2026-12"]
+
+// An area that collects returns from April 2025. Ann manages all of its branches.
+data Grove { admin: TestClient, ann: TestClient, ann_id: Text }
+
+fn grove() -> Grove {
+  (admin, (ann, ann_id)) = (set_up_area(london("2025-04")), invited("ann"))
+  Grove { admin, ann, ann_id }
+}
+
+fn sold(sales: Sales, days_open: DaysOpen = 25) -> Entry? { entry_of(sales, days_open) }
+
+// Adds a branch with these returns accepted for the quarters' months, and gives its id.
+fn Grove.add(
+  self,
+  name: Str,
+  accepted: [Entry?],
+  opened: Str = "2019-04-01",
+  closed: Str? = none,
+) -> Text {
+  details = Details {
+    name,
+    opened: day_of(opened),
+    closed: closed.map(day_of),
+    manager_ids: [@ann_id],
+  }
+
+  id = @admin.send(Server.branches.add(details))
+  for i, filed in accepted {
+    if filed is some(entry) { file_return(@ann, @admin, id, their_months[i], entry) }
+  }
+
+  id
+}
+
+// Also gives Damson's id. Its December 2026 is waiting.
+fn four_branches() -> (Grove, Text) {
+  scene = grove()
+  _ = scene.add("Ash", [
+    sold(1_000), sold(1_000), sold(4_000), sold(1_100), sold(1_200), sold(3_600, 20),
+  ])
+  _ = scene.add(
+    "Birch",
+    [none, sold(200, 10), sold(800), sold(500), sold(600), sold(920)],
+    opened: "2025-11-16",
+  )
+  _ = scene.add(
+    "Cedar",
+    [sold(700), sold(700), sold(900), sold(630), sold(150, 8)],
+    closed: "2026-11-10",
+  )
+  damson = scene.add("Damson", [none, sold(2_000), sold(5_000), sold(2_100), sold(2_300)])
+  _ = scene.ann.send(handing_in(damson, "2026-12", entry_of(4_000, 25)))
+  (scene, damson)
+}
+
+fn open_quarters() -> BrowserTab { four_branches().0.admin.open_tab(the_quarters) }
+
+test "a quarter's figures come from its pairs' sums, in either order" with scenarios, test_tabs {
+  play(() => {
+    tab = open_quarters()
+    for address in [the_quarters, "/compare?base=2026-12&month=2025-12&length=3"] {
+      tab.visit(address)
+      expect tab.is_visible("October to December 2026 against October to December 2025")
+      expect tab.texts(css(".stats dt"))[2..]
+        == ["October to December 2025 total so far", "October to December 2026 total so far"]
+      expect headline(tab) == [
+        "+2.6%",
+        "+£250.00 at 4 branches accepted in both months of a pair and trading throughout",
+        "Rests on £9,500.00, or 58% of the earlier total",
+        "+12.1%",
+        "Leaves out −£800.00 that's down to days open",
+        "£16,300.00",
+        "10 of 11 returns accepted",
+        "£13,100.00",
+        "10 of 11 returns accepted",
+      ]
+      expect bridge_amounts(tab)[1..6]
+        == ["+£250.00", "+£900.00", "−£1,450.00", "+£2,100.00", "−£5,000.00"]
+      expect tab.texts(css(".bridge small"))[..4]
+        == ["4 branches", "Birch", "Cedar", "Sales of Damson in the paired months"]
+      expect tab.has_text(css(".footnote"), "The parts add up to −£3,200.00")
+      expect tab.texts(css(".ranking h3")) == ["Damson"]
+      expect tab.texts(css(".gaps a")) == ["Dec 2026 awaiting review", "Oct 2025 not handed in"]
+      expect tab.texts(css(".last-sales b")) == ["£2,300.00"]
+    }
+  })
+}
+
+test "a quarter follows an acceptance" with scenarios, test_tabs {
+  play(() => {
+    (scene, damson) = four_branches()
+    tab = scene.admin.open_tab(the_quarters)
+    scene.admin.send(Server.review.accept(as_it_is(scene.admin, damson, "2026-12")))
+    expect becomes_true(15s, () => headline(tab)[0] == "−5.2%")
+    expect headline(tab)[2..4] == ["Rests on £14,500.00, or 89% of the earlier total", "+0.4%"]
+    expect headline(tab)[7..] == ["£17,100.00", "11 of 11 returns accepted"]
+    expect tab.is_visible("October to December 2026 total")
+    expect bridge_amounts(tab)[1..6] == ["−£750.00", "+£900.00", "−£1,450.00", "+£2,100.00", "—"]
+  })
+}
+
+// November 2026 is a real zero, and December isn't handed in.
+fn open_elm() -> BrowserTab {
+  scene = grove()
+  _ = scene.add("Elm", [sold(100), sold(200), sold(300), sold(110), sold(0, 0)])
+  scene.admin.open_tab(the_quarters)
+}
+
+test "one wholly missing month doesn't stop a quarter's bridge" with scenarios, test_tabs {
+  play(() => {
+    tab = open_elm()
+    expect headline(tab) == [
+      "−63.3%",
+      "−£190.00 at 1 branch accepted in both months of a pair",
+      "Rests on £300.00, or 50% of the earlier total",
+      "+10.0%",
+      "Leaves out −£200.00 that's down to days open",
+      "£600.00",
+      "3 of 3 returns accepted",
+      "£110.00",
+      "2 of 3 returns accepted",
+    ]
+    expect tab.is_visible("October to December 2026 total so far")
+    expect bridge_amounts(tab) == ["£600.00", "−£190.00", "—", "—", "—", "−£300.00", "£110.00"]
+  })
+}
+
+test "a wholly missing quarter has no total and no bridge" with scenarios, test_tabs {
+  play(() => {
+    scene = grove()
+    _ = scene.add("Elm", [sold(100), sold(200), sold(300)])
+    tab = scene.admin.open_tab(the_quarters)
+    expect headline(tab)[2..]
+      == ["£600.00", "3 of 3 returns accepted", "—", "0 of 3 returns accepted"]
+    expect tab.is_visible("There's no bridge while all of a period's returns are missing.")
+    expect not tab.screen().contains("£0.00") and not tab.screen().contains("−")
+    expect downloaded_rows(tab, "Download bridge")[1..] == [
+      "October to December 2025 total,600.00,3,3",
+      "Like for like,,,",
+      "Openings,,,",
+      "Closures,,,",
+      "Missing in Oct to Dec 2025,,,",
+      "Missing in Oct to Dec 2026,,,",
+      "October to December 2026 total so far,,0,3",
+    ]
+  })
+}
+
+test "a quarter in which no branch traded totals zero" with scenarios, test_tabs {
+  play(() => {
+    scene = grove()
+    _ = scene.add("Fir", [none, none, none, none, sold(70)], opened: "2026-11-01")
+    tab = scene.admin.open_tab(the_quarters)
+    expect bridge_amounts(tab) == ["£0.00", "—", "+£70.00", "—", "—", "—", "£70.00"]
+    expect tab.has_text(
+      css(".footnote"),
+      "Neither total has a return from Fir for at least one pair of months.",
+    )
+  })
+}
+
+test "periods that are refused say why, and can be picked again" with scenarios, test_tabs {
+  play(() => {
+    scene = grove()
+    tab = scene.admin.open_tab("/compare?base=2026-10&month=2026-12")
+    tab.type("Length", "3 months")
+    expect tab.is_visible("Both periods hold October 2026. Pick two that share no month.")
+    tab.type("Compared with", "May 2025")
+    expect tab.is_visible("There are no returns for March 2025, as it isn't due.")
+    tab.type("Compared with", "September 2026")
+    expect tab.address() == "/compare?base=2026-09&month=2026-12&length=3"
+    tab.reload()
+    expect tab.is_visible("October to December 2026 against July to September 2026")
+
+    for length in [0, 13] {
+      tab.visit("/compare?base=2025-12&month=2026-12&length={length}")
+      expect tab.is_visible("Pick a length from 1 to 12 months.")
+      tab.type("Length", "1 month")
+      expect tab.is_visible("December 2026 against December 2025")
+    }
+
+    for length in [0, 1, 3] {
+      asking = Server.comparison.compare(month_of("2025-12"), month_of("2026-12"), length)
+      expect scene.ann.send(asking) fails e and e.kind is :forbidden
+    }
+  })
+}
