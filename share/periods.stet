@@ -8,7 +8,10 @@ pub const max_length = 12
 pub data Period { first: YearMonth, last: YearMonth }
 
 pub fn Period.is_one_month(self) -> Bool { @first == @last }
-pub fn Period.noun(self) -> Text { if @is_one_month() { "month" } else { "period" } }
+
+pub fn Period.noun(self) -> Text {
+  if @is_one_month() { "month" } else { "period" }
+}
 
 pub fn Period.full_name(self) -> Text {
   @name(time.month_names[@first.month - 1], months.full_name(@last))
@@ -41,6 +44,20 @@ pub fn Period.months(self) -> List<YearMonth> {
   }
 
   held
+}
+
+// Joins each month to the one that's listed before it, if it follows that.
+pub fn runs_of(listed: [YearMonth]) -> List<Period> {
+  var runs = List<Period>()
+  for month in listed {
+    if runs.last()?.last.months_until(month) == 1 {
+      runs[runs.size - 1].last = month
+    } else {
+      runs.push(Period { first: month, last: month })
+    }
+  }
+
+  runs
 }
 
 pub spec fn ordinal(month: YearMonth) -> Int { 12 * month.year + month.month }

@@ -40,3 +40,9 @@ test "a name gives each year once" {
   expect period_of("2026-10", "2026-12").full_name() == "October to December 2026"
   expect period_of("2025-11", "2026-01").short_name() == "Nov 2025 to Jan 2026"
 }
+
+test "a run goes on over a new year, and stops at a gap" {
+  listed = ["2025-12", "2026-01", "2026-03"].map(month => month_of(month))
+  expect runs_of(listed) == [period_of("2025-12", "2026-01"), period_of("2026-03", "2026-03")]
+  expect runs_of([]).is_empty()
+}

@@ -16,6 +16,8 @@
 /* A total in the tens of millions still has to fit half of a phone. */
 .stats dt + dd { font-size: clamp(1.25rem, 2.4vw, 1.875rem) }
 
+.months { display: block; white-space: normal }
+
 label[for] { margin-bottom: 0.375rem }
 form footer, .to-hand-in li { align-items: center }
 h1 .badge { letter-spacing: normal }

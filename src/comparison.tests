@@ -240,8 +240,8 @@ pub fn percent_in_style(tab: BrowserTab, target: Str, property: Str) -> F64 {
 }
 
 // The rows of the screen's table, with single spaces between the cells.
-pub fn table_rows(tab: BrowserTab) -> List<Text> {
-  tab.texts(css("tbody tr"))
+pub fn table_rows(tab: BrowserTab, within: Str = "main") -> List<Text> {
+  tab.texts(css("{within} tbody tr"))
     .map(row => row.words().list().join(" "))
     .filter(row => not row.is_empty())
 }

@@ -4,7 +4,7 @@ import server/scenarios { TestClient, becomes_true }
 import ../share/trading { day_of, month_of }
 import ./area { london, set_up_area }
 import ./branches { Details }
-import ./comparison { bridge_amounts, downloaded_rows, headline }
+import ./comparison { bridge_amounts, downloaded_rows, headline, table_rows }
 import ./main { play }
 import ./people { invited }
 import ./returns { entry_of, handing_in }
@@ -155,8 +155,8 @@ test "a wholly missing quarter has no total and no bridge" with scenarios, test_
       "Like for like,,,",
       "Openings,,,",
       "Closures,,,",
-      "Missing in Oct to Dec 2025,,,",
-      "Missing in Oct to Dec 2026,,,",
+      "Missing in the earlier period,,,",
+      "Missing in the later period,,,",
       "October to December 2026 total so far,,0,3",
     ]
   })
@@ -199,5 +199,79 @@ test "periods that are refused say why, and can be picked again" with scenarios,
       asking = Server.comparison.compare(month_of("2025-12"), month_of("2026-12"), length)
       expect scene.ann.send(asking) fails e and e.kind is :forbidden
     }
+  })
+}
+
+test "a branch has a row for each part that it's in" with scenarios, test_tabs {
+  play(() => {
+    expect table_rows(open_quarters(), ".by-branch") == [
+      "Ash Like for like £6,000.00 75 days Oct to Dec 2025 £5,900.00 70 days Oct to Dec 2026 −£100.00 −1.7% +13.5%",
+      "Birch Openings opened Nov 16, 2025 Not trading Oct 2025 £200.00 10 days Nov 2025 £1,100.00 50 days Oct to Nov 2026 +£900.00 — —",
+      "Birch Like for like £800.00 25 days Dec 2025 £920.00 25 days Dec 2026 +£120.00 +15.0% +15.0%",
+      "Cedar Like for like £700.00 25 days Oct 2025 £630.00 25 days Oct 2026 −£70.00 −10.0% −10.0%",
+      "Cedar Closures closed Nov 10, 2026 £1,600.00 50 days Nov to Dec 2025 £150.00 8 days Nov 2026 Not trading Dec 2026 −£1,450.00 — —",
+      "Damson Missing in the earlier period Not handed in Oct 2025 £2,100.00 25 days Oct 2026 +£2,100.00 — —",
+      "Damson Like for like £2,000.00 25 days Nov 2025 £2,300.00 25 days Nov 2026 +£300.00 +15.0% +15.0%",
+      "Damson Missing in the later period £5,000.00 25 days Dec 2025 Awaiting review Dec 2026 −£5,000.00 — —",
+    ]
+  })
+}
+
+test "pairs in neither total get a row, unless the branch traded in neither month"
+    with scenarios, test_tabs {
+  play(() => {
+    scene = grove()
+    fir = scene.add("Fir", [], opened: "2026-11-01")
+    _ = scene.ann.send(handing_in(fir, "2026-12", entry_of(70)))
+    tab = scene.admin.open_tab(the_quarters)
+    expect table_rows(tab, ".by-branch") == [
+      "Fir In neither total Not trading Nov to Dec 2025 Not handed in Nov 2026 Awaiting review Dec 2026 — — —",
+    ]
+    expect downloaded_rows(tab, "Download CSV")[1..] == [
+      "Fir,In neither total,,2025-11,2026-11,Not trading,,,Not handed in,,",
+      "Fir,In neither total,,2025-12,2026-12,Not trading,,,Awaiting review,,",
+    ]
+    tab.click("Awaiting review")
+    expect tab.address() == "/branches/{fir}/2026-12"
+  })
+}
+
+test "a quarter's downloads have each branch and pair, and the bridge" with scenarios, test_tabs {
+  play(() => {
+    tab = open_quarters()
+    expect downloaded_rows(tab, "Download CSV") == [
+      "Branch,Part,In the bridge (GBP),Earlier month,Later month,Earlier status,Earlier sales,Earlier days open,Later status,Later sales,Later days open",
+      "Ash,Like for like,100.00,2025-10,2026-10,Accepted,1000.00,25,Accepted,1100.00,25",
+      "Ash,Like for like,200.00,2025-11,2026-11,Accepted,1000.00,25,Accepted,1200.00,25",
+      "Ash,Like for like,-400.00,2025-12,2026-12,Accepted,4000.00,25,Accepted,3600.00,20",
+      "Birch,Openings,500.00,2025-10,2026-10,Not trading,,,Accepted,500.00,25",
+      "Birch,Openings,400.00,2025-11,2026-11,Accepted,200.00,10,Accepted,600.00,25",
+      "Birch,Like for like,120.00,2025-12,2026-12,Accepted,800.00,25,Accepted,920.00,25",
+      "Cedar,Like for like,-70.00,2025-10,2026-10,Accepted,700.00,25,Accepted,630.00,25",
+      "Cedar,Closures,-550.00,2025-11,2026-11,Accepted,700.00,25,Accepted,150.00,8",
+      "Cedar,Closures,-900.00,2025-12,2026-12,Accepted,900.00,25,Not trading,,",
+      "Damson,Missing in the earlier period,2100.00,2025-10,2026-10,Not handed in,,,Accepted,2100.00,25",
+      "Damson,Like for like,300.00,2025-11,2026-11,Accepted,2000.00,25,Accepted,2300.00,25",
+      "Damson,Missing in the later period,-5000.00,2025-12,2026-12,Accepted,5000.00,25,Awaiting review,,",
+    ]
+    expect downloaded_rows(tab, "Download bridge")[1..] == [
+      "October to December 2025 total so far,16300.00,10,11",
+      "Like for like,250.00,,",
+      "Openings,900.00,,",
+      "Closures,-1450.00,,",
+      "Missing in the earlier period,2100.00,,",
+      "Missing in the later period,-5000.00,,",
+      "October to December 2026 total so far,13100.00,10,11",
+    ]
+    expect tab.downloads()[0].name == "sales-3-months-to-2025-12-and-2026-12.csv"
+  })
+}
+
+test "the partner of a wholly missing month has its amount in the table and the download"
+    with scenarios, test_tabs {
+  play(() => {
+    tab = open_elm()
+    expect table_rows(tab, ".by-branch")[1].ends_with("Not handed in Dec 2026 −£300.00 — —")
+    expect downloaded_rows(tab, "Download CSV")[3].contains(",-300.00,2025-12,2026-12,")
   })
 }

@@ -13,6 +13,8 @@ pub fn part_title(part: Part?, found: Comparison) -> Text {
     some(:like_for_like) => "Like for like"
     some(:openings) => "Openings"
     some(:closures) => "Closures"
+    some(:missing_earlier) if not found.later.is_one_month() => "Missing in the earlier period"
+    some(:missing_later) if not found.later.is_one_month() => "Missing in the later period"
     some(:missing_earlier) => "Missing in {found.earlier.short_name()}"
     some(:missing_later) => "Missing in {found.later.short_name()}"
     none => "In neither total"

@@ -57,7 +57,6 @@ view Report(found: Comparison) {
       <MissingList absentees={found.absentees} currency={found.currency}/>
     </section>
   </div>
-  if not found.later.is_one_month() { return }
   <section>
     <header>
       <h2>"Branch by branch"</h2>

@@ -1,12 +1,12 @@
-// A comparison branch by branch, with the part of the bridge that each is in.
+// A comparison branch by branch, with a row for each part of the bridge that a branch is in.
 import fields
 import locale
-import time { YearMonth }
 import extra/data_table
-import ../../share/bridge { Line, Part }
-import ../../share/figures { Money, Standing }
+import ../../share/bridge { Part }
+import ../../share/figures { Gap, Money, MonthStanding }
 import ../../share/like_for_like
-import ../../share/pairs { all_lines }
+import ../../share/pairs { BranchPart }
+import ../../share/periods
 import ../../src/comparison { Comparison }
 import ./bridge_chart { part_title }
 import ./wording { Blank, Growth, StandingBadge }
@@ -25,24 +25,28 @@ data LineRow {
 
 LineRow is fields.Fields
 
-fn row_for(found: Comparison, position: Int, line: Line) -> LineRow {
-  measured = like_for_like.measure([line])
+fn row_for(found: Comparison, position: Int, group: BranchPart) -> LineRow {
+  measured = like_for_like.measure(group.lines)
   LineRow {
     position,
-    name: line.name,
-    part: line.part(),
-    earlier: line.earlier.sales(),
-    later: line.later.sales(),
-    effect: found.bridge.effect_of(line),
+    name: group.name,
+    part: group.part,
+    earlier: sum_if_any(group.lines.filter_map(line => line.earlier.sales())),
+    later: sum_if_any(group.lines.filter_map(line => line.later.sales())),
+    effect: sum_if_any(group.lines.filter_map(line => found.bridge.effect_of(line))),
     growth: measured?.growth(),
     growth_per_day: measured?.growth_per_day,
   }
 }
 
+fn sum_if_any(amounts: [Money]) -> Money? {
+  if amounts.is_empty() { none } else { amounts.sum() }
+}
+
 pub view LinesTable(found: Comparison) {
-  live lines = all_lines(found.pairs)
+  live groups = pairs.by_branch_and_part(found.pairs)
   live rows = List
-    .filled_by(@lines.size, position => row_for(found, position, @lines[position]))
+    .filled_by(@groups.size, position => row_for(found, position, @groups[position]))
     .sorted_by(row => row.name[..])
   live columns = [
     data_table.column("name", "Branch"),
@@ -53,26 +57,22 @@ pub view LinesTable(found: Comparison) {
     data_table.column("growth", "Growth"),
     data_table.column("growth_per_day", "Per day open"),
   ]
-  live table = data_table.table(@rows, row => row.name, @columns, default_sort: "part")
+  live table = data_table.table(
+    @rows,
+    row => "{row.name}, {row.part?.name else "neither"}",
+    @columns,
+    // Where a branch can have several rows, they start out together.
+    default_sort: if found.later.is_one_month() { "part" } else { "name" },
+  )
 
-  <data_table.Table table={@table} label="Branch by branch">
+  <data_table.Table table={@table} label="Branch by branch" class="by-branch">
     view cell(row, field) {
-      line = @lines.get(row.position) else return
+      group = @groups.get(row.position) else return
       match field {
-        "name" => <a href="/branches/{line.branch_id}">{line.name}</a>
-        "part" => <PartCell line={line} found={found}/>
-        "earlier" => <SalesCell
-          line={line}
-          month={found.earlier.last}
-          standing={line.earlier}
-          currency={found.currency}
-        />
-        "later" => <SalesCell
-          line={line}
-          month={found.later.last}
-          standing={line.later}
-          currency={found.currency}
-        />
+        "name" => <a href="/branches/{group.branch_id}">{group.name}</a>
+        "part" => <PartCell group={group} found={found}/>
+        "earlier" => <SalesCell branch_id={group.branch_id} held={group.earlier} found={found}/>
+        "later" => <SalesCell branch_id={group.branch_id} held={group.later} found={found}/>
         "effect" => if row.effect is some(effect) {
           {wording.signed_money(effect, found.currency)}
         } else {
@@ -86,10 +86,10 @@ pub view LinesTable(found: Comparison) {
   if @table.page_count > 1 { <data_table.Footer table={@table}/> }
 }
 
-view PartCell(line: Line, found: Comparison) {
+view PartCell(group: BranchPart, found: Comparison) {
   <span>
-    "{part_title(line.part(), found)} "
-    if line.has_part_month() and line.shortfall is some(why) {
+    "{part_title(group.part, found)} "
+    if group.lines.first_where(line => line.has_part_month())?.shortfall is some(why) {
       <small class="muted">
         match why {
           :opened(day) => "opened {locale.date(day)}"
@@ -100,15 +100,40 @@ view PartCell(line: Line, found: Comparison) {
   </span>
 }
 
-view SalesCell(line: Line, month: YearMonth, standing: Standing, currency: Str) {
-  match standing {
-    :accepted(accepted) => <span>
-      "{wording.money(accepted.sales, currency)} "
-      <small class="muted">{wording.days(accepted.days_open)}</small>
+view SalesCell(branch_id: Str, held: List<MonthStanding>, found: Comparison) {
+  for i, alike in by_status(held) key i {
+    <div>
+      <Sales branch_id={branch_id} alike={alike} currency={found.currency}/>
+      if not found.later.is_one_month() {
+        runs = periods.runs_of(alike.map(it => it.month))
+        <small class="muted months">" {runs.map(run => run.short_name()).join(", ")}"</small>
+      }
+    </div>
+  }
+}
+
+fn by_status(held: [MonthStanding]) -> List<List<MonthStanding>> {
+  var found = Map<Text, List<MonthStanding>>()
+  for it in held { found.get_or_insert(wording.standing_title(it.standing), []).push(it) }
+  found.values()
+}
+
+// These months all have the same status.
+view Sales(branch_id: Str, alike: List<MonthStanding>, currency: Str) {
+  live accepted = alike.filter_map(it => it.standing.figures())
+
+  first = alike.first() else return
+  match first.standing {
+    :accepted(_) => <span>
+      "{wording.money(@accepted.sum(it => Money(it.sales)), currency)} "
+      <small class="muted">{wording.days(@accepted.sum(it => Int(it.days_open)))}</small>
     </span>
-    :missing(_) => <a class="badge-link" href="/branches/{line.branch_id}/{month}">
-      <StandingBadge standing={standing}/>
+    :missing(_) => <a
+      class="badge-link"
+      href={if alike.size == 1 { "/branches/{branch_id}/{first.month}" } else { "/branches/{branch_id}" }}
+    >
+      <StandingBadge standing={first.standing}/>
     </a>
-    :not_trading => <span class="muted">{wording.standing_title(standing)}</span>
+    :not_trading => <span class="muted">{wording.standing_title(first.standing)}</span>
   }
 }

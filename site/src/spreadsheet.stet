@@ -1,9 +1,9 @@
 // A comparison as CSV files.
 import browser
 import csv
+import time { YearMonth }
 import ../../share/bridge { Total }
 import ../../share/figures { Money, Standing }
-import ../../share/pairs { all_lines }
 import ../../share/periods { Period }
 import ../../src/comparison { Comparison }
 import ./bridge_chart { part_title }
@@ -14,24 +14,43 @@ pub fn download_branches(found: Comparison) { download("sales", found, branches_
 pub fn download_bridge(found: Comparison) { download("bridge", found, bridge_csv(found)) }
 
 fn download(subject: Str, found: Comparison, text: Str) {
+  name = if found.later.is_one_month() {
+    "{subject}-{found.earlier.last}-to-{found.later.last}.csv"
+  } else {
+    "{subject}-{found.pairs.size}-months-to-{found.earlier.last}-and-{found.later.last}.csv"
+  }
+
   // Excel needs the byte-order mark to read the file as UTF-8.
-  Files.download(File(["\u{feff}", text], "{subject}-{found.earlier.last}-to-{found.later.last}.csv"))
+  Files.download(File(["\u{feff}", text], name))
 }
 
 fn branches_csv(found: Comparison) -> Text {
   var sheet = csv.Writer.for_people(',', [:words])
   var headings: List<Text> = ["Branch", "Part", "In the bridge ({found.currency})"]
-  for name in [found.earlier, found.later].map(period => period.short_name()) {
-    headings.append(["{name} status", "{name} sales", "{name} days open"])
+  var sides: List<Text> = [found.earlier.short_name(), found.later.short_name()]
+
+  // With several pairs, the rows name their months, and the headings can't.
+  has_several = not found.later.is_one_month()
+  if has_several {
+    sides = ["Earlier", "Later"]
+    headings.append(["Earlier month", "Later month"])
   }
 
+  for name in sides { headings.append(["{name} status", "{name} sales", "{name} days open"]) }
+
+  var rows = List<List<Text>>()
+  for pair in found.pairs {
+    for line in pair.lines {
+      effect = amount_cell(found.bridge.effect_of(line))
+      var start: List<Text> = [line.name, part_title(line.part(), found), effect]
+      if has_several { start.append(["{pair.earlier}", "{pair.later}"]) }
+      rows.push(start + cells(line.earlier) + cells(line.later))
+    }
+  }
+
+  rows.sort_by(row => row[0][..])
   sheet.write_row(headings)
-  for line in all_lines(found.pairs).sorted_by(it => it.name[..]) {
-    effect = amount_cell(found.bridge.effect_of(line))
-    start: List<Text> = [line.name, part_title(line.part(), found), effect]
-    sheet.write_row(start + cells(line.earlier) + cells(line.later))
-  }
-
+  for row in rows { sheet.write_row(row) }
   sheet.take_text()
 }
 
