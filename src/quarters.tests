@@ -275,3 +275,31 @@ test "the partner of a wholly missing month has its amount in the table and the 
     expect downloaded_rows(tab, "Download CSV")[3].contains(",-300.00,2025-12,2026-12,")
   })
 }
+
+test "month by month has each pair, and links to its own comparison" with scenarios, test_tabs {
+  play(() => {
+    tab = open_quarters()
+    expect table_rows(tab, ".by-month") == [
+      "Oct 2026 against Oct 2025 1 return missing £1,700.00 £4,330.00 +1.8%",
+      "Nov 2026 against Nov 2025 £3,900.00 £4,250.00 +16.7%",
+      "Dec 2026 against Dec 2025 £10,700.00 1 return missing £4,520.00 −5.8%",
+    ]
+    tab.click("Nov 2026 against Nov 2025")
+    expect tab.is_visible("November 2026 against November 2025")
+    expect headline(tab)[0] == "+16.7%"
+    expect headline(tab)[2] == "Rests on £3,000.00, or 77% of the earlier total"
+    expect not tab.is_visible("Month by month")
+
+    // A single month's branches are in the order of their parts.
+    expect table_rows(tab).map(row => Text(row.cut(' ').0)) == ["Ash", "Damson", "Birch", "Cedar"]
+  })
+}
+
+test "month by month tells a shut month from a missing one" with scenarios, test_tabs {
+  play(() => {
+    expect table_rows(open_elm(), ".by-month")[1..] == [
+      "Nov 2026 against Nov 2025 £200.00 £0.00 −100.0%",
+      "Dec 2026 against Dec 2025 £300.00 1 return missing — —",
+    ]
+  })
+}

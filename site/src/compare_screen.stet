@@ -8,6 +8,7 @@ import ./bridge_chart { BridgeChart }
 import ./headline { Headline }
 import ./layout { Shell }
 import ./lines_table { LinesTable }
+import ./pairs_table { PairsTable }
 import ./period_picker { PeriodPicker, reason_for }
 import ./spreadsheet
 
@@ -57,6 +58,11 @@ view Report(found: Comparison) {
       <MissingList absentees={found.absentees} currency={found.currency}/>
     </section>
   </div>
+  if not found.later.is_one_month() {
+    <section>
+      <h2>"Month by month"</h2><PairsTable found={found}/>
+    </section>
+  }
   <section>
     <header>
       <h2>"Branch by branch"</h2>

@@ -5,7 +5,7 @@ import ../../share/months
 import ../../share/periods { Pick, Refusal }
 import ../../src/comparison { Answer }
 
-fn address(pick: Pick) -> Href {
+pub fn address(pick: Pick) -> Href {
   if pick.length == 1 { return "/compare?base={pick.base}&month={pick.month}" }
   "/compare?base={pick.base}&month={pick.month}&length={pick.length}"
 }
