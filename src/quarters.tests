@@ -1,6 +1,7 @@
 // Scenes that compare periods longer than a month.
 import test_tabs { BrowserTab, css }
 import server/scenarios { TestClient, becomes_true }
+import ../share/figures { DaysOpen, Money, Sales }
 import ../share/trading { day_of, month_of }
 import ./area { london, set_up_area }
 import ./branches { Details }
@@ -10,7 +11,6 @@ import ./people { invited }
 import ./returns { entry_of, handing_in }
 import ./review { as_it_is, file_return }
 import ./sales_return { Entry }
-import ../share/figures { DaysOpen, Sales }
 
 const the_quarters = "/compare?base=2025-12&month=2026-12&length=3"
 const their_months: List<Text> = ["2025-10", "2025-11", "2025-12", "2026-10", "2026-11", "2026-12"]
@@ -301,5 +301,22 @@ test "month by month tells a shut month from a missing one" with scenarios, test
       "Nov 2026 against Nov 2025 £200.00 £0.00 −100.0%",
       "Dec 2026 against Dec 2025 £300.00 1 return missing — —",
     ]
+  })
+}
+
+test "each missing branch is named once, with all of its gaps in the two periods"
+    with scenarios, test_tabs {
+  play(() => {
+    scene = grove()
+    for i, name in ["Fir", "Gorse", "Hazel", "Ivy"] { _ = scene.add(name, [sold(Money(i + 1))]) }
+    _ = scene.add("Alder", [])
+    tab = scene.admin.open_tab(the_quarters)
+    expect tab.texts(css(".ranking h3")) == ["Ivy", "Hazel", "Gorse", "Fir"]
+    tab.click("Show all 5 branches")
+    expect tab.texts(css(".ranking h3")) == ["Ivy", "Hazel", "Gorse", "Fir", "Alder"]
+    expect tab.texts(css(".ranking li:first-child .gaps a"))
+      == ["Dec 2026", "Nov 2026", "Oct 2026", "Dec 2025", "Nov 2025"].map(
+        month => "{month} not handed in"
+      )
   })
 }

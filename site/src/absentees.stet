@@ -7,8 +7,8 @@ import ./wording
 const max_gaps_shown = 3
 const max_branches_shown = 4
 
-pub view Gaps(absentee: Absentee) {
-  live hidden = max(0, absentee.gaps.size - max_gaps_shown)
+pub view Gaps(absentee: Absentee, shows_all: Bool = false) {
+  live hidden = if shows_all { 0 } else { max(0, absentee.gaps.size - max_gaps_shown) }
 
   <div class="gaps">
     for gap in absentee.gaps[@hidden..].reversed() {
@@ -43,21 +43,31 @@ pub view LastSales(absentee: Absentee, top: Absentee, currency: Str) {
 }
 
 // The branches that a comparison is missing.
-pub view MissingList(absentees: List<Absentee>, currency: Str) {
+pub view MissingList(absentees: List<Absentee>, currency: Str, can_show_all: Bool) {
+  var wants_all = false
+  live extra = max(0, absentees.size - max_branches_shown)
+  live hidden = if can_show_all and @wants_all { 0 } else { @extra }
+
   if absentees.is_empty() { <p class="empty">"Nobody. Both totals are complete."</p> }
   <ol class="ranking">
-    for absentee in absentees[..min(absentees.size, max_branches_shown)] {
+    for absentee in absentees[..absentees.size - @hidden] {
       <li>
         <div class="who">
           <h3><a href="/branches/{absentee.branch_id}">{absentee.name}</a></h3>
-          <Gaps absentee={absentee}/>
+          <Gaps absentee={absentee} shows_all={true}/>
         </div>
         <LastSales absentee={absentee} top={absentees.first() else absentee} currency={currency}/>
       </li>
     }
   </ol>
-  if absentees.size > max_branches_shown {
-    <p class="muted">"The table below has {absentees.size - max_branches_shown} more."</p>
+  if @extra > 0 and can_show_all {
+    <p>
+      <button aria-expanded={@wants_all} on.click={@wants_all = not @wants_all}>
+        if @wants_all { "Show fewer" } else { "Show all {wording.branches(absentees.size)}" }
+      </button>
+    </p>
+  } else if @extra > 0 {
+    <p class="muted">"The table below has {@extra} more."</p>
   }
   if absentees.any(absentee => absentee.gaps.any(gap => gap.standing.is_owed())) {
     <p><a href="/chase">"Chase the late branches"</a></p>

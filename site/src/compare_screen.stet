@@ -55,7 +55,7 @@ view Report(found: Comparison) {
     </section>
     <section>
       <h2>"Who is missing, largest first"</h2>
-      <MissingList absentees={found.absentees} currency={found.currency}/>
+      <MissingList absentees={found.absentees} currency={found.currency} can_show_all={not found.later.is_one_month()}/>
     </section>
   </div>
   if not found.later.is_one_month() {
