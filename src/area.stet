@@ -6,10 +6,20 @@ import tzdata
 import server/backend { Now, Staff }
 import ./state { Area, Currency, State }
 
-pub data Settings { currency: Currency, time_zone: Text, first_month: YearMonth }
+pub data Settings {
+  currency: Currency,
+  time_zone: Text,
+  first_month: YearMonth,
+  year_start: time.Month = 1,
+}
 
 fn shown(area: Area) -> Settings {
-  Settings { currency: area.currency, time_zone: area.time_zone, first_month: area.first_month }
+  Settings {
+    currency: area.currency,
+    time_zone: area.time_zone,
+    first_month: area.first_month,
+    year_start: area.year_start,
+  }
 }
 
 // This is none until the area has been set up.
@@ -28,6 +38,7 @@ export mutation save(_: Staff, edit db: State, now: Now, change: Edit<Settings?>
     currency: typed.currency,
     time_zone: typed.time_zone,
     first_month: typed.first_month,
+    year_start: typed.year_start,
   }
 
   if tzdata.load(area.time_zone) is none {

@@ -41,6 +41,21 @@ test "an area manager sets the area up, and can change it later" with scenarios,
   })
 }
 
+test "the financial year starts in January until an area manager changes it"
+    with scenarios, test_tabs {
+  play(() => {
+    (admin, from_april) = (set_up_area(), Area { ..london(), year_start: 4 })
+    expect joined("ann").send(saving_area(from_april, was: london())) fails e
+      and e.kind is :forbidden
+
+    tab = admin.open_tab("/settings")
+    expect tab.value("Financial year starts in") == "1"
+    tab.type("Financial year starts in", "April")
+    tab.click("Save")
+    expect admin.send(Server.area.settings())?.year_start == 4
+  })
+}
+
 test "bad settings are refused, and so is a branch manager" with scenarios {
   play(() => {
     for bad in [

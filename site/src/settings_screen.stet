@@ -27,6 +27,7 @@ view SettingsScreen() at "/settings" in Shell {
     }
   >
     <FirstMonthField month={edit @draft.first_month} saved={@saved?.first_month}/>
+    <YearStartField month={edit @draft.year_start}/>
     <Field
       label="Currency"
       hint="A code such as GBP, EUR or USD. Changing it later doesn't convert any figures."
@@ -55,6 +56,20 @@ view FirstMonthField(edit month: Draft<YearMonth>, saved: YearMonth?) {
       </select>
     </label>
     <small class="muted">"Branches owe a return for every month from this one on."</small>
+  </div>
+}
+
+view YearStartField(edit month: Draft<time.Month>) {
+  <div>
+    <label>
+      "Financial year starts in"
+      <select value={edit @month} required>
+        for choice in 1..=12 {
+          <option value="{choice}">{time.month_names[choice - 1]}</option>
+        }
+      </select>
+    </label>
+    <small class="muted">"This only affects the shortcuts “Quarter to date” and “Year to date”."</small>
   </div>
 }
 
