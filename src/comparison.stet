@@ -29,7 +29,7 @@ pub data Comparison {
 pub type Outcome = compared(Comparison) | refused(Refusal)
 
 // Even a pick that's refused comes with the choices, so that the page can offer another.
-pub data Answer { choices: List<YearMonth>, pick: Pick, outcome: Outcome }
+pub data Answer { choices: List<YearMonth>, year_start: time.Month, pick: Pick, outcome: Outcome }
 
 // Unless told otherwise, this compares the latest month with the one before. It returns none until
 // two months have ended.
@@ -99,7 +99,7 @@ export query compare(
   [.., previous, latest] = choices else return none
   pick = Pick { base: base else previous, month: month else latest, length }
   (earlier, later) = pick.periods(choices) catch refusal {
-    return Answer { choices, pick, outcome: :refused(refusal) }
+    return Answer { choices, year_start: area.year_start, pick, outcome: :refused(refusal) }
   }
 
   ledgers = access.ledgers(db, user)
@@ -117,7 +117,7 @@ export query compare(
     absentees: absence.ranked(ledgers, earlier_months + later_months, it => it is :missing(_)),
   }
 
-  Answer { choices, pick, outcome: :compared(compared) }
+  Answer { choices, year_start: area.year_start, pick, outcome: :compared(compared) }
 }
 
 fn pair_of(ledgers: [Ledger], earlier: YearMonth, later: YearMonth) -> MonthPair {

@@ -1,5 +1,6 @@
 // Scenes that compare periods longer than a month.
 import test_tabs { BrowserTab, css }
+import time
 import server/scenarios { TestClient, becomes_true }
 import ../share/figures { DaysOpen, Money, Sales }
 import ../share/trading { day_of, month_of }
@@ -11,6 +12,7 @@ import ./people { invited }
 import ./returns { entry_of, handing_in }
 import ./review { as_it_is, file_return }
 import ./sales_return { Entry }
+import ./state { Area }
 
 const the_quarters = "/compare?base=2025-12&month=2026-12&length=3"
 const their_months: List<Text> = ["2025-10", "2025-11", "2025-12", "2026-10", "2026-11", "2026-12"]
@@ -318,5 +320,46 @@ test "each missing branch is named once, with all of its gaps in the two periods
       == ["Dec 2026", "Nov 2026", "Oct 2026", "Dec 2025", "Nov 2025"].map(
         month => "{month} not handed in"
       )
+  })
+}
+
+fn start_year_in(year_start: time.Month) {
+  _ = set_up_area(Area { ..london("2025-04"), year_start })
+}
+
+test "the shortcuts go by the financial year, and are offered if their months are due"
+    with scenarios, test_tabs {
+  play(() => {
+    tab = grove().admin.open_tab("/compare?base=2026-11&month=2026-03")
+    expect not tab.is_visible("Year to date")
+    tab.click("Quarter to date")
+    expect tab.is_visible("October to November 2026 against October to November 2025")
+    expect tab.texts(css("[aria-pressed=true]")) == ["Quarter to date"]
+    tab.click("Year on year")
+    expect tab.address() == "/compare?base=2025-11&month=2026-11"
+
+    start_year_in(4)
+    tab.reload()
+    tab.click("Year to date")
+    expect tab.is_visible("April to November 2026 against April to November 2025")
+    tab.click("Month on month")
+    expect tab.address() == "/compare?base=2026-10&month=2026-11"
+
+    start_year_in(2)
+    tab.reload()
+    tab.click("Quarter to date")
+    expect tab.is_visible("November 2026 against November 2025")
+  })
+}
+
+test "the financial year changes no comparison" with scenarios {
+  play(() => {
+    admin = four_branches().0.admin
+    asking = Server.comparison.compare(month_of("2025-12"), month_of("2026-12"), 3)
+    from_january = admin.send(asking)?.outcome
+    for month in [4, 2] {
+      start_year_in(month)
+      expect admin.send(asking)?.outcome == from_january
+    }
   })
 }

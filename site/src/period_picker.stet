@@ -3,6 +3,7 @@ import router
 import time { YearMonth }
 import ../../share/months
 import ../../share/periods { Pick, Refusal }
+import ../../share/shortcuts { Shortcut }
 import ../../src/comparison { Answer }
 
 pub fn address(pick: Pick) -> Href {
@@ -39,8 +40,7 @@ pub view PeriodPicker(answer: Answer) {
       picked={answer.pick.base}
       on.pick={router.push(address(Pick { ..answer.pick, base: value }))}
     />
-    <Shortcut answer={answer} months_back={1} label="Month on month"/>
-    <Shortcut answer={answer} months_back={12} label="Year on year"/>
+    for shortcut in Shortcut.all { <ShortcutButton answer={answer} shortcut={shortcut}/> }
   </div>
 }
 
@@ -66,9 +66,9 @@ view MonthSelect(label: Str, choices: List<YearMonth>, picked: YearMonth, on.pic
   </select>
 }
 
-view Shortcut(answer: Answer, months_back: Int, label: Str) {
+view ShortcutButton(answer: Answer, shortcut: Shortcut) {
   live last = max(answer.pick.base, answer.pick.month)
-  live offer = @last.plus_months(-months_back).map(base => Pick { base, month: @last })
+  live offer = shortcut.pick(@last, answer.year_start)
 
   if @offer is some(offer) and offer.is_allowed(answer.choices) {
     <button
@@ -76,7 +76,7 @@ view Shortcut(answer: Answer, months_back: Int, label: Str) {
       aria-pressed={offer.length == answer.pick.length and offer.base == min(answer.pick.base, answer.pick.month)}
       on.click={router.push(address(offer))}
     >
-      {label}
+      {shortcut.label}
     </button>
   }
 }
