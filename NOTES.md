@@ -81,7 +81,7 @@ Comparisons:
 - In the download of the bridge, a part with no branch is 0.00. Without both totals, all five parts
   are empty.
 - "Who is missing" starts with the four largest branches. For longer periods, a button shows the
-  rest.
+  rest. If a branch lacks more than three months, consecutive ones are named as a range.
 - "Last accepted sales" are those of the branch's latest accepted month with at least one day open,
   whenever it was accepted. A branch with no such month is of unknown size, and goes last.
 - A branch whose return is only waiting for a decision isn't chased, but a comparison lists it.

@@ -8,6 +8,7 @@
 
 .with-aside { display: grid; grid-template-columns: minmax(0, 1fr); align-items: start; gap: 1.5rem 2.5rem; margin-top: 1.5rem }
 .with-aside > section { margin-top: 1rem; padding-top: 0.75rem; border-top: 2px solid var(--foreground) }
+.with-aside header button { margin-block: -0.25rem } /* so that the two headings line up */
 
 @media (min-width: 64rem) {
   .with-aside { grid-template-columns: minmax(0, 1fr) 22rem }
@@ -17,6 +18,7 @@
 .stats dt + dd { font-size: clamp(1.25rem, 2.4vw, 1.875rem) }
 
 .months { display: block; white-space: normal }
+.months-alike + .months-alike { margin-top: 0.5rem }
 
 label[for] { margin-bottom: 0.375rem }
 form footer, .to-hand-in li { align-items: center }
@@ -43,6 +45,7 @@ p.alert { max-width: none }
 .ranking h3, .ranking p { margin: 0; font-size: inherit; line-height: inherit }
 .who { flex: 1 1 9rem; min-width: 0; overflow-wrap: anywhere }
 .gaps { display: flex; flex-wrap: wrap; gap: 0.25rem; margin-top: 0.25rem }
+.gaps.runs .badge { max-width: 100%; height: auto; white-space: normal }
 a.badge, .badge-link { text-decoration: none }
 .last-sales { display: grid; flex: 0 0 max(9rem, 28%); justify-items: end; gap: 0.125rem; font-variant-numeric: tabular-nums }
 .last-sales small { color: var(--muted-foreground); text-align: end }

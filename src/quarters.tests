@@ -282,9 +282,9 @@ test "month by month has each pair, and links to its own comparison" with scenar
   play(() => {
     tab = open_quarters()
     expect table_rows(tab, ".by-month") == [
-      "Oct 2026 against Oct 2025 1 return missing £1,700.00 £4,330.00 +1.8%",
+      "Oct 2026 against Oct 2025 £1,700.00 1 return missing £4,330.00 +1.8%",
       "Nov 2026 against Nov 2025 £3,900.00 £4,250.00 +16.7%",
-      "Dec 2026 against Dec 2025 £10,700.00 1 return missing £4,520.00 −5.8%",
+      "Dec 2026 against Dec 2025 £10,700.00 £4,520.00 1 return missing −5.8%",
     ]
     tab.click("Nov 2026 against Nov 2025")
     expect tab.is_visible("November 2026 against November 2025")
@@ -301,7 +301,7 @@ test "month by month tells a shut month from a missing one" with scenarios, test
   play(() => {
     expect table_rows(open_elm(), ".by-month")[1..] == [
       "Nov 2026 against Nov 2025 £200.00 £0.00 −100.0%",
-      "Dec 2026 against Dec 2025 £300.00 1 return missing — —",
+      "Dec 2026 against Dec 2025 £300.00 — 1 return missing —",
     ]
   })
 }
@@ -311,15 +311,19 @@ test "each missing branch is named once, with all of its gaps in the two periods
   play(() => {
     scene = grove()
     for i, name in ["Fir", "Gorse", "Hazel", "Ivy"] { _ = scene.add(name, [sold(Money(i + 1))]) }
-    _ = scene.add("Alder", [])
+    _ = scene.ann.send(handing_in(scene.add("Alder", []), "2026-11", entry_of(9)))
     tab = scene.admin.open_tab(the_quarters)
     expect tab.texts(css(".ranking h3")) == ["Ivy", "Hazel", "Gorse", "Fir"]
     tab.click("Show all 5 branches")
     expect tab.texts(css(".ranking h3")) == ["Ivy", "Hazel", "Gorse", "Fir", "Alder"]
     expect tab.texts(css(".ranking li:first-child .gaps a"))
-      == ["Dec 2026", "Nov 2026", "Oct 2026", "Dec 2025", "Nov 2025"].map(
-        month => "{month} not handed in"
-      )
+      == ["Oct to Dec 2026 not handed in", "Nov to Dec 2025 not handed in"]
+    expect tab.texts(css(".ranking li:last-child .gaps a")) == [
+      "Dec 2026 not handed in",
+      "Oct 2026 not handed in",
+      "Oct to Dec 2025 not handed in",
+      "Nov 2026 awaiting review",
+    ]
   })
 }
 
@@ -361,5 +365,30 @@ test "the financial year changes no comparison" with scenarios {
       start_year_in(month)
       expect admin.send(asking)?.outcome == from_january
     }
+  })
+}
+
+test "twelve months are paired in order, over a new year" with scenarios, test_tabs {
+  play(() => {
+    scene = grove()
+    _ = set_up_area(london("2025-03"))
+    oak = scene.add("Oak", [])
+    for i, month in month_of("2025-03").through(month_of("2027-02")) {
+      if "{month}" is "2026-05" | "2026-07" { continue }
+      file_return(scene.ann, scene.admin, oak, "{month}", entry_of(Money(1_000_000 + 1_000 * i)))
+    }
+
+    tab = scene.admin.open_tab("/compare?base=2026-02&month=2027-02&length=12")
+    expect tab.is_visible("March 2026 to February 2027 against March 2025 to February 2026")
+    expect bridge_amounts(tab)
+      == ["£12,066,000.00", "+£120,000.00", "—", "—", "—", "−£2,006,000.00", "£10,180,000.00"]
+    expect table_rows(tab, ".by-month")[11..]
+      == ["Feb 2027 against Feb 2026 £1,011,000.00 £1,023,000.00 +1.2%"]
+    expect tab.texts(css(".by-branch .months")).map(months => Text(months.trim())) == [
+      "Mar to Apr 2025, Jun 2025, Aug 2025 to Feb 2026",
+      "Mar to Apr 2026, Jun 2026, Aug 2026 to Feb 2027",
+      "May 2025, Jul 2025",
+      "May 2026, Jul 2026",
+    ]
   })
 }

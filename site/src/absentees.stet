@@ -1,5 +1,7 @@
 // The pieces of a list of missing branches.
+import ../../share/figures { Gap, Standing }
 import ../../share/months
+import ../../share/periods
 import ../../src/absence { Absentee }
 import ./wording
 
@@ -7,8 +9,8 @@ import ./wording
 const max_gaps_shown = 3
 const max_branches_shown = 4
 
-pub view Gaps(absentee: Absentee, shows_all: Bool = false) {
-  live hidden = if shows_all { 0 } else { max(0, absentee.gaps.size - max_gaps_shown) }
+pub view Gaps(absentee: Absentee) {
+  live hidden = max(0, absentee.gaps.size - max_gaps_shown)
 
   <div class="gaps">
     for gap in absentee.gaps[@hidden..].reversed() {
@@ -21,6 +23,30 @@ pub view Gaps(absentee: Absentee, shows_all: Bool = false) {
     }
     if @hidden > 0 {
       <a class="badge" href="/branches/{absentee.branch_id}">"{@hidden} more"</a>
+    }
+  </div>
+}
+
+// Leaves no gap out, but gives consecutive months with the same status one badge.
+view RunsOfGaps(absentee: Absentee) {
+  <div class="gaps runs">
+    for gap in Gap.all {
+      standing = Standing.missing(gap)
+      alike = absentee.gaps.filter(it => it.standing == standing)
+      for run in periods.runs_of(alike.map(it => it.month)).reversed() key "{run.first}" {
+        <a
+          class="badge {wording.standing_tone(standing)}"
+          href={
+            if run.is_one_month() {
+              "/branches/{absentee.branch_id}/{run.first}"
+            } else {
+              "/branches/{absentee.branch_id}"
+            }
+          }
+        >
+          "{run.short_name()} {wording.standing_title(standing).lower_ascii()}"
+        </a>
+      }
     }
   </div>
 }
@@ -54,7 +80,11 @@ pub view MissingList(absentees: List<Absentee>, currency: Str, can_show_all: Boo
       <li>
         <div class="who">
           <h3><a href="/branches/{absentee.branch_id}">{absentee.name}</a></h3>
-          <Gaps absentee={absentee} shows_all={true}/>
+          if absentee.gaps.size <= max_gaps_shown {
+            <Gaps absentee={absentee}/>
+          } else {
+            <RunsOfGaps absentee={absentee}/>
+          }
         </div>
         <LastSales absentee={absentee} top={absentees.first() else absentee} currency={currency}/>
       </li>

@@ -3,7 +3,7 @@ import fields
 import locale
 import extra/data_table
 import ../../share/bridge { Part }
-import ../../share/figures { Gap, Money, MonthStanding }
+import ../../share/figures { Money, MonthStanding }
 import ../../share/like_for_like
 import ../../share/pairs { BranchPart }
 import ../../share/periods
@@ -102,7 +102,7 @@ view PartCell(group: BranchPart, found: Comparison) {
 
 view SalesCell(branch_id: Str, held: List<MonthStanding>, found: Comparison) {
   for i, alike in by_status(held) key i {
-    <div>
+    <div class="months-alike">
       <Sales branch_id={branch_id} alike={alike} currency={found.currency}/>
       if not found.later.is_one_month() {
         runs = periods.runs_of(alike.map(it => it.month))

@@ -18,8 +18,8 @@ pub view PairsTable(found: Comparison) {
   })
   live columns = [
     data_table.column("title", "Months", sortable: false),
-    data_table.column("earlier", found.earlier.short_name(), numeric: true, has_data: false),
-    data_table.column("later", found.later.short_name(), numeric: true, has_data: false),
+    data_table.column("earlier", "Earlier total", numeric: true, has_data: false),
+    data_table.column("later", "Later total", numeric: true, has_data: false),
     data_table.column("growth", "Like for like", numeric: true, has_data: false),
   ]
   live table = data_table.table(@rows, row => row.title, @columns)
@@ -39,7 +39,9 @@ pub view PairsTable(found: Comparison) {
 
 view TotalCell(total: Total, currency: Str) {
   <span>
-    if total.missing > 0 { <small class="warning">"{wording.returns(total.missing)} missing "</small> }
     <Amount amount={total.sales} currency={currency}/>
+    if total.missing > 0 {
+      <small class="warning">" {wording.returns(total.missing)} missing"</small>
+    }
   </span>
 }

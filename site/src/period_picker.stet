@@ -40,7 +40,9 @@ pub view PeriodPicker(answer: Answer) {
       picked={answer.pick.base}
       on.pick={router.push(address(Pick { ..answer.pick, base: value }))}
     />
-    for shortcut in Shortcut.all { <ShortcutButton answer={answer} shortcut={shortcut}/> }
+    <div class="row">
+      for shortcut in Shortcut.all { <ShortcutButton answer={answer} shortcut={shortcut}/> }
+    </div>
   </div>
 }
 
