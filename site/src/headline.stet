@@ -63,7 +63,7 @@ view TotalStat(period: Period, total: Total, currency: Str) {
       if total.sales is some(sales) { {wording.money(sales, currency)} } else { <Blank/> }
     </dd>
     <dd class.warning={total.missing > 0}>
-      "{total.accepted} of {@all_owed} accepted"
+      "{total.accepted.with_commas()} of {@all_owed} accepted"
     </dd>
   </div>
 }
