@@ -30,7 +30,8 @@ pub fn by_branch_and_part(pairs: [MonthPair]) -> List<BranchPart> {
   for pair in pairs {
     for line in pair.lines {
       (branch_id, part) = (line.branch_id, line.part())
-      edit group = found.get_or_insert((branch_id, part), BranchPart { branch_id, name: line.name, part })
+      edit group =
+        found.get_or_insert((branch_id, part), BranchPart { branch_id, name: line.name, part })
       group.lines.push(line)
       group.earlier.push(MonthStanding { month: pair.earlier, standing: line.earlier })
       group.later.push(MonthStanding { month: pair.later, standing: line.later })

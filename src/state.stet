@@ -22,7 +22,12 @@ pub type Currency = Text
     "Enter three capital letters, such as GBP."
 
 // `year_start` is the month in which the financial year starts.
-pub data Area { currency: Currency, time_zone: Text, first_month: YearMonth, year_start: time.Month = 1 }
+pub data Area {
+  currency: Currency,
+  time_zone: Text,
+  first_month: YearMonth,
+  year_start: time.Month = 1,
+}
 
 pub fn Area.this_month(self, now: Moment) -> YearMonth {
   zone = tzdata.load(@time_zone) else panic("a zone is checked before it's saved")

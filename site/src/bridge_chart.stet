@@ -33,7 +33,9 @@ pub view BridgeChart(found: Comparison) {
     </ol>
     <Footnote found={found} difference={end - start} is_cut={bars.is_cut}/>
   } else {
-    <p class="empty">"There's no bridge while all of a {found.later.noun()}'s returns are missing."</p>
+    <p class="empty">
+      "There's no bridge while all of a {found.later.noun()}'s returns are missing."
+    </p>
   }
 }
 
@@ -54,7 +56,8 @@ view StepRow(found: Comparison, step: Step, bar: Bar) {
       <small>
         match step.part {
           _ if step.branch_count == 0 => "None in the totals"
-          :missing_earlier | :missing_later if not found.later.is_one_month() => "Sales of {@names} in the paired months"
+          :missing_earlier | :missing_later
+            if not found.later.is_one_month() => "Sales of {@names} in the paired months"
           :missing_earlier => "{found.later.short_name()} sales of {@names}"
           :missing_later => "{found.earlier.short_name()} sales of {@names}"
           else => "{@names}"

@@ -12,7 +12,11 @@ import ./pairs_table { PairsTable }
 import ./period_picker { PeriodPicker, reason_for }
 import ./spreadsheet
 
-view CompareScreen(base: YearMonth? = none, month: YearMonth? = none, length: Int = 1) at "/compare" in Shell {
+view CompareScreen(
+  base: YearMonth? = none,
+  month: YearMonth? = none,
+  length: Int = 1,
+) at "/compare" in Shell {
   live answer = await Server.comparison.compare(base, month, length)
 
   <title>"Compare months"</title>
@@ -55,7 +59,11 @@ view Report(found: Comparison) {
     </section>
     <section>
       <h2>"Who is missing, largest first"</h2>
-      <MissingList absentees={found.absentees} currency={found.currency} can_show_all={not found.later.is_one_month()}/>
+      <MissingList
+        absentees={found.absentees}
+        currency={found.currency}
+        can_show_all={not found.later.is_one_month()}
+      />
     </section>
   </div>
   if not found.later.is_one_month() {

@@ -16,7 +16,12 @@ pub view Headline(found: Comparison) {
 
   <dl class="stats">
     if found.like_for_like is some(measured) {
-      <LikeForLikeStats measured={measured} basis={@basis} earlier_total={found.bridge.earlier} currency={found.currency}/>
+      <LikeForLikeStats
+        measured={measured}
+        basis={@basis}
+        earlier_total={found.bridge.earlier}
+        currency={found.currency}
+      />
     } else {
       <div>
         <dt>"Like for like"</dt><dd><Blank/></dd><dd>"No branch is {@basis}"</dd>
@@ -55,7 +60,11 @@ pub fn total_title(period: Period, total: Total) -> Text {
 
 view TotalStat(period: Period, total: Total, currency: Str) {
   live owed = total.accepted + total.missing
-  live all_owed = if period.is_one_month() { wording.branches(@owed) } else { wording.returns(@owed) }
+  live all_owed = if period.is_one_month() {
+    wording.branches(@owed)
+  } else {
+    wording.returns(@owed)
+  }
 
   <div>
     <dt>{total_title(period, total)}</dt>

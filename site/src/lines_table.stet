@@ -114,7 +114,10 @@ view SalesCell(branch_id: Str, held: List<MonthStanding>, found: Comparison) {
 
 fn by_status(held: [MonthStanding]) -> List<List<MonthStanding>> {
   var found = Map<Text, List<MonthStanding>>()
-  for it in held { found.get_or_insert(wording.standing_title(it.standing), []).push(it) }
+  for it in held {
+    found.get_or_insert(wording.standing_title(it.standing), []).push(it)
+  }
+
   found.values()
 }
 
@@ -123,6 +126,7 @@ view Sales(branch_id: Str, alike: List<MonthStanding>, currency: Str) {
   live accepted = alike.filter_map(it => it.standing.figures())
 
   first = alike.first() else return
+
   match first.standing {
     :accepted(_) => <span>
       "{wording.money(@accepted.sum(it => Money(it.sales)), currency)} "
@@ -130,7 +134,13 @@ view Sales(branch_id: Str, alike: List<MonthStanding>, currency: Str) {
     </span>
     :missing(_) => <a
       class="badge-link"
-      href={if alike.size == 1 { "/branches/{branch_id}/{first.month}" } else { "/branches/{branch_id}" }}
+      href={
+        if alike.size == 1 {
+          "/branches/{branch_id}/{first.month}"
+        } else {
+          "/branches/{branch_id}"
+        }
+      }
     >
       <StandingBadge standing={first.standing}/>
     </a>

@@ -14,8 +14,12 @@ PairRow is fields.Fields
 pub view PairsTable(found: Comparison) {
   live rows = List.filled_by(found.pairs.size, position => {
     pair = found.pairs[position]
-    PairRow { position, title: "{months.short_name(pair.later)} against {months.short_name(pair.earlier)}" }
+    PairRow {
+      position,
+      title: "{months.short_name(pair.later)} against {months.short_name(pair.earlier)}",
+    }
   })
+
   live columns = [
     data_table.column("title", "Months", sortable: false),
     data_table.column("earlier", "Earlier total", numeric: true, has_data: false),

@@ -75,7 +75,10 @@ view ShortcutButton(answer: Answer, shortcut: Shortcut) {
   if @offer is some(offer) and offer.is_allowed(answer.choices) {
     <button
       class="ghost"
-      aria-pressed={offer.length == answer.pick.length and offer.base == min(answer.pick.base, answer.pick.month)}
+      aria-pressed={
+        offer.length == answer.pick.length
+          and offer.base == min(answer.pick.base, answer.pick.month)
+      }
       on.click={router.push(address(offer))}
     >
       {shortcut.label}

@@ -69,7 +69,9 @@ view YearStartField(edit month: Draft<time.Month>) {
         }
       </select>
     </label>
-    <small class="muted">"This only affects the shortcuts “Quarter to date” and “Year to date”."</small>
+    <small class="muted">
+      "This only affects the shortcuts “Quarter to date” and “Year to date”."
+    </small>
   </div>
 }
 

@@ -1,7 +1,6 @@
 // A comparison as CSV files.
 import browser
 import csv
-import time { YearMonth }
 import ../../share/bridge { Total }
 import ../../share/figures { Money, Standing }
 import ../../share/periods { Period }
@@ -36,7 +35,9 @@ fn branches_csv(found: Comparison) -> Text {
     headings.append(["Earlier month", "Later month"])
   }
 
-  for name in sides { headings.append(["{name} status", "{name} sales", "{name} days open"]) }
+  for name in sides {
+    headings.append(["{name} status", "{name} sales", "{name} days open"])
+  }
 
   var rows = List<List<Text>>()
   for pair in found.pairs {
@@ -63,7 +64,12 @@ fn cells(standing: Standing) -> List<Text> {
 
 fn bridge_csv(found: Comparison) -> Text {
   var sheet = csv.Writer.for_people(',', [:words])
-  sheet.write_row(["Total or part", "Amount ({found.currency})", "Returns accepted", "Returns owed"])
+  sheet.write_row([
+    "Total or part",
+    "Amount ({found.currency})",
+    "Returns accepted",
+    "Returns owed",
+  ])
   sheet.write_row(total_row(found.earlier, found.bridge.earlier))
   for step in found.bridge.steps {
     amount = amount_cell(if found.bridge.has_both_totals() { step.amount } else { none })
