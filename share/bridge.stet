@@ -63,7 +63,15 @@ fn total_of(lines: [Line], standing_of: pure fn(Line) -> Standing) -> Total {
 pub fn count_branches(lines: [Line]) -> Int {
   claim result == branches_among(lines)
 
-  Set.of(lines.map(line => line.branch_id)).size
+  var ids = Set<Text>()
+  for at, line in lines {
+    invariant every id: Text { ids.has(id) == lines[..at].any(seen => seen.branch_id == id) }
+    invariant ids.size == branches_among(lines[..at])
+
+    ids.add(line.branch_id)
+  }
+
+  ids.size
 }
 
 // A branch counts at its first line, and at no other.
@@ -78,9 +86,7 @@ pub data Step { key part: Part, amount: Money, branch_count: Int }
 fn step_for(lines: [Line], part: Part) -> Step {
   claim result.part == part
     and result.branch_count == branches_among(lines.filter(line => line.part() == part))
-  claim result.amount == lines.sum(line => {
-    if line.part() == part { accepted_sales(line.later) - accepted_sales(line.earlier) } else { 0 }
-  })
+  claim result.amount == lines.sum(line => change_in(part, line))
 
   Step {
     part,
@@ -109,6 +115,9 @@ pub fn between(lines: [Line]) -> Bridge {
 
   // What's claimed of `step_for` is true of the bridge's own steps.
   claim result.steps == Part.all.map(part => step_for(lines, part))
+  claim every part: Part {
+    result.amount_of(part) == lines.sum(line => change_in(part, line))
+  }
 
   // Each total is the sum of that period's accepted sales.
   claim (result.earlier.sales else 0) == lines.sum(line => accepted_sales(line.earlier))
@@ -129,15 +138,36 @@ pub fn between(lines: [Line]) -> Bridge {
   claim result.later.accepted == lines.count(line => line.later is :accepted(_))
     and result.later.missing == lines.count(line => line.later is :missing(_))
 
+  steps = Part.all.map(part => step_for(lines, part))
+  proof parts_leave_nothing_out(lines)
+  prove steps.sum(step => step.amount)
+    == steps[0].amount + steps[1].amount + steps[2].amount + steps[3].amount + steps[4].amount
+
   Bridge {
     earlier: total_of(lines, line => line.earlier),
-    steps: Part.all.map(part => step_for(lines, part)),
+    steps,
     later: total_of(lines, line => line.later),
   }
 }
 
 pub spec fn Bridge.amount_of(self, part: Part) -> Money { @steps.get(Int(part))?.amount else 0 }
 pub spec fn accepted_sales(standing: Standing) -> Money { standing.figures()?.sales else 0 }
+
+pub spec fn change_in(part: Part, line: Line) -> Money {
+  if line.part() == part { accepted_sales(line.later) - accepted_sales(line.earlier) } else { 0 }
+}
+
+proof fn parts_leave_nothing_out(lines: [Line]) {
+  claim lines.sum(line => accepted_sales(line.later))
+      - lines.sum(line => accepted_sales(line.earlier))
+    == lines.sum(line => change_in(:like_for_like, line))
+      + lines.sum(line => change_in(:openings, line))
+      + lines.sum(line => change_in(:closures, line))
+      + lines.sum(line => change_in(:missing_earlier, line))
+      + lines.sum(line => change_in(:missing_later, line))
+
+  if lines.size > 0 { parts_leave_nothing_out(lines[..lines.size - 1]) }
+}
 
 pub proof fn each_part_has_just_its_own_branches(line: Line) {
   spec is_in_both = line.earlier is :accepted(_) and line.later is :accepted(_)

@@ -36,7 +36,8 @@ pub fn measure(lines: [Line]) -> LikeForLike? {
       and found.later == steady.sum(line => bridge.accepted_sales(line.later))
   }
 
-  pairs = lines.filter_map(pair_of)
+  own = lines.filter(line => line.part() == :like_for_like)
+  pairs = own.map(pair_of)
   if pairs.is_empty() { return none }
 
   // A branch that was shut for either month has no rate per day, so all of its change is from days.
@@ -46,7 +47,7 @@ pub fn measure(lines: [Line]) -> LikeForLike? {
   earlier = pairs.sum(pair => Money(pair.earlier.sales))
   later = pairs.sum(pair => Money(pair.later.sales))
   LikeForLike {
-    branch_count: bridge.count_branches(lines.filter(line => line.part() == :like_for_like)),
+    branch_count: bridge.count_branches(own),
     earlier,
     later,
     from_days: (later - earlier) - (actual - expected),
@@ -54,9 +55,10 @@ pub fn measure(lines: [Line]) -> LikeForLike? {
   }
 }
 
-fn pair_of(line: Line) -> Pair? {
-  if line.part() != :like_for_like { return none }
-  Pair { earlier: try line.earlier.figures(), later: try line.later.figures() }
+fn pair_of(line: Line) -> Pair {
+  (:accepted(earlier), :accepted(later)) =
+    (line.earlier, line.later) else panic("a line that's like for like is accepted in both months")
+  Pair { earlier, later }
 }
 
 // What the branch would have sold in the later month's days. This is done line by line, since a day

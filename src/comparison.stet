@@ -5,6 +5,7 @@ import calls
 import time { YearMonth }
 import server/backend { Now, User }
 import ../share/bridge { Bridge, Line, Part }
+import ../share/figures { Money }
 import ../share/like_for_like { LikeForLike }
 import ../share/pairs { MonthPair, all_lines }
 import ../share/periods { Period, Pick, Refusal }
@@ -107,12 +108,17 @@ export query compare(
   (earlier_months, later_months) = (earlier.months(), later.months())
   paired = List.filled_by(length, i => pair_of(ledgers, earlier_months[i], later_months[i]))
   lines = all_lines(paired)
+  whole = bridge.between(lines)
+  prove every pair in paired { is_as_saved(pair, db) }
+  proof period_is_sum_of_pairs(paired, lines, whole)
+  proof pairs_have_all_accepted_sales(paired, db)
+
   compared = Comparison {
     currency: area.currency,
     earlier,
     later,
     pairs: paired,
-    bridge: bridge.between(lines),
+    bridge: whole,
     like_for_like: like_for_like.measure(lines),
     absentees: absence.ranked(ledgers, earlier_months + later_months, it => it is :missing(_)),
   }
@@ -190,6 +196,7 @@ spec fn is_as_saved(pair: MonthPair, db: State) -> Bool {
   // Every branch that traded in either month is in the sums once, with what's saved for each month.
   pair.lines == saved_lines(db, pair.earlier, pair.later)
     and pair.bridge == bridge.between(pair.lines)
+    and sums_up(pair.bridge, pair.lines)
     and identical(pair.like_for_like, like_for_like.measure(pair.lines))
     // No accepted sales are left out or counted twice.
     and (pair.bridge.earlier.sales else 0) == facts.accepted_total(db, pair.earlier)
@@ -197,6 +204,18 @@ spec fn is_as_saved(pair: MonthPair, db: State) -> Bool {
     // No opening or closure reads as growth, and no steady branch is left out of it, whatever it's
     // missing in other months.
     and every line in pair.lines { is_in_its_part(line, db, pair.earlier, pair.later) }
+}
+
+spec fn sums_up(sums: Bridge, lines: [Line]) -> Bool {
+  (sums.earlier.sales else 0) == lines.sum(line => bridge.accepted_sales(line.earlier))
+    and sums.earlier.accepted == lines.count(line => line.earlier is :accepted(_))
+    and sums.earlier.missing == lines.count(line => line.earlier is :missing(_))
+    and (sums.later.sales else 0) == lines.sum(line => bridge.accepted_sales(line.later))
+    and sums.later.accepted == lines.count(line => line.later is :accepted(_))
+    and sums.later.missing == lines.count(line => line.later is :missing(_))
+    and every part: Part {
+      sums.amount_of(part) == lines.sum(line => bridge.change_in(part, line))
+    }
 }
 
 // Like for like has just the branches with two whole months. Any other that's accepted in both is a
