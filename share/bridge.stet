@@ -66,7 +66,7 @@ pub fn count_branches(lines: [Line]) -> Int {
   var ids = Set<Text>()
   for at, line in lines {
     invariant every id: Text { ids.has(id) == lines[..at].any(seen => seen.branch_id == id) }
-    invariant ids.size == branches_among(lines[..at])
+    invariant ids.size == branches_among(lines[..at])  // Only a new id makes the set grow.
 
     ids.add(line.branch_id)
   }

@@ -37,8 +37,6 @@ pub fn Period.months(self) -> List<YearMonth> {
     @first.plus_months(step) else panic("it's no later than the last month")
   })
 
-  prove held.size == max(0, ordinal(@last) - ordinal(@first) + 1)
-  prove every i in 0..held.size { ordinal(held[i]) == ordinal(@first) + i }
   prove every month: YearMonth {
     if @first <= month <= @last { held[ordinal(month) - ordinal(@first)] == month }
   }

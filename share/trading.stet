@@ -40,6 +40,8 @@ pub fn Trading.shortfall(self, earlier: YearMonth, later: YearMonth) -> Shortfal
 
   // Its days are one unbroken run, so only the first and the last matter.
   prove if @trades_all_of(earlier) { @trades_on(earlier, 1) }
+
+  // A branch that closed early misses the later month's last day.
   prove if @trades_all_of(later) {
     @trades_on(later, time.days_in_month(later.year, later.month))
   }

@@ -142,9 +142,7 @@ fn pair_of(ledgers: [Ledger], earlier: YearMonth, later: YearMonth) -> MonthPair
     }
   } by {
     lines_have_all_accepted_sales(lines, db, earlier, later)
-    prove every line in lines { is_in_its_part(line, db, earlier, later) } by {
-      saved_line_is_in_its_part(line, db, earlier, later)
-    }
+    prove every line in lines { is_in_its_part(line, db, earlier, later) }
   }
 
   MonthPair {

@@ -24,13 +24,6 @@ proof fn pairs_have_all_accepted_sales(paired: [MonthPair], db: State) {
     == paired.sum(pair => facts.accepted_total(db, pair.later))
 }
 
-proof fn saved_line_is_in_its_part(line: Line, db: State, earlier: YearMonth, later: YearMonth) {
-  require earlier <= later
-  require db.branches.row(line.branch_id) is some(branch)
-    and line == saved_line(db, (line.branch_id, branch), earlier, later)
-  claim is_in_its_part(line, db, earlier, later)
-}
-
 proof fn period_is_sum_of_pairs(paired: [MonthPair], lines: [Line], whole: Bridge) {
   require lines == paired.flat_map(pair => pair.lines) and sums_up(whole, lines)
   require every pair in paired { sums_up(pair.bridge, pair.lines) }
