@@ -2,7 +2,7 @@
 
 A monthly sales return that compares like with like while branches are still missing.
 
-Branch managers hand in each month's sales and days open, and an area manager accepts them or sends them back. The app compares any two months using only the branches that are accepted in both and traded every day of both, with and without the effect of days open. It then bridges to the full totals, with separate amounts for openings, closures and missing returns. The list to chase starts with the largest last accepted sales, and can mail a reminder. NOTES.md has the rules.
+Branch managers hand in each month's sales and days open, and an area manager accepts them or sends them back. The app compares any two months using only the branches that are accepted in both and traded every day of both, with and without the effect of days open. It then bridges to the full totals, with separate amounts for openings, closures and missing returns. Two periods of up to twelve months, such as quarters or the year to date, are compared by pairing their months and adding up the pairs. The bridge and the branches can each be downloaded. The list to chase starts with the largest last accepted sales, and can mail a reminder. NOTES.md has the rules.
 
 ## Starting it
 
@@ -19,6 +19,7 @@ To check a change, run `stet prove --thorough` and `stet test --thorough --scrip
 
 - Nobody accepts or reopens a return of a branch that they manage, so such a branch needs another area manager. But an area manager can take themselves off a branch, decide on any of its returns that they weren't the last to hand in, and put themselves back. The history shows the decision, but not the change of managers.
 - Names needn't be unique, and a history shows today's. So whoever may change a name can still make that person's lines read as another's.
+- A comparison fails, rather than give a wrong figure, if one of its sums passes 92 quadrillion. Over twelve months that takes some 7,700 branches at the largest sales, or 250 if each made them in one day and was then open all month.
 - Calls aren't limited per account, since everyone is invited and can be disabled. Each save is remembered for a day, so a script that's signed in can use some 30 MB more memory a minute.
 
 ## What's proved, and what's tested
@@ -28,9 +29,10 @@ The proofs run from the saved rows to what the server's queries return. src/fact
 | Proved | Only tested |
 |-|-|
 | A branch trades on each day from its opening to its closing, and has figures for a month just when it traded and its return is accepted. Each month is due from the first up to last month | Which month it is, in the area's time zone |
-| An area manager can compare any two months that are due, and nobody else can. Each branch that traded in either is in the comparison once, with what's saved for each month | |
-| Each total is the sum of its month's accepted sales, and counts the branches that it has and lacks. A month whose returns are all missing has no total, not a zero, and every other month has one. The parts of the bridge add up to the difference between the totals | The amount that's shown beside each branch |
-| Like for like's sales and count have just the branches that are accepted in both months and traded every day of both. Any other that's accepted in both has its whole change under closures if it closed before the later month's last day, and otherwise under openings. A branch with a missing return adds nothing to any of the three | Percentages, the figures per day open, the headline's like-for-like change, and the date that's shown for a part month |
+| An area manager can compare any two equal periods of 1 to 12 months that are due and share no month, and no others. Nobody else can compare. First months are paired, then second months, and so on. Each branch that traded in either month of a pair is in that pair once, with what's saved for each month | The reason that's given for a refusal, and that the address keeps the pick |
+| Given a last month and the start of the financial year, which months each shortcut picks | That it's given the right two, and when it's offered |
+| Each total is the sum of its period's accepted sales, and counts the returns that it has and lacks. A period whose returns are all missing has no total, not a zero, and every other has one. A period's totals, their counts and the amounts of its parts are the sums of its pairs'. The parts add up to the difference between the totals, and each counts a branch once | The rows and amounts under "Branch by branch", and both downloads |
+| In each pair, like for like's sales and count have just the branches that are accepted in both months and traded every day of both. Any other that's accepted in both has its whole change under closures if it closed before the later month's last day, and otherwise under openings. A missing return adds nothing to any of the three, and keeps no other pair out of like for like | Percentages, the share that like for like rests on, the figures per day open, the headline's like-for-like change, and the date that's shown for a part month |
 | The list to chase has each branch that owes a return once, with just the months that it owes, and no other branch. Larger last accepted sales come first, and are from the latest accepted month with a day open. A branch with no such month comes last. The same goes for a comparison's missing branches | The order of ties, the managers' names, and reminders: what they say, whom they reach and how often |
 | For every mutation: only a branch's managers hand in its figures, once the month has ended. Only an area manager decides on them, or changes the branches or the area. A decision changes neither the figures nor their author, who is whoever last handed them in. Nobody accepts or reopens a return whose author they are, or one of a branch that they manage. Accepted figures can't change unless they're first reopened. There are no sales without a day open | Signing in, invitations and roles. That no two branches share a name |
 | For every mutation: a branch manager changes no name, even their own. A change under People changes just that person's name | That area managers and admins can change the names that they may |
@@ -47,11 +49,11 @@ Where the proofs stop:
 - The rules about changes don't cover returns that an earlier release saved. A new release does check their owners, and that they have no sales without a day open, and won't start otherwise.
 - Nothing about the page is proved. Its tests read back the figures, lists and charts, and try stale screens, people acting at once, lost replies and restarts.
 
-src/routes.tests plays generated steps on the server and on a plain model, and src/state.tests breaks each rule on purpose.
+src/routes.tests plays generated steps on the server and on a plain model, src/period_model.tests does that for comparisons, and src/state.tests breaks each rule on purpose. test/large_year.py, which needs Python 3, compares two years of the largest sales on the built server.
 
 ## Finding your way
 
-- share/bridge.stet and share/like_for_like.stet do the sums, and src/absence.stet ranks who is missing.
+- share/periods.stet says what can be compared, share/bridge.stet and share/like_for_like.stet do the sums, and src/absence.stet ranks who is missing.
 - src/state.stet has what's saved and its rules, and src/access.stet says who may see and do what. Most other files in src/ export what the screens call.
 - Claims sit at the top of the functions that they're about, apart from those on secrecy, in src/privacy.stet. src/proofs/ has lemmas.
 - site/src/ is the page, which starts in app.stet.
