@@ -34,6 +34,10 @@ Returns:
   manager saw.
 - No return is ever deleted, and its history is only added to. Each line says who did what, with
   which figures, and when.
+- "Accept all" changes nobody's figures, and adds just one line to the history of each return that
+  it accepts.
+- After "Accept all", comparisons and the list to chase are as if those returns had been accepted
+  one at a time.
 
 Comparisons:
 
@@ -65,6 +69,14 @@ Comparisons:
 - Sending a return back takes a reason.
 - An accepted return may be reopened, with a reason. It's then missing until it's accepted again.
 - An area manager who manages a branch can hand in its returns, and send back one that's waiting.
+- "Accept all" is shown when two or more returns are on the list to review. Once it's confirmed, it
+  accepts them, large swings too, and mails nobody. It never reaches before the area's first month.
+- It leaves waiting any return that the area manager couldn't accept singly, and its confirmation
+  counts those apart. If that's all of them, the button is disabled and the page says why.
+- Its confirmation counts a return as a "Large swing" once, if the list marks it so at that moment.
+- It accepts just the returns that the confirmation counted, or none. If someone else has changed
+  the list since it was shown, the page says so and it can be pressed again. A return that arrives
+  too late to be shown stays waiting.
 - A branch that's accepted in both months, but opened or closed partway through one, has its whole
   change under closures if it closed before the later month's last day, and otherwise under openings.
   Either can have either sign. Days open don't decide this, so a refit stays like for like.
