@@ -57,6 +57,7 @@ fn pry(outsider: TestClient, branch_ids: [Text]) {
 
       seen = Seen.of(Version { branch_id, month: month_of(month), revision: 1 })
       _ = outsider.post_call(Server.review.accept(seen))
+      _ = outsider.post_call(Server.review.accept_all(Seen.of([seen.value])))
       _ = outsider.post_call(Server.review.send_back(seen, "Too low."))
     }
 

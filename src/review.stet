@@ -65,6 +65,18 @@ export mutation accept(user: User, edit db: State, now: Now, seen: Seen<Version>
   db.put_return(seen.value.branch_id, seen.value.month, saved)
 }
 
+// Accepts the returns that the area manager saw on the list, and gives their number. If one of them
+// is refused, none is saved.
+export mutation accept_all(user: User, edit db: State, now: Now, seen: Seen<List<Version>>) -> Int {
+  access.check_is_area_manager(user)
+
+  // The first month may have moved since the list was shown, which takes earlier returns off it.
+  first_month = db.area_settings().first_month
+  seen.check_unchanged(seen.value.filter(version => version.month >= first_month))
+  for version in seen.value { accept(user, edit db, now, Seen.of(version)) }
+  seen.value.size
+}
+
 // This also reopens a return that has been accepted.
 export mutation send_back(
   user: User,

@@ -45,6 +45,7 @@ table Dates | opened: Str  | closed: Str? | days_traded: [Int; 3] {
 type Step =
   | hand_in(Person, Shop, Month, Takings)
   | accept(Person, Shop, Month)
+  | accept_all(Person)
   | send_back(Person, Shop, Month)
   | set_dates(Shop, Dates)
   | set_managers(Shop, Person, Person)
@@ -94,6 +95,7 @@ fn Model.allows(self, step: Step) -> Bool {
       and @filed(shop, month) is some(filed)
       and filed.status is :waiting
       and @is_impartial(who, shop, filed)
+    :accept_all(who) => who.is_area_manager
     :send_back(who, shop, month) => who.is_area_manager
       and @filed(shop, month) is some(filed)
       and (filed.status is :waiting
@@ -106,6 +108,13 @@ fn Model.allows(self, step: Step) -> Bool {
   }
 }
 
+// The returns on the list to review that this person could accept one at a time.
+fn Model.acceptable_by(self, who: Person) -> List<(Shop, Month)> {
+  @due()
+    .flat_map(month => Shop.all.map(shop => (shop, month)))
+    .filter(((shop, month)) => @allows(:accept(who, shop, month)))
+}
+
 fn Model.apply(edit self, step: Step) {
   match step {
     :hand_in(author, shop, month, takings) => {
@@ -113,6 +122,9 @@ fn Model.apply(edit self, step: Step) {
       @shops[Int(shop)].filed[Int(month)] = Filed { takings, author, status: :waiting, revision }
     }
     :accept(_, shop, month) => @decide(shop, month, :accepted)
+    :accept_all(who) => {
+      for (shop, month) in @acceptable_by(who) { @apply(:accept(who, shop, month)) }
+    }
     :send_back(_, shop, month) => @decide(shop, month, :sent_back)
     :set_dates(shop, dates) => @shops[Int(shop)].dates = dates
     :set_managers(shop, one, other) => @shops[Int(shop)].managers = [one, other]
@@ -159,6 +171,11 @@ fn Office.send(self, model: Model, step: Step) {
     }
     :accept(who, shop, month) => {
       @client(who).send(Server.review.accept(Seen.of(@version(model, shop, month))))
+    }
+    :accept_all(who) => {
+      versions = model.acceptable_by(who).map(((shop, month)) => @version(model, shop, month))
+      count = @client(who).send(Server.review.accept_all(Seen.of(copy versions)))
+      expect count == versions.size
     }
     :send_back(who, shop, month) => {
       @client(who).send(Server.review.send_back(Seen.of(@version(model, shop, month)), "Check it."))
@@ -276,5 +293,18 @@ test "months before the first are hidden, but still count as last accepted sales
     :accept(:max, :quay, :january),
     :set_first_month(:february),
     :hand_in(:ann, :park, :january, :usual),
+  ])
+}
+
+test "accepting all leaves the same list to chase as accepting one at a time" with scenarios {
+  check_against_model([
+    :hand_in(:ann, :mill, :february, :no_sales),
+    :hand_in(:ann, :park, :december, :every_day),
+    :set_managers(:park, :ann, :bo),
+    :accept_all(:ann),
+    :accept_all(:meg),
+    :set_first_month(:january),
+    :accept_all(:max),
+    :set_first_month(:december),
   ])
 }
