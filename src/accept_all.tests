@@ -1,15 +1,18 @@
 // Scenes in which an area manager accepts all the waiting returns at once.
 import calls { ExportCall, Seen }
 import tasks
-import server/scenarios { TestClient, anonymous, checkpoint, day, move_clock, wait }
+import test_tabs { BrowserTab, css }
+import server/scenarios {
+  TestClient, anonymous, becomes_true, checkpoint, day, kill, move_clock, start, wait,
+}
 import ../share/figures { Sales }
-import ../share/trading { month_of }
 import ./area { london, set_up_area }
 import ./branches { change_branch, long_open }
+import ./comparison { bridge_amounts, headline }
 import ./main { play }
 import ./people { invited }
 import ./returns { Sheet, entry_of, handing_in, read_sheet }
-import ./review { as_it_is }
+import ./review { as_it_is, file_return }
 import ./sales_return
 
 // Ann manages all the branches, and Zoe is an area manager. `ids` are by the branch's name.
@@ -184,5 +187,164 @@ test "of two who accept all and one who corrects, all at once, just one succeeds
       expect sheets.all(sheet => sheet.standing is :accepted(_) and sheet.history.size == 2)
       expect sheets[3].entry == entry_of(4_500, 25)
     }
+  })
+}
+
+// ## Through the page
+
+const the_two_months = "/compare?base=2026-11&month=2026-12"
+
+fn question(tab: BrowserTab) -> List<Text> { tab.texts(css("dialog h2, dialog p")) }
+
+fn accept_all(tab: BrowserTab, returns: Str) {
+  tab.click("Accept all")
+  tab.click("Accept {returns}")
+}
+
+test "the confirmation counts the returns and the large swings, and cancelling changes nothing"
+    with scenarios, test_tabs {
+  play(() => {
+    scene = orchard()
+    (before, tab) = (scene.sheets(), scene.zoe.open_tab("/review"))
+    expect tab.texts(css("article:has(.warning) h2")) == ["Cedar"]
+    tab.click("Accept all")
+    expect question(tab)
+      == ["Accept all?", "4 returns will be accepted. 1 is marked “Large swing”."]
+    tab.click("Cancel")
+    expect tab.count(css("article")) == 4 and scene.sheets() == before
+    tab.visit(the_two_months)
+    expect headline(tab)[4..] == ["—", "0 of 4 branches accepted"]
+  })
+}
+
+test "the list, its count and an open comparison follow accepting all" with scenarios, test_tabs {
+  play(() => {
+    scene = orchard()
+    (comparison, tab) = (scene.zoe.open_tab(the_two_months), scene.zoe.open_tab("/review"))
+    expect tab.texts(css("nav .badge")) == ["4"]
+    accept_all(tab, "4 returns")
+    expect tab.is_visible("Accepted 4 returns.") and tab.is_visible("Nothing is waiting for you.")
+    expect not tab.is_visible("Accept all") and tab.count(css("nav .badge")) == 0
+
+    expect becomes_true(15s, () => headline(comparison)[0] == "+28.3%")
+    expect headline(comparison)[1].starts_with("+£1,700.00 at 3 branches")
+    expect headline(comparison)[5..]
+      == ["£10,000.00", "4 of 4 branches accepted", "£7,700.00", "3 of 4 branches accepted"]
+    expect comparison.is_visible("December 2026 total so far")
+    expect bridge_amounts(comparison)[1..6] == ["+£1,700.00", "—", "—", "—", "−£4,000.00"]
+    expect scene.sheet("Damson", december).standing == :missing(:sent_back)
+    tab.visit("/chase")
+    expect tab.texts(css(".ranking h3")) == ["Damson"]
+  })
+}
+
+test "after a lost reply and a restart, each return has been accepted just once"
+    with scenarios, test_tabs {
+  play(() => {
+    scene = orchard()
+    (ash, tab) = (scene.sheet("Ash", november), scene.zoe.open_tab("/review"))
+    tab.set_network(:lost_reply(1), only: "/_calls/review/accept_all")
+    accept_all(tab, "4 returns")
+    expect becomes_true(15s, () => tab.is_visible("Accepted 4 returns."))
+    kill()
+    start([])
+    expect scene.sheet("Ash", november) == ash
+    for (name, month) in the_four {
+      sheet = scene.sheet(name, month)
+      entry = sheet.entry else panic("it was handed in")
+      expect sheet.standing == :accepted(entry.figures)
+      expect sheet.history.map(line => (line.name, line.action))
+        == [("ann", :handed_in(entry)), ("zoe", :accepted)]
+      expect scene.ann.send(handing_in(scene.id(name), month, entry_of(5), was: entry)) fails e
+        and e.message.contains("has been accepted")
+    }
+  })
+}
+
+test "one of them can be reopened on its own" with scenarios, test_tabs {
+  play(() => {
+    scene = orchard()
+    tab = scene.zoe.open_tab("/review")
+    accept_all(tab, "4 returns")
+    tab.visit("/branches/{scene.id("Cedar")}/{december}")
+    tab.click("Reopen Cedar, December 2026")
+    tab.type("What should the branch check?", "Refunds.")
+    tab.click("Reopen it")
+    expect the_four[..3].all(((name, month)) => scene.sheet(name, month).standing is :accepted(_))
+    tab.visit(the_two_months)
+    expect headline(tab)[0] == "+6.7%"
+      and headline(tab)[7..] == ["£3,200.00", "2 of 4 branches accepted"]
+    expect tab.is_visible("December 2026 total so far")
+    expect bridge_amounts(tab)[1..6] == ["+£200.00", "—", "—", "—", "−£7,000.00"]
+  })
+}
+
+test "a return from before the first month stays waiting, and alone it gets no Accept all"
+    with scenarios, test_tabs {
+  play(() => {
+    scene = orchard()
+    _ = set_up_area(london(december))
+    tab = scene.zoe.open_tab("/review")
+    tab.click("Accept all")
+    expect question(tab)[1] == "3 returns will be accepted."
+    tab.click("Accept 3 returns")
+    expect tab.is_visible("Accepted 3 returns.")
+
+    _ = set_up_area(london(november))
+    expect becomes_true(15s, () => tab.is_visible("Accept Birch, November 2026"))
+    expect tab.count(css("article")) == 1 and not tab.is_visible("Accept all")
+    tab.visit(the_two_months)
+    expect headline(tab)[0] == "+40.0%"
+    expect bridge_amounts(tab)[1..6] == ["+£1,600.00", "—", "—", "+£2,100.00", "−£4,000.00"]
+  })
+}
+
+test "deciding on the odd one first doesn't get in the way of accepting the rest"
+    with scenarios, test_tabs {
+  play(() => {
+    scene = orchard()
+    tab = scene.zoe.open_tab("/review")
+    tab.click("Send back Cedar, December 2026")
+    tab.type("What should the branch check?", "That's high.")
+    tab.click("Send it back")
+    wait(1m)
+    tab.click("Accept Ash, December 2026")
+    wait(1m)
+    accept_all(tab, "2 returns")
+    expect tab.is_visible("Accepted 2 returns.")
+    expect scene.sheet("Cedar", december).standing == :missing(:sent_back)
+  })
+}
+
+test "Accept all is stopped once if figures change before or during the confirmation"
+    with scenarios, test_tabs {
+  play(() => {
+    scene = orchard()
+    (tab, is_asking) = (scene.zoe.open_tab("/review"), each(false, true))
+    if is_asking { tab.click("Accept all") }
+    _ = scene.ann.send(scene.correcting_cedar())
+    wait(15s)
+    if not is_asking { tab.click("Accept all") }
+    tab.click("Accept 4 returns")
+    expect tab.has_text(css("body"), "has changed since") and tab.is_visible("£45,000.00")
+    expect scene.zoe.send(Server.review.waiting_count()) == 4
+    accept_all(tab, "4 returns")
+    expect tab.is_visible("Accepted 4 returns.")
+  })
+}
+
+test "a return that's marked against two earlier months is one large swing"
+    with scenarios, test_tabs {
+  play(() => {
+    scene = orchard()
+    _ = set_up_area(london("2025-12"))
+    for name in ["Ash", "Cedar"] {
+      file_return(scene.ann, scene.zoe, scene.id(name), "2025-12", entry_of(2_000, 25))
+    }
+
+    tab = scene.zoe.open_tab("/review")
+    expect tab.count(css("article .warning")) == 3
+    tab.click("Accept all")
+    expect question(tab)[1] == "4 returns will be accepted. 2 are marked “Large swing”."
   })
 }

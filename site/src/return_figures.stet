@@ -7,6 +7,18 @@ import ./wording { Amount, Growth }
 // Sales per day that move by more than this fraction are worth a second look.
 const large_swing = 0.3
 
+// The change in sales per day since the benchmark, if there's a fraction for it.
+fn swing(benchmark: MonthStanding, against: Figures?) -> F64? {
+  figures.growth(try benchmark.standing.figures()?.per_day(), try against?.per_day())
+}
+
+fn is_large(change: F64) -> Bool { change.abs() > large_swing }
+
+// Whether its summary is marked "Large swing", against either benchmark.
+pub fn has_large_swing(sheet: Sheet) -> Bool {
+  sheet.benchmarks.filter_map(benchmark => swing(benchmark, sheet.entry?.figures)).any(is_large)
+}
+
 pub view FiguresSummary(sheet: Sheet) {
   entry = sheet.entry else return
 
@@ -36,9 +48,9 @@ view Benchmark(benchmark: MonthStanding, against: Figures?, currency: Str) {
     <span class="muted">"{months.short_name(benchmark.month)}: "</span>
     if benchmark.standing.figures()?.per_day() is some(rate_then) {
       "{wording.money(rate_then, currency)} a day"
-      if against?.per_day() is some(rate) and figures.growth(rate_then, rate) is some(change) {
+      if swing(benchmark, against) is some(change) {
         ", so this is " <Growth fraction={change}/>
-        if change.abs() > large_swing { " " <span class="badge warning">"Large swing"</span> }
+        if is_large(change) { " " <span class="badge warning">"Large swing"</span> }
       }
     } else if benchmark.standing is :accepted(_) {
       "shut all month"

@@ -2,6 +2,7 @@
 import ../../share/months
 import ../../src/returns { Sheet }
 import ../../src/review
+import ./accept_all { AcceptAll }
 import ./decision { DecisionButtons }
 import ./layout { Shell }
 import ./return_figures { FiguresSummary }
@@ -10,10 +11,13 @@ view ReviewScreen() at "/review" in Shell {
   live waiting = await Server.review.waiting()
 
   <title>"Returns to review"</title>
-  <hgroup>
-    <h1>"Returns to review"</h1>
-    <p>"A return only counts in the totals once you accept it."</p>
-  </hgroup>
+  <header>
+    <hgroup>
+      <h1>"Returns to review"</h1>
+      <p>"A return only counts in the totals once you accept it."</p>
+    </hgroup>
+    <AcceptAll waiting={@waiting}/>
+  </header>
   if @waiting.is_empty() { <p class="empty">"Nothing is waiting for you."</p> }
   <div class="cards">
     for sheet in @waiting key "{sheet.version.branch_id} {sheet.version.month}" {
