@@ -348,3 +348,51 @@ test "a return that's marked against two earlier months is one large swing"
     expect question(tab)[1] == "4 returns will be accepted. 2 are marked “Large swing”."
   })
 }
+
+test "what's accepted is what the confirmation counted, even if a slow save brings more"
+    with scenarios, test_tabs {
+  play(() => {
+    scene = orchard()
+    tab = scene.zoe.open_tab("/review")
+    tab.set_network(:late_request(5s), only: "/_calls/review/accept")
+    tab.click("Accept Ash, December 2026")
+    tab.click("Accept all")
+    wait(each(0s, 4.9s))  // The correction comes before the save, or along with its reply.
+    _ = scene.ann.send(scene.correcting_cedar())
+    wait(15s)
+    tab.set_network(:ok)
+    tab.click("Accept 4 returns")
+    wait(15s)
+    expect tab.has_text(css("body"), "has changed since")
+    expect scene.zoe.send(Server.review.waiting_count()) == 3
+  })
+}
+
+// ## An area manager's own returns
+
+test "Accept all leaves one's own branch and figures to another area manager"
+    with scenarios, test_tabs {
+  play(() => {
+    scene = orchard()
+    (zoe, ash, cedar) = (scene.zoe, scene.id("Ash"), scene.id("Cedar"))
+    for id in [ash, cedar] {
+      change_branch(zoe, id, branch => branch.manager_ids.push(scene.zoe_id))
+    }
+
+    _ = zoe.send(handing_in(ash, december, entry_of(1_150, 25), was: entry_of(1_100, 25)))
+    change_branch(zoe, ash, branch => _ = branch.manager_ids.pop())
+    tab = zoe.open_tab("/review")
+    tab.click("Accept all")
+    expect question(tab)[1]
+      == "2 returns will be accepted. That leaves 2 for another area manager, since you manage the branch or handed in the figures."
+    tab.click("Accept 2 returns")
+    expect tab.is_visible("Accepted 2 returns.")
+    expect tab.texts(css("article h2")) == ["Ash", "Cedar"]
+      and tab.texts(css("nav .badge")) == ["2"]
+    expect tab.is_disabled("Accept all")
+    expect tab.is_visible("Another area manager must decide whether to accept these.")
+
+    accept_all(invited("meg", :area_manager).0.open_tab("/review"), "2 returns")
+    expect becomes_true(15s, () => tab.is_visible("Nothing is waiting for you."))
+  })
+}

@@ -1,4 +1,5 @@
-// The button with which an area manager accepts the whole list to review.
+// The button with which an area manager accepts the whole list to review, apart from any returns
+// that they couldn't accept singly.
 import calls
 import widgets/dialog
 import widgets/toasts
@@ -9,28 +10,37 @@ import ./wording
 
 // If the list has changed since it was shown, Stet says so, and they can press again.
 pub view AcceptAll(waiting: [Sheet]) {
-  live decision = calls.deciding_on(waiting.map(sheet => sheet.version))
+  live versions = waiting.filter(sheet => sheet.may_accept).map(sheet => sheet.version)
+  live decision = calls.deciding_on(@versions)
 
   if waiting.size < 2 { return }
-  <button
-    class="primary"
-    on.click={
-      label = "Accept {wording.returns(waiting.size)}"
-      if await dialog.confirm("Accept all?", detail: outlook(waiting), accept: label) {
-        count = await Server.review.accept_all(@decision.seen)
-        toasts.show("Accepted {wording.returns(count)}.", kind: :success)
+  <div class="row">
+    <button
+      class="primary"
+      disabled={@versions.is_empty()}
+      on.click={
+        label = "Accept {wording.returns(@versions.size)}"
+        if await dialog.confirm("Accept all?", detail: outlook(waiting), accept: label) {
+          count = await Server.review.accept_all(@decision.seen)
+          toasts.show("Accepted {wording.returns(count)}.", kind: :success)
+        }
       }
+    >
+      "Accept all"
+    </button>
+    if @versions.is_empty() {
+      <small class="muted">"Another area manager must decide whether to accept these."</small>
     }
-  >
-    "Accept all"
-  </button>
+  </div>
 }
 
-fn outlook(accepting: [Sheet]) -> Text {
+fn outlook(waiting: [Sheet]) -> Text {
+  accepting = waiting.filter(sheet => sheet.may_accept)
+  (swings, left) = (accepting.count(has_large_swing), waiting.size - accepting.size)
   var text = "{wording.returns(accepting.size)} will be accepted."
-  swings = accepting.count(has_large_swing)
-  if swings > 0 {
-    text += " {swings.with_noun("is", "are")} marked “Large swing”."
+  if swings > 0 { text += " {swings.with_noun("is", "are")} marked “Large swing”." }
+  if left > 0 {
+    text += " That leaves {left.with_commas()} for another area manager, since you manage the branch or handed in the figures."
   }
 
   text
