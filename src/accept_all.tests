@@ -396,3 +396,29 @@ test "Accept all leaves one's own branch and figures to another area manager"
     expect becomes_true(15s, () => tab.is_visible("Nothing is waiting for you."))
   })
 }
+
+// ## A backlog
+
+test "1,200 returns are accepted with one confirmation" with scenarios, test_tabs {
+  set_time_limit(5m)
+  play(() => {
+    admin = set_up_area(london("2025-10"))
+    ((ann, ann_id), (zoe, _)) = (invited("ann"), invited("zoe", :area_manager))
+    for number in 0..200 {
+      id = admin.send(Server.branches.add(long_open("Branch {number}", [ann_id])))
+      for month in 10..=12 {
+        _ = ann.send(handing_in(id, "2025-{month}", entry_of(100, 25)))
+        _ = ann.send(handing_in(id, "2026-{month}", entry_of(110, 25)))
+      }
+    }
+
+    tab = zoe.open_tab("/review")
+    accept_all(tab, "1,200 returns")
+    expect tab.is_visible("Accepted 1,200 returns.")
+      and tab.is_visible("Nothing is waiting for you.")
+    tab.visit("/compare?base=2025-12&month=2026-12&length=3")
+    expect headline(tab)[0] == "+10.0%" and bridge_amounts(tab)[1] == "+£6,000.00"
+    expect headline(tab)[5..]
+      == ["£60,000.00", "600 of 600 returns accepted", "£66,000.00", "600 of 600 returns accepted"]
+  })
+}

@@ -64,7 +64,7 @@ def sales_of(branch, month):
     return None if month == branch % 24 else LARGEST - Decimal(month) / 100
 
 
-def fill(admin):
+def fill(admin, accepts_each=True):
     area = {"currency": "GBP", "time_zone": "Europe/London", "first_month": MONTHS[0]}
     call(admin, "area/save", change={"was": None, "now": area})
     call(admin, "people/invite", name="Ann", email="ann@example.com", role="branch_manager")
@@ -81,7 +81,8 @@ def fill(admin):
                 key = {"branch_id": branch_id, "month": month}
                 entry = {"figures": {"sales": float(sales), "days_open": 25}, "note": ""}
                 call(ann, "returns/hand_in", **key, change={"was": None, "now": entry})
-                call(admin, "review/accept", seen={**key, "revision": 1})
+                if accepts_each:
+                    call(admin, "review/accept", seen={**key, "revision": 1})
 
     with ThreadPoolExecutor(16) as pool:
         list(pool.map(add, range(BRANCHES)))
