@@ -1,10 +1,11 @@
 // An area manager's decisions on returns.
 import calls { Seen }
+import time { YearMonth }
 import server/backend { Now, Staff, User }
 import ./access
 import ./returns { Sheet, Version }
 import ./roles { Role }
-import ./sales_return { Reason, Return, Status }
+import ./sales_return { Event, Reason, Return, Status }
 import ./state { State }
 
 export query waiting(user: User, db: State) -> List<Sheet> {
@@ -47,6 +48,7 @@ spec fn are_as_saved(sheets: [Sheet], db: State) -> Bool {
 
 export mutation accept(user: User, edit db: State, now: Now, seen: Seen<Version>) {
   claim if succeeds { is_decided(old db, db, seen.value, :accepted) }
+  claim if succeeds { are_accepted(old db, db, [seen.value], user, now) }
 
   // An area manager can always accept a waiting return that they have no stake in, as it is now.
   claim if user.role >= Role.area_manager.rank()
@@ -68,6 +70,30 @@ export mutation accept(user: User, edit db: State, now: Now, seen: Seen<Version>
 // Accepts the returns that the area manager saw on the list, and gives their number. If one of them
 // is refused, none is saved.
 export mutation accept_all(user: User, edit db: State, now: Now, seen: Seen<List<Version>>) -> Int {
+  claim if succeeds {
+    are_accepted(old db, db, seen.value, user, now) and result == seen.value.size
+  }
+
+  // No return is counted twice, and none is from before the first month.
+  claim if succeeds { are_listed_once(old db, seen.value) }
+
+  // Nobody's figures change.
+  claim if succeeds {
+    every id: Text {
+      every month: YearMonth {
+        db.saved_return(id, month)?.entry == (old db).saved_return(id, month)?.entry
+      }
+    }
+  }
+
+  // An area manager can always accept any number of listed returns that they could accept singly.
+  claim if user.role >= Role.area_manager.rank()
+      and identical(seen, Seen.of(seen.value))
+      and are_listed_once(old db, seen.value)
+      and every version in seen.value { is_acceptable(old db, user, version) } {
+    succeeds
+  }
+
   access.check_is_area_manager(user)
 
   // The first month may have moved since the list was shown, which takes earlier returns off it.
@@ -137,4 +163,48 @@ spec fn is_decided(before: State, after: State, seen: Version, status: Status) -
   return_at(before, seen) is not none
     and after.saved_return(seen.branch_id, seen.month)?.status == status
     and after.returns.differs_only_at(before.returns, (seen.branch_id, seen.month))
+}
+
+spec fn is_acceptable(db: State, user: User, version: Version) -> Bool {
+  return_at(db, version) is some(found)
+    and found.status is :waiting
+    and is_impartial(db, user, version.branch_id, found)
+}
+
+spec fn are_listed_once(db: State, versions: [Version]) -> Bool {
+  db.area is some(area) and every i in 0..versions.size {
+    versions[i].month >= area.first_month and every j in 0..i {
+      versions[i].branch_id != versions[j].branch_id or versions[i].month != versions[j].month
+    }
+  }
+}
+
+// Each of these returns was waiting at that version, and is now accepted, with one more line in its
+// history. Nothing else has changed. Accepting one and accepting all both claim this, so they leave
+// the same rows for comparisons and the list to chase.
+spec fn are_accepted(
+  before: State,
+  after: State,
+  versions: [Version],
+  user: User,
+  now: Moment,
+) -> Bool {
+  identical(after, State { ..before, returns: after.returns })
+    and every version in versions { is_acceptable(before, user, version) }
+    and every id: Text {
+      every month: YearMonth {
+        if any version in versions { version.branch_id == id and version.month == month } {
+          before.saved_return(id, month) is some(was)
+            and after.saved_return(id, month) is some(saved)
+            and after.returns.row((id, month))?.owner == id
+            and saved.status is :accepted
+            and saved.entry == was.entry
+            and saved.author_id == was.author_id
+            and saved.history
+              == was.history + [Event { at: now, user_id: user.id, action: :accepted }]
+        } else {
+          identical(after.returns.row((id, month)), before.returns.row((id, month)))
+        }
+      }
+    }
 }

@@ -38,7 +38,10 @@ fn outlook(waiting: [Sheet]) -> Text {
   accepting = waiting.filter(sheet => sheet.may_accept)
   (swings, left) = (accepting.count(has_large_swing), waiting.size - accepting.size)
   var text = "{wording.returns(accepting.size)} will be accepted."
-  if swings > 0 { text += " {swings.with_noun("is", "are")} marked “Large swing”." }
+  if swings > 0 {
+    text += " {swings.with_noun("is", "are")} marked “Large swing”."
+  }
+
   if left > 0 {
     text += " That leaves {left.with_commas()} for another area manager, since you manage the branch or handed in the figures."
   }
