@@ -368,6 +368,18 @@ test "what's accepted is what the confirmation counted, even if a slow save brin
   })
 }
 
+test "an open confirmation goes if someone else accepts all first" with scenarios, test_tabs {
+  play(() => {
+    scene = orchard()
+    (tab, (meg, _)) = (scene.zoe.open_tab("/review"), invited("meg", :area_manager))
+    tab.click("Accept all")
+    expect meg.send(scene.accepting_all()) == 4
+    expect becomes_true(15s, () => tab.is_visible("Nothing is waiting for you."))
+    expect tab.has_text(css("body"), "This page changed before you could answer")
+    expect not tab.is_visible("Accept 4 returns")
+  })
+}
+
 // ## An area manager's own returns
 
 test "Accept all leaves one's own branch and figures to another area manager"
