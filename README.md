@@ -2,7 +2,7 @@
 
 A monthly sales return that compares like with like while branches are still missing.
 
-Branch managers hand in each month's sales and days open, and an area manager accepts them or sends them back. The app compares any two months using only the branches that are accepted in both and traded every day of both, with and without the effect of days open. It then bridges to the full totals, with separate amounts for openings, closures and missing returns. Two periods of up to twelve months, such as quarters or the year to date, are compared by pairing their months and adding up the pairs. The bridge and the branches can each be downloaded. The list to chase starts with the largest last accepted sales, and can mail a reminder. NOTES.md has the rules.
+Branch managers hand in each month's sales and days open, and an area manager accepts them, singly or all at once, or sends them back. The app compares any two months using only the branches that are accepted in both and traded every day of both, with and without the effect of days open. It then bridges to the full totals, with separate amounts for openings, closures and missing returns. Two periods of up to twelve months, such as quarters or the year to date, are compared by pairing their months and adding up the pairs. The bridge and the branches can each be downloaded. The list to chase starts with the largest last accepted sales, and can mail a reminder. NOTES.md has the rules.
 
 ## Starting it
 
@@ -18,6 +18,7 @@ To check a change, run `stet prove --thorough` and `stet test --thorough --scrip
 ## Limits
 
 - Nobody accepts or reopens a return of a branch that they manage, so such a branch needs another area manager. But an area manager can take themselves off a branch, decide on any of its returns that they weren't the last to hand in, and put themselves back. The history shows the decision, but not the change of managers.
+- "Accept all" names each return in one request, which can be up to 2 MB, or about 25,000 returns. A longer list is refused whole. Moving the first month later for a while shortens it.
 - Names needn't be unique, and a history shows today's. So whoever may change a name can still make that person's lines read as another's.
 - A comparison fails, rather than give a wrong figure, if one of its sums passes 92 quadrillion. Over twelve months that takes some 7,700 branches at the largest sales, or 250 if each made them in one day and was then open all month.
 - Calls aren't limited per account, since everyone is invited and can be disabled. Each save is remembered for a day, so a script that's signed in can use some 30 MB more memory a minute.
@@ -38,6 +39,7 @@ The proofs run from the saved rows to what the server's queries return. src/fact
 | For every mutation: a branch manager changes no name, even their own. A change under People changes just that person's name | That area managers and admins can change the names that they may |
 | For every mutation: returns aren't deleted, and each change to one adds just one line to its history, which says who did what, with which figures, and when. None is handed in more than 20 times without a decision | That the line has the reason that was typed, and how a history is shown. It goes by accounts, and shows whatever names they have now |
 | From an up-to-date screen, a valid decision is taken, and so is a valid return within that limit of 20. It changes that return and no other. A decision is only made on the version that the caller names, and the server sends each version with its own figures | That the page names the version that it showed. That the list to review leaves nothing out, the earlier months that a return is set beside, and which buttons are offered |
+| "Accept all" accepts just the returns that it names, at those versions, and says how many. Each was waiting, is from the first month on, and isn't the caller's own or of a branch that they manage. Any such list with no repeats is taken. Each return keeps its figures and gains one line, with the caller and the time, and nothing else in the area changes. That's proved of accepting one too, so comparisons and the list to chase have the same rows to go by either way | That the page names the returns on its list, the counts in its confirmation, and what's a large swing. That a refusal saves nothing, and that nothing is mailed |
 | Handing in a return, or changing a branch's dates, never leaves it waiting or accepted with more days than the branch traded. A branch with returns isn't removed | That valid changes to a branch are taken |
 | For every query and mutation: a saved return belongs to the branch that it's filed under, and is only read on behalf of an area manager or one of that branch's managers | |
 | Another branch's returns and reminders make no difference to the reply or refusal that a branch manager gets from their starting screen, the list of branches, a branch, a return, or handing one in | The same for the other routes, and for visitors. That only area managers learn an email address |
@@ -49,7 +51,7 @@ Where the proofs stop:
 - The rules about changes don't cover returns that an earlier release saved. A new release does check their owners, and that they have no sales without a day open, and won't start otherwise.
 - Nothing about the page is proved. Its tests read back the figures, lists and charts, and try stale screens, people acting at once, lost replies and restarts.
 
-src/routes.tests plays generated steps on the server and on a plain model, src/period_model.tests does that for comparisons, and src/state.tests breaks each rule on purpose. test/large_year.py, which needs Python 3, compares two years of the largest sales on the built server.
+src/routes.tests plays generated steps on the server and on a plain model, src/period_model.tests does that for comparisons, and src/state.tests breaks each rule on purpose. test/large_year.py, which needs Python 3, compares two years of the largest sales on the built server, and test/large_backlog.py gets the same answer after accepting them all at once.
 
 ## Finding your way
 
