@@ -25,31 +25,74 @@ To check a change, run `stet prove --thorough` and `stet test --thorough --scrip
 
 ## What's proved, and what's tested
 
-The proofs run from the saved rows to what the server's queries return. src/facts.stet says what those rows mean, without calling the code that's checked.
+The proofs cover the server, from what's saved to what it replies. **Nothing about the page is proved,** including what it shows, which buttons it offers, and that it asks the server for what was on the screen. Its tests read back the figures, lists, charts and downloads, and try stale screens, people acting at once, lost replies and restarts.
 
-| Proved | Only tested |
-|-|-|
-| A branch trades on each day from its opening to its closing, and has figures for a month just when it traded and its return is accepted. Each month is due from the first up to last month | Which month it is, in the area's time zone |
-| An area manager can compare any two equal periods of 1 to 12 months that are due and share no month, and no others. Nobody else can compare. First months are paired, then second months, and so on. Each branch that traded in either month of a pair is in that pair once, with what's saved for each month | The reason that's given for a refusal, and that the address keeps the pick |
-| Given a last month and the start of the financial year, which months each shortcut picks | That it's given the right two, and when it's offered |
-| Each total is the sum of its period's accepted sales, and counts the returns that it has and lacks. A period whose returns are all missing has no total, not a zero, and every other has one. A period's totals, their counts and the amounts of its parts are the sums of its pairs'. The parts add up to the difference between the totals, and each counts a branch once | The rows and amounts under "Branch by branch", and both downloads |
-| In each pair, like for like's sales and count have just the branches that are accepted in both months and traded every day of both. Any other that's accepted in both has its whole change under closures if it closed before the later month's last day, and otherwise under openings. A missing return adds nothing to any of the three, and keeps no other pair out of like for like | Percentages, the share that like for like rests on, the figures per day open, the headline's like-for-like change, and the date that's shown for a part month |
-| The list to chase has each branch that owes a return once, with just the months that it owes, and no other branch. Larger last accepted sales come first, and are from the latest accepted month with a day open. A branch with no such month comes last. The same goes for a comparison's missing branches | The order of ties, the managers' names, and reminders: what they say, whom they reach and how often |
-| For every mutation: only a branch's managers hand in its figures, once the month has ended. Only an area manager decides on them, or changes the branches or the area. A decision changes neither the figures nor their author, who is whoever last handed them in. Nobody accepts or reopens a return whose author they are, or one of a branch that they manage. Accepted figures can't change unless they're first reopened. There are no sales without a day open | Signing in, invitations and roles. That no two branches share a name |
-| For every mutation: a branch manager changes no name, even their own. A change under People changes just that person's name | That area managers and admins can change the names that they may |
-| For every mutation: returns aren't deleted, and each change to one adds just one line to its history, which says who did what, with which figures, and when. None is handed in more than 20 times without a decision | That the line has the reason that was typed, and how a history is shown. It goes by accounts, and shows whatever names they have now |
-| From an up-to-date screen, a valid decision is taken, and so is a valid return within that limit of 20. It changes that return and no other. A decision is only made on the version that the caller names, and the server sends each version with its own figures | That the page names the version that it showed. That the list to review leaves nothing out, the earlier months that a return is set beside, and which buttons are offered |
-| "Accept all" accepts just the returns that it names, at those versions, and says how many. Each was waiting, is from the first month on, and isn't the caller's own or of a branch that they manage. Any such list with no repeats is taken. Each return keeps its figures and gains one line, with the caller and the time, and nothing else in the area changes. That's proved of accepting one too, so comparisons and the list to chase have the same rows to go by either way | That the page names the returns on its list, the counts in its confirmation, and what's a large swing. That a refusal saves nothing, and that nothing is mailed |
-| Handing in a return, or changing a branch's dates, never leaves it waiting or accepted with more days than the branch traded. A branch with returns isn't removed | That valid changes to a branch are taken |
-| For every query and mutation: a saved return belongs to the branch that it's filed under, and is only read on behalf of an area manager or one of that branch's managers | |
-| Another branch's returns and reminders make no difference to the reply or refusal that a branch manager gets from their starting screen, the list of branches, a branch, a return, or handing one in | The same for the other routes, and for visitors. That only area managers learn an email address |
+### Comparisons
 
-Where the proofs stop:
-- They take the word of Stet's store, and of its sign-in for who is calling. Most say nothing of a call that panics, and none of how long a reply takes.
-- Three rules are checked on every change, and aren't proved for every mutation: that a return fits its branch's dates, that only an area manager names someone else's new account, and that only an admin renames an area manager or an admin.
-- The job that mails reminders reads a branch's returns too. That it tells only that branch's managers, and no figures, is only tested.
-- The rules about changes don't cover returns that an earlier release saved. A new release does check their owners, and that they have no sales without a day open, and won't start otherwise.
-- Nothing about the page is proved. Its tests read back the figures, lists and charts, and try stale screens, people acting at once, lost replies and restarts.
+Proved:
+- Every month that has ended is due, from the area's first month on.
+- A branch trades on every day from its opening to its closing. It has figures for a month just when it traded then and its return is accepted.
+- Only an area manager can compare. They can pick any two periods of the same length, from 1 to 12 months, that are due and don't overlap, and no others.
+- The two periods' first months are compared as a *pair*, as are their second, and so on. A pair has each branch that traded in either month, once, with its saved figures.
+- A total is the sum of its period's accepted sales, and counts the returns that it has and lacks. If all of them are missing there's no total, not a zero, and otherwise there always is one.
+- The parts of the bridge add up to the difference between the totals. Each part counts a branch once.
+- A period's totals, counts of returns and parts are the sums of its pairs'.
+- In each pair, like for like has just the branches that are accepted in both months and traded every day of both.
+- Any other branch that's accepted in both has its whole change under closures, if it closed before the later month's last day, or else under openings.
+- A missing return adds nothing to like for like, openings or closures. Its branch can still be like for like in other pairs.
+- Each shortcut, such as "Year to date", picks the right months, given the last month and the start of the financial year.
+
+Only tested: which month it is in the area's time zone, the reason given for refusing a comparison, percentages, figures per day open, and the like-for-like change in the headline.
+
+### Who is missing
+
+Proved:
+- The list to chase has each branch that owes a return, once, with just the months that it owes. It has no other branch.
+- Larger last accepted sales come first. Those are from the branch's latest accepted month with a day open, and a branch with no such month comes last.
+- A comparison lists its missing branches by the same rules, and includes returns that are waiting.
+
+Only tested: the order of ties, the managers' names, and reminders (what they say, whom they reach and how often).
+
+### Handing in and deciding
+
+Proved of every change that anyone can make:
+- Only a branch's managers hand in its figures, and only once the month has ended. There are no sales without a day open.
+- Only an area manager decides on a return, or changes the branches or the area.
+- A decision changes neither the figures nor who handed them in. Accepted figures can't change unless they're reopened first.
+- Nobody accepts or reopens a return that they were the last to hand in, or one of a branch that they manage at that moment. This goes by account, so it doesn't stop someone who has two.
+- No return is deleted. Each change adds one line to its history, which says who did what and when, and has any figures that were handed in.
+- No return is handed in more than 20 times without a decision.
+
+Proved of handing in, deciding and editing a branch:
+- From an up-to-date screen, a valid decision is always taken, and so is a valid return within that limit of 20. Neither changes any other return.
+- A decision is refused if the return has changed since the server sent its figures.
+- A waiting or accepted return never ends up with more days open than its branch traded. A branch with returns isn't removed.
+
+Only tested: that the list to review is complete, the branch name and earlier months that come with a return, that a history has the reasons that were typed, that valid changes to a branch are taken, and that no two branches share a name.
+
+### Accept all
+
+Proved:
+- It accepts just the returns that the page asks for, and says how many.
+- It's taken if they're all waiting, unchanged, from the first month on and the area manager's to accept, with none listed twice. Otherwise it's refused. A very long list never gets this far (see Limits).
+- Each return keeps its figures and gains one line, with the area manager and the time, and nothing else in the area changes. Accepting returns one at a time does the same, so comparisons and the list to chase come out alike.
+
+Only tested: the counts in the confirmation, what's a large swing, that a refusal saves nothing, and that nothing is mailed.
+
+### Privacy and names
+
+Proved:
+- A return is only read for an area manager or for one of its own branch's managers, apart from the server's own checks and the job that mails reminders.
+- Another branch's returns and reminders make no difference to what a branch manager is told on their starting screen, the list of branches, a branch or a return, or when they hand one in.
+- A branch manager can't change any name, even their own. "Change name", under People, changes nobody's but the chosen person's.
+
+Only tested: signing in, invitations and roles, and that area managers and admins can change the names that they may. So is the rest of privacy: that visitors and other calls get no figures, that only area managers see email addresses, and that a reminder has no figures and goes only to its branch's managers.
+
+### Where the proofs stop
+
+- They trust Stet's store, and its sign-in for who is calling. Most say nothing of a call that crashes, as a comparison does if its sums are too large, and none says how long a reply takes.
+- Three rules are checked on every change, and aren't proved of all of them: that a return fits its branch's dates, that only an area manager names someone else's new account, and that only an admin renames an area manager or an admin.
+- The rules about changes don't cover returns that an earlier release saved. A new release does check that each is filed under its own branch and has no sales without a day open, and won't start otherwise.
 
 src/routes.tests plays generated steps on the server and on a plain model, src/period_model.tests does that for comparisons, and src/state.tests breaks each rule on purpose. test/large_year.py, which needs Python 3, compares two years of the largest sales on the built server, and test/large_backlog.py gets the same answer after accepting them all at once.
 
@@ -57,7 +100,7 @@ src/routes.tests plays generated steps on the server and on a plain model, src/p
 
 - share/periods.stet says what can be compared, share/bridge.stet and share/like_for_like.stet do the sums, and src/absence.stet ranks who is missing.
 - src/state.stet has what's saved and its rules, and src/access.stet says who may see and do what. Most other files in src/ export what the screens call.
-- Claims sit at the top of the functions that they're about, apart from those on secrecy, in src/privacy.stet. src/proofs/ has lemmas.
+- Claims sit at the top of the functions that they're about, apart from those on secrecy, in src/privacy.stet. src/facts.stet says what the saved rows mean, without calling the code that's checked, and src/proofs/ has lemmas.
 - site/src/ is the page, which starts in app.stet.
 
 The page uses Stet's look, data tables, dialogs, menus, comboboxes, toasts and tooltips. The bridge and the rankings aren't data tables, since their order is their meaning and mustn't be sorted away. There are no tabs, so that a bridge is never read without the branches that it's missing. The charts are plain markup, since there's no part for them.
