@@ -32,6 +32,7 @@ Returns:
 - Sales can't be negative, and there are none without a day open.
 - A decision never changes the figures or their author, and is only made on the ones that the area
   manager saw.
+- A press never decides on a return that someone else's change has just moved into its way.
 - No return is ever deleted, and its history is only added to. Each line says who did what, with
   which figures, and when.
 - "Accept all" changes nobody's figures, and adds just one line to the history of each return that
@@ -69,6 +70,9 @@ Comparisons:
 - Sending a return back takes a reason.
 - An accepted return may be reopened, with a reason. It's then missing until it's accepted again.
 - An area manager who manages a branch can hand in its returns, and send back one that's waiting.
+- For two seconds after someone else's change has added or moved a card on the list to review, its
+  Accept and "Send back" are stopped, and the page says why. Other cards aren't, and nor is a dialog
+  that's already open, since it names its return.
 - "Accept all" is shown when two or more returns are on the list to review. Once it's confirmed, it
   accepts them, large swings too, and mails nobody. It never reaches before the area's first month.
 - It leaves waiting any return that the area manager couldn't accept singly, and its confirmation

@@ -31,6 +31,7 @@ p.alert { max-width: none }
 .cards { display: grid; grid-template-columns: repeat(auto-fill, minmax(min(100%, 26rem), 1fr)); gap: 1rem }
 .cards > .card { display: flex; flex-direction: column }
 .cards > .card > :last-child { margin-top: auto }
+.cards .badge { margin-block: -0.25rem } /* so that one doesn't move the buttons by appearing */
 
 .figures { display: flex; flex-wrap: wrap; gap: 0.75rem 2.5rem; margin: 0 }
 .figures dt { color: var(--muted-foreground) }

@@ -75,6 +75,19 @@ test "the next return isn't accepted in place of one that a colleague has just t
   })
 }
 
+test "a return that has just arrived can be accepted at once from its own page"
+    with scenarios, test_tabs {
+  play(() => {
+    scene = two_waiting()
+    tab = scene.zoe.open_tab("/review")
+    scene.hand_in("Ash", december, 1_100)
+    wait(1s)
+    tab.click("Ash")
+    tab.click("Accept Ash, December 2026")
+    expect scene.sheet("Ash", december).standing is :accepted(_)
+  })
+}
+
 test "one return after another is accepted, a second apart" with scenarios, test_tabs {
   play(() => {
     scene = two_waiting()
@@ -130,12 +143,16 @@ fn buttons_of(tab: BrowserTab) -> Map<Text, List<BoundingBox>> {
   places
 }
 
+fn are_alike(one: [BoundingBox], other: [BoundingBox]) -> Bool {
+  one.size == other.size and (one[0].x - other[0].x).abs() + (one[0].y - other[0].y).abs() < 1.0
+}
+
 // Presses "Send back" on every card, and "Accept" on each one that isn't where it was. Just those
 // must be stopped.
 fn press_each_card(tab: BrowserTab, before: Map<Text, List<BoundingBox>>, press: fn(Str)) {
   for name, places in buttons_of(tab) {
     press("Send back {name}, December 2026")
-    if before.get(name) == places {
+    if before.get(name) is some(earlier) and are_alike(earlier, places) {
       tab.press("escape")
       expect not says_it_moved(tab, name)
       continue

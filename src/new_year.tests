@@ -25,7 +25,10 @@ pub fn new_year(names: [Str], first_month: Str = november) -> NewYear {
   admin = set_up_area(london(first_month))
   ((ann, ann_id), (zoe, zoe_id)) = (invited("ann"), invited("zoe", :area_manager))
   var ids = Map<Text, Text>()
-  for name in names { ids[name] = admin.send(Server.branches.add(long_open(name, [ann_id]))) }
+  for name in names {
+    ids[name] = admin.send(Server.branches.add(long_open(name, [ann_id])))
+  }
+
   NewYear { admin, ann, zoe, zoe_id, ids }
 }
 

@@ -1,6 +1,6 @@
 import tasks
 import test_tabs { css }
-import server/scenarios { TestClient, becomes_true, power_loss, start }
+import server/scenarios { TestClient, becomes_true, power_loss, start, wait }
 import ./area { london, set_up_area }
 import ./branches { change_branch, long_open }
 import ./main { play }
@@ -167,6 +167,7 @@ test "a return is sent back, corrected, accepted and reopened" with scenarios, t
     shop.type("Sales (GBP)", "9000")
     shop.click("Hand in again")
     expect becomes_true(15s, () => office.is_visible("Accept Quay, February 2027"))
+    wait(2.1s)  // A card that has just arrived takes no press.
     office.click("Accept Quay, February 2027")
     shop.visit(address)
     expect shop.texts(css(".figures dd")) == ["£9,000.00", "20", "£450.00"]

@@ -5,6 +5,7 @@ import widgets/dialog
 import widgets/toasts
 import ../../src/returns { Sheet }
 import ../../src/review
+import ./moved_cards
 import ./return_figures { has_large_swing }
 import ./wording
 
@@ -21,7 +22,9 @@ pub view AcceptAll(waiting: [Sheet]) {
       on.click={
         label = "Accept {wording.returns(@versions.size)}"
         if await dialog.confirm("Accept all?", detail: outlook(waiting), accept: label) {
-          count = await Server.review.accept_all(@decision.seen)
+          seen = @decision.seen
+          count = await Server.review.accept_all(seen)
+          moved_cards.note_own_decisions(seen.value)
           toasts.show("Accepted {wording.returns(count)}.", kind: :success)
         }
       }

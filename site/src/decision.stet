@@ -5,6 +5,7 @@ import widgets/toasts
 import ../../share/months
 import ../../src/returns { Sheet }
 import ../../src/review
+import ./moved_cards
 
 // If the return has changed since it was shown, Stet says so, and they can press again.
 pub view DecisionButtons(sheet: Sheet) {
@@ -20,8 +21,10 @@ pub view DecisionButtons(sheet: Sheet) {
         class="primary"
         aria-label="Accept {@name}"
         on.click={
-          done = "Accepted {@name}."
-          await Server.review.accept(@decision.seen)
+          moved_cards.check_is_settled(sheet, @name)
+          (seen, done) = (@decision.seen, "Accepted {@name}.")
+          await Server.review.accept(seen)
+          moved_cards.note_own_decisions([seen.value])
           toasts.show(done, kind: :success)
         }
       >
@@ -29,7 +32,16 @@ pub view DecisionButtons(sheet: Sheet) {
       </button>
     }
     if sheet.may_send_back {
-      <button aria-label="{@verb} {@name}" on.click={@is_asking_why = true}>{@verb}</button>
+      <button
+        id={moved_cards.marker(sheet.version.branch_id, sheet.version.month)}
+        aria-label="{@verb} {@name}"
+        on.click={
+          moved_cards.check_is_settled(sheet, @name)
+          @is_asking_why = true
+        }
+      >
+        {@verb}
+      </button>
       if sheet.is_standing_in {
         <small class="muted">
           "You manage this branch, so another area manager must decide whether to accept it."
@@ -43,7 +55,9 @@ pub view DecisionButtons(sheet: Sheet) {
     <dialog.Dialog aria-label="Give a reason" on.close={@is_asking_why = false}>
       <form
         on.submit={
-          await Server.review.send_back(@decision.seen, form)
+          seen = @decision.seen
+          await Server.review.send_back(seen, form)
+          moved_cards.note_own_decisions([seen.value])
           @is_asking_why = false
         }
       >

@@ -5,6 +5,7 @@ import ../../src/review
 import ./accept_all { AcceptAll }
 import ./decision { DecisionButtons }
 import ./layout { Shell }
+import ./moved_cards { MoveWatcher }
 import ./return_figures { FiguresSummary }
 
 view ReviewScreen() at "/review" in Shell {
@@ -19,6 +20,7 @@ view ReviewScreen() at "/review" in Shell {
     <AcceptAll waiting={@waiting}/>
   </header>
   if @waiting.is_empty() { <p class="empty">"Nothing is waiting for you."</p> }
+  <MoveWatcher waiting={@waiting}/>
   <div class="cards">
     for sheet in @waiting key "{sheet.version.branch_id} {sheet.version.month}" {
       <WaitingCard sheet={sheet}/>
