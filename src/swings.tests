@@ -1,10 +1,12 @@
 // Scenes in which a return is set beside earlier months, and may be marked "Large swing".
 import test_tabs { BrowserTab, css }
 import server/scenarios
+import ../share/figures { DaysOpen, Sales }
 import ./comparison { headline }
 import ./main { play }
 import ./new_year { december, new_year, november }
 import ./returns { entry_of }
+import ./sales_return { Status }
 
 fn benchmarks(tab: BrowserTab) -> List<Text> { tab.texts(css(".benchmarks li")) }
 
@@ -79,5 +81,58 @@ test "a waiting month from a year before is enough for a mark" with scenarios, t
       "Nov 2026: no accepted return",
       "Dec 2025: £40.00 a day (waiting for review), so this is +100.0% Large swing",
     ]
+  })
+}
+
+// ## Every kind of month beside every other
+
+// `pence_a_day` is as the page shows it.
+table Takings  | sales: Sales | days_open: DaysOpen | pence_a_day: Int? {
+  shut         | 0            | 0                   | none
+  nothing      | 0            | 25                  | 0
+  next_to_none | 0.10         | 25                  | 0
+  a_penny      | 0.25         | 25                  | 1
+  just_under   | 699          | 25                  | 2_796
+  lowest       | 700          | 25                  | 2_800
+  usual        | 1_000        | 25                  | 4_000
+  highest      | 520          | 10                  | 5_200
+  just_over    | 1_301        | 25                  | 5_204
+}
+
+fn deserves_mark(earlier: Takings, status: Status, later: Takings) -> Bool {
+  (some(then), some(now)) = (earlier.pence_a_day, later.pence_a_day) else return false
+  status is not :sent_back and (now * 100 > then * 130 or now * 100 < then * 70)
+}
+
+test "just the returns that deserve it are marked, wherever the mark is shown or counted"
+    with scenarios, test_tabs {
+  set_time_limit(5m)
+  play(() => {
+    (month, status) = (each(november, "2025-12"), each(Status.all))
+    cases = [Takings.shut, :nothing, :next_to_none, :usual].flat_map(
+      earlier => Takings.all.map(later => ("{earlier.name} {later.name}", earlier, later))
+    )
+    scene = new_year(cases.map(((name, _, _)) => name[..]), "2025-12")
+    for (name, earlier, later) in cases {
+      scene.hand_in_entry(name, month, entry_of(earlier.sales, earlier.days_open))
+      scene.hand_in_entry(name, december, entry_of(later.sales, later.days_open))
+      if status is :accepted { scene.accept(name, month) }
+      if status is :sent_back { scene.send_back(name, month) }
+    }
+
+    marked = cases
+      .filter(((_, earlier, later)) => deserves_mark(earlier, status, later))
+      .map(((name, _, _)) => name)
+    (office, shop) = (scene.zoe.open_tab("/review"), scene.ann.open_tab("/"))
+    expect office.texts(css("article:has(.warning) h2")) == marked.sorted()
+    office.click("Accept all")
+    expect office.has_text(css("dialog"), " {marked.size} are marked") == (status is not :sent_back)
+
+    for (name, _, _) in cases {
+      for tab in [office, shop] {
+        tab.visit("/branches/{scene.id(name)}/{december}")
+        expect tab.is_visible("Large swing") == marked.has(name)
+      }
+    }
   })
 }
