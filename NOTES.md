@@ -70,6 +70,10 @@ Comparisons:
 - Sending a return back takes a reason.
 - An accepted return may be reopened, with a reason. It's then missing until it's accepted again.
 - An area manager who manages a branch can hand in its returns, and send back one that's waiting.
+- A return is set beside the month before and the same month a year before, if those are accepted or
+  waiting and had a day open. The page says when one is waiting. Waiting figures count nowhere else.
+- A return is a "Large swing" if its sales per day, rounded to the penny, are more than 30% from
+  either's. After 0.00 a day, anything more is one, with no percentage.
 - For two seconds after someone else's change has added or moved a card on the list to review, its
   Accept and "Send back" are stopped, and the page says why. Other cards aren't, and nor is a dialog
   that's already open, since it names its return.

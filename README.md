@@ -19,6 +19,7 @@ To check a change, run `stet prove --thorough` and `stet test --thorough --scrip
 
 - Nobody accepts or reopens a return of a branch that they manage, so such a branch needs another area manager. But an area manager can take themselves off a branch, decide on any of its returns that they weren't the last to hand in, and put themselves back. The history shows the decision, but not the change of managers.
 - A card on "Returns to review" takes no press for two seconds after someone else's change has added or moved it. A press that ends later than that goes to whichever card is there, and a card that keeps moving has to be decided from its own page. Your own decisions stop nothing, unless they were made in another tab, or someone else's change arrives with them.
+- A return with nothing to be set beside is never marked "Large swing", however large it is. That's when the month before and the same month a year before each have no accepted or waiting return with a day open, as in a branch's first month. Nor is a return that has no day open itself.
 - "Accept all" names each return in one request, which can be up to 2 MB, or about 25,000 returns. A longer list is refused whole. Moving the first month later for a while shortens it.
 - Names needn't be unique, and a history shows today's. So whoever may change a name can still make that person's lines read as another's.
 - A comparison fails, rather than give a wrong figure, if one of its sums passes 92 quadrillion. Over twelve months that takes some 7,700 branches at the largest sales, or 250 if each made them in one day and was then open all month.

@@ -2,7 +2,7 @@
 import calls { Edit }
 import time { YearMonth }
 import server/backend { Now, User }
-import ../share/figures { Figures, MonthStanding, Standing }
+import ../share/figures { Figures, Standing }
 import ../share/months
 import ./access
 import ./account
@@ -16,6 +16,9 @@ pub data Version { branch_id: Text, month: YearMonth, revision: Int }
 
 pub data HistoryLine { at: Moment, name: Text, action: Action }
 
+// An earlier month that a return is set beside. It has figures if it's accepted or waiting.
+pub data Benchmark { key month: YearMonth, figures: Figures?, is_waiting: Bool }
+
 // A return as one user sees it. The `benchmarks` are the month before and the same month a year
 // before, if the branch owed returns for them.
 pub data Sheet {
@@ -26,7 +29,7 @@ pub data Sheet {
   standing: Standing,
   entry: Entry?,
   history: List<HistoryLine>,
-  benchmarks: List<MonthStanding>,
+  benchmarks: List<Benchmark>,
   may_hand_in: Bool,
   may_accept: Bool,
   may_send_back: Bool,
@@ -61,13 +64,21 @@ pub fn sheet_for(db: State, user: User, books: Ledger, month: YearMonth) -> Shee
     standing: books.standing(month),
     entry: saved?.entry,
     history,
-    benchmarks: books.standings(earlier).filter(it => it.standing is not :not_trading),
+    benchmarks: earlier.filter_map(it => benchmark(books, it)),
     may_hand_in: access.hand_in_refusal(user, books.branch, saved?.status) is none,
     may_accept: saved is some(found) and access.accept_refusal(user, books.branch, found) is none,
     may_send_back: saved is some(found)
       and access.send_back_refusal(user, books.branch, found) is none,
     is_standing_in: access.is_standing_in(user, books.branch),
   }
+}
+
+fn benchmark(books: Ledger, month: YearMonth) -> Benchmark? {
+  standing = books.standing(month)
+  if standing is :not_trading { return none }
+  is_waiting = standing is :missing(:waiting)
+  figures = if is_waiting { books.returns.get(month)?.entry.figures } else { standing.figures() }
+  Benchmark { month, figures, is_waiting }
 }
 
 // A decision names only the version, so the figures that are shown with it have to be its own.

@@ -199,15 +199,17 @@ test "a manager can stand by the figures that were sent back" with scenarios, te
   })
 }
 
-test "a waiting return is set beside accepted months, by sales per day" with scenarios, test_tabs {
+test "a waiting return is set beside earlier months, by sales per day" with scenarios, test_tabs {
   play(() => {
     OneBranch { admin, ann, quay } = one_waiting()
     _ = set_up_area(london("2026-01"))
     file_return(ann, admin, quay, "2026-02", entry_of(750, 25))
     _ = ann.send(handing_in(quay, "2027-01", entry_of(1_000)))
     tab = admin.open_tab("/review")
-    expect tab.texts(css("article:last-child .benchmarks li"))
-      == ["Jan 2027: no accepted return", "Feb 2026: £30.00 a day, so this is +50.0% Large swing"]
+    expect tab.texts(css("article:last-child .benchmarks li")) == [
+      "Jan 2027: £50.00 a day (waiting for review), so this is −10.0%",
+      "Feb 2026: £30.00 a day, so this is +50.0% Large swing",
+    ]
     tab.click("Accept Quay, January 2027")
     expect tab.texts(css(".benchmarks li"))[0] == "Jan 2027: £50.00 a day, so this is −10.0%"
   })

@@ -84,6 +84,19 @@ test "a waiting month from a year before is enough for a mark" with scenarios, t
   })
 }
 
+test "the largest rise and the largest fall are marked" with scenarios, test_tabs {
+  play(() => {
+    scene = new_year(["Ash", "Birch"])
+    (least, most) = (entry_of(0.01, 1), entry_of(999_999_999_999.99, 1))
+    for (name, earlier, later) in [("Ash", least, most), ("Birch", most, least)] {
+      scene.hand_in_entry(name, november, earlier)
+      scene.hand_in_entry(name, december, later)
+    }
+
+    expect scene.zoe.open_tab("/review").texts(css("article:has(.warning) h2")) == ["Ash", "Birch"]
+  })
+}
+
 // ## Every kind of month beside every other
 
 // `pence_a_day` is as the page shows it.

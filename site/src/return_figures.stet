@@ -1,22 +1,21 @@
 // A return's figures, set beside the branch's earlier months so that a slip stands out.
-import ../../share/figures { Figures, MonthStanding }
+import ../../share/figures { Figures }
 import ../../share/months
-import ../../src/returns { Sheet }
+import ../../src/returns { Benchmark, Sheet }
 import ./wording { Amount, Growth }
 
-// Sales per day that move by more than this fraction are worth a second look.
-const large_swing = 0.3
+// Sales per day that move by more than this are worth a second look.
+const large_swing_percent = 30
 
-// The change in sales per day since the benchmark, if there's a fraction for it.
-fn swing(benchmark: MonthStanding, against: Figures?) -> F64? {
-  figures.growth(try benchmark.standing.figures()?.per_day(), try against?.per_day())
+// This doesn't divide, so any rise from zero is large, though it has no percentage.
+fn is_large_swing(benchmark: Benchmark, against: Figures?) -> Bool {
+  (some(then), some(now)) = (benchmark.figures?.per_day(), against?.per_day()) else return false
+  (now - then).abs() * 100 > then * large_swing_percent
 }
-
-fn is_large(change: F64) -> Bool { change.abs() > large_swing }
 
 // Whether its summary is marked "Large swing", against either benchmark.
 pub fn has_large_swing(sheet: Sheet) -> Bool {
-  sheet.benchmarks.filter_map(benchmark => swing(benchmark, sheet.entry?.figures)).any(is_large)
+  sheet.benchmarks.any(benchmark => is_large_swing(benchmark, sheet.entry?.figures))
 }
 
 pub view FiguresSummary(sheet: Sheet) {
@@ -38,22 +37,24 @@ pub view Benchmarks(sheet: Sheet, against: Figures?) {
   if sheet.benchmarks.is_empty() { return }
   <ul class="benchmarks">
     for benchmark in sheet.benchmarks {
-      <Benchmark benchmark={benchmark} against={against} currency={sheet.currency}/>
+      <BenchmarkLine benchmark={benchmark} against={against} currency={sheet.currency}/>
     }
   </ul>
 }
 
-view Benchmark(benchmark: MonthStanding, against: Figures?, currency: Str) {
+view BenchmarkLine(benchmark: Benchmark, against: Figures?, currency: Str) {
+  live caveat = if benchmark.is_waiting { " (waiting for review)" } else { "" }
+
   <li>
     <span class="muted">"{months.short_name(benchmark.month)}: "</span>
-    if benchmark.standing.figures()?.per_day() is some(rate_then) {
-      "{wording.money(rate_then, currency)} a day"
-      if swing(benchmark, against) is some(change) {
+    if benchmark.figures?.per_day() is some(rate_then) {
+      "{wording.money(rate_then, currency)} a day{@caveat}"
+      if against?.per_day() is some(rate) and figures.growth(rate_then, rate) is some(change) {
         ", so this is " <Growth fraction={change}/>
-        if is_large(change) { " " <span class="badge warning">"Large swing"</span> }
       }
-    } else if benchmark.standing is :accepted(_) {
-      "shut all month"
+      if is_large_swing(benchmark, against) { " " <span class="badge warning">"Large swing"</span> }
+    } else if benchmark.figures is not none {
+      "shut all month{@caveat}"
     } else {
       "no accepted return"
     }
