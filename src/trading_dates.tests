@@ -1,0 +1,91 @@
+// Scenes in which a branch's first or last day is changed after it has returns.
+import test_tabs { css }
+import server/scenarios
+import ../share/trading { day_of }
+import ./branches { change_branch }
+import ./comparison { bridge_amounts, headline, table_rows }
+import ./main { play }
+import ./new_year { NewYear, december, new_year, november }
+import ./people { invited }
+import ./returns { read_sheet }
+import ./review { as_it_is }
+import ./chasing
+
+const the_two_months = "/compare?base=2026-11&month=2026-12"
+
+// ## A return that the dates leave out
+
+// Zoe has reopened Birch's December, and then closed Birch on 30 November.
+fn closed_too_early() -> NewYear {
+  scene = new_year(["Ash", "Birch"])
+  for month in [november, december] {
+    scene.file("Ash", month, 1_000)
+    scene.file("Birch", month, 5_000)
+  }
+
+  (zoe, birch) = (scene.zoe, scene.id("Birch"))
+  zoe.send(Server.review.send_back(as_it_is(zoe, birch, december), "It had closed."))
+  change_branch(zoe, birch, branch => branch.closed = day_of("2026-11-30"))
+  scene
+}
+
+test "a return outside its branch's dates is listed, and can be read with its history"
+    with scenarios, test_tabs {
+  play(() => {
+    scene = closed_too_early()
+    for reader in [scene.ann, scene.zoe] {
+      tab = reader.open_tab("/branches/{scene.id("Birch")}")
+      expect table_rows(tab) == [
+        "December 2026 Outside trading dates £5,000.00 25 £200.00",
+        "November 2026 Accepted £5,000.00 25 £200.00",
+      ]
+      expect tab.texts(css(".sales-chart .value")) == ["£5K"]
+      tab.click("December 2026")
+      expect tab.texts(css("h1 .badge")) == ["Outside trading dates"]
+      expect tab.texts(css(".figures dd")) == ["£5,000.00", "25", "£200.00"]
+      expect tab.texts(css(".history p")) == [
+        "zoe reopened it: It had closed.",
+        "Admin accepted it",
+        "ann handed in £5,000.00 for 25 days",
+      ]
+      expect tab.count(css("main input, main button, .benchmarks")) == 0
+    }
+  })
+}
+
+test "nobody hands it in or decides on it, and another branch's manager can't open it"
+    with scenarios {
+  play(() => {
+    (scene, (bo, bo_id)) = (closed_too_early(), invited("bo"))
+    birch = scene.id("Birch")
+    change_branch(scene.admin, scene.id("Ash"), branch => branch.manager_ids.push(bo_id))
+    expect read_sheet(bo, birch, december) fails e and e.kind is :not_found
+    seen = as_it_is(scene.zoe, birch, december)
+    expect scene.zoe.send(Server.review.accept(seen)) fails e and e.kind is :forbidden
+    expect scene.zoe.send(Server.review.send_back(seen, "Again.")) fails e and e.kind is :forbidden
+    expect scene.hand_in("Birch", december, 5_000) fails e
+      and e.message == "Birch wasn't trading in December 2026."
+  })
+}
+
+test "it counts nowhere and isn't owed, until the dates cover it again" with scenarios, test_tabs {
+  play(() => {
+    scene = closed_too_early()
+    (office, shop) =
+      (scene.zoe.open_tab(the_two_months), scene.ann.open_tab("/branches/{scene.id("Birch")}"))
+    expect headline(office)[5..]
+      == ["£6,000.00", "2 of 2 branches accepted", "£1,000.00", "1 of 1 branch accepted"]
+    expect bridge_amounts(office)[1..6] == ["£0.00", "—", "−£5,000.00", "—", "—"]
+    expect scene.zoe.send(Server.chasing.list()).branches.is_empty()
+    expect shop.is_visible("You're up to date. There's nothing to hand in.")
+
+    change_branch(scene.zoe, scene.id("Birch"), branch => branch.closed = none)
+    shop.reload()
+    expect table_rows(shop)[0] == "December 2026 Sent back £5,000.00 25 £200.00"
+    expect shop.texts(css(".to-hand-in b")) == ["December 2026"]
+    office.reload()
+    expect bridge_amounts(office)[1..6] == ["£0.00", "—", "—", "—", "−£5,000.00"]
+    office.visit("/chase")
+    expect office.texts(css(".ranking h3")) == ["Birch"]
+  })
+}
