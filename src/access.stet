@@ -115,6 +115,10 @@ pub spec fn is_entitled(user: User, saved: Branch) -> Bool {
   user.role >= Role.area_manager.rank() or saved.manager_ids.has(user.id)
 }
 
+pub spec fn may_read(db: State, user: User, branch_id: Text) -> Bool {
+  db.branches.row(branch_id) is some(saved) and is_entitled(user, saved)
+}
+
 // ## Refusals
 // Each returns why the user may not do that, or none if they may. The page is told the answers too,
 // so it offers only what the server would allow.

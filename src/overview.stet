@@ -32,6 +32,13 @@ export query of_branch(user: User, db: State, now: Now, id: Text) -> Overview {
       }
   }
 
+  // Whatever the branch's dates are, whoever may see it is shown each return of a month that's due.
+  claim if db.area is some(set_up) and access.may_read(db, user, id) {
+    succeeds and every month in set_up.months_due(now) {
+      if db.saved_return(id, month) is not none { result.months.map(line => line.month).has(month) }
+    }
+  }
+
   (books, area) = (access.ledger_of(db, user, id), db.area_settings())
   due = area.months_due(now)
   months = due.filter(month => books.branch.trading.covers(month))

@@ -39,6 +39,17 @@ pub data Sheet {
 export query sheet(user: User, db: State, now: Now, branch_id: Text, month: YearMonth) -> Sheet {
   claim if succeeds { is_as_saved(result, db, branch_id, month) }
 
+  // Whatever the branch's dates are, whoever may see it can open each return of a month that's due,
+  // with every line of its history.
+  claim if db.area is some(area)
+      and area.first_month <= month < area.this_month(now)
+      and access.may_read(db, user, branch_id)
+      and db.saved_return(branch_id, month) is some(saved) {
+    succeeds
+      and result.history.map(line => (line.at, line.action))
+        == saved.history.map(event => (event.at, event.action))
+  }
+
   books = access.ledger_of(db, user, branch_id)
   check_is_due(db.area_settings(), books.branch, month, now)
   sheet_for(db, user, books, month)
