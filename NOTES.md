@@ -35,6 +35,7 @@ Returns:
 - A press never decides on a return that someone else's change has just moved into its way.
 - No return is ever deleted, and its history is only added to. Each line says who did what, with
   which figures, and when.
+- Changing a branch's dates never hides a saved return or its history.
 - "Accept all" changes nobody's figures, and adds just one line to the history of each return that
   it accepts.
 - After "Accept all", comparisons and the list to chase are as if those returns had been accepted
@@ -112,5 +113,8 @@ Comparisons:
 - People's names needn't be unique, and a history shows today's.
 - No two branches share a name. One that has any return can be closed, but not removed.
 - A branch's dates can't be changed so as to contradict a waiting or accepted return.
+- A sent-back return that a branch's dates leave out stays on its page, as "Outside trading dates",
+  and can be read. It can't be handed in or decided on, isn't owed, and is in no comparison, chart
+  or swing. If the dates cover it again, it's sent back and owed.
 - Moving the first month later hides earlier returns without deleting them, and they still count as
   last accepted sales. Changing the currency converts nothing.

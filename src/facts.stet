@@ -3,6 +3,7 @@
 import time { YearMonth }
 import ../share/figures { Money, MonthStanding, Standing }
 import ./ledger { LastAccepted }
+import ./returns { Benchmark }
 import ./state { State }
 
 pub spec fn standing(db: State, id: Text, month: YearMonth) -> Standing {
@@ -15,6 +16,26 @@ pub spec fn standing(db: State, id: Text, month: YearMonth) -> Standing {
 
 pub spec fn standings(db: State, id: Text, months: [YearMonth]) -> [MonthStanding] {
   months.map(month => MonthStanding { month, standing: standing(db, id, month) })
+}
+
+// A return is set beside the month before and the same month a year before.
+pub spec fn benchmarks(db: State, id: Text, month: YearMonth) -> [Benchmark] {
+  if standing(db, id, month) is :not_trading { return [] }
+  benchmark(db, id, month.plus_months(-1)) + benchmark(db, id, month.plus_months(-12))
+}
+
+// There's one if the branch owed a return then. It has figures just if that's accepted or waiting.
+spec fn benchmark(db: State, id: Text, earlier: YearMonth?) -> [Benchmark] {
+  (some(month), some(area)) = (earlier, db.area) else return []
+  if month < area.first_month { return [] }
+  match standing(db, id, month) {
+    :not_trading => []
+    :accepted(figures) => [Benchmark { month, figures, is_waiting: false }]
+    :missing(:waiting) => {
+      [Benchmark { month, figures: db.saved_return(id, month)?.entry.figures, is_waiting: true }]
+    }
+    :missing(_) => [Benchmark { month, figures: none, is_waiting: false }]
+  }
 }
 
 pub spec fn accepted_total(db: State, month: YearMonth) -> Money {

@@ -10,7 +10,8 @@ import ./state { State }
 // `figures` are whatever was last handed in, accepted or not.
 pub data MonthLine { key month: YearMonth, standing: Standing, figures: Figures? }
 
-// `months` has each month that the branch has had to hand in, oldest first.
+// `months` has each month that the branch has had to hand in, oldest first. One in which it
+// wasn't trading is there only if it has a return, which its dates have since left out.
 pub data Overview {
   branch: ListedBranch,
   currency: Text,
@@ -20,12 +21,12 @@ pub data Overview {
 }
 
 export query of_branch(user: User, db: State, now: Now, id: Text) -> Overview {
-  // It has each month that's due and that the branch traded in, as it's saved.
+  // It has each month that's due and that the branch traded in or has a return for, as it's saved.
   claim if succeeds {
     db.area is some(set_up)
       and db.branches.row(id) is some(saved)
-      and result.months.map(line => line.month)
-        == set_up.months_due(now).filter(month => saved.trading.spans(month))
+      and result.months.map(line => line.month) == set_up.months_due(now)
+        .filter(month => saved.trading.spans(month) or db.saved_return(id, month) is not none)
       and every line in result.months {
         line.standing == facts.standing(db, id, line.month)
           and line.figures == db.saved_return(id, line.month)?.entry.figures
@@ -41,7 +42,7 @@ export query of_branch(user: User, db: State, now: Now, id: Text) -> Overview {
 
   (books, area) = (access.ledger_of(db, user, id), db.area_settings())
   due = area.months_due(now)
-  months = due.filter(month => books.branch.trading.covers(month))
+  months = due.filter(month => books.branch.trading.covers(month) or books.returns.has(month))
   Overview {
     branch: branches.listed(db, books, due),
     currency: area.currency,

@@ -20,7 +20,8 @@ pub data HistoryLine { at: Moment, name: Text, action: Action }
 pub data Benchmark { key month: YearMonth, figures: Figures?, is_waiting: Bool }
 
 // A return as one user sees it. The `benchmarks` are the month before and the same month a year
-// before, if the branch owed returns for them.
+// before, if the branch owed returns for them. A return that its branch's dates leave out has none,
+// and its standing is :not_trading.
 pub data Sheet {
   version: Version,
   branch_name: Text,
@@ -51,7 +52,8 @@ export query sheet(user: User, db: State, now: Now, branch_id: Text, month: Year
   }
 
   books = access.ledger_of(db, user, branch_id)
-  check_is_due(db.area_settings(), books.branch, month, now)
+  check_is_due(db.area_settings(), month, now)
+  if not books.returns.has(month) { check_was_trading(books.branch, month) }
   sheet_for(db, user, books, month)
 }
 
@@ -65,8 +67,6 @@ pub fn sheet_for(db: State, user: User, books: Ledger, month: YearMonth) -> Shee
     HistoryLine { at: event.at, name: account.name_of(db, event.user_id), action: event.action }
   })
 
-  earlier =
-    [-1, -12].filter_map(step => month.plus_months(step)).filter(it => it >= area.first_month)
   Sheet {
     version: Version { branch_id: books.id, month, revision: history.size },
     branch_name: books.branch.name,
@@ -75,8 +75,9 @@ pub fn sheet_for(db: State, user: User, books: Ledger, month: YearMonth) -> Shee
     standing: books.standing(month),
     entry: saved?.entry,
     history,
-    benchmarks: earlier.filter_map(it => benchmark(books, it)),
-    may_hand_in: access.hand_in_refusal(user, books.branch, saved?.status) is none,
+    benchmarks: benchmarks(books, area, month),
+    may_hand_in: books.branch.trading.covers(month)
+      and access.hand_in_refusal(user, books.branch, saved?.status) is none,
     may_accept: saved is some(found) and access.accept_refusal(user, books.branch, found) is none,
     may_send_back: saved is some(found)
       and access.send_back_refusal(user, books.branch, found) is none,
@@ -84,12 +85,20 @@ pub fn sheet_for(db: State, user: User, books: Ledger, month: YearMonth) -> Shee
   }
 }
 
-fn benchmark(books: Ledger, month: YearMonth) -> Benchmark? {
-  standing = books.standing(month)
-  if standing is :not_trading { return none }
-  is_waiting = standing is :missing(:waiting)
-  figures = if is_waiting { books.returns.get(month)?.entry.figures } else { standing.figures() }
-  Benchmark { month, figures, is_waiting }
+fn benchmarks(books: Ledger, area: Area, month: YearMonth) -> List<Benchmark> {
+  claim every db: State {
+    if books.is_as_saved(db) and db.area == area { result == facts.benchmarks(db, books.id, month) }
+  }
+
+  if not books.branch.trading.covers(month) { return [] }
+  [-1, -12]
+    .filter_map(step => month.plus_months(step))
+    .filter(earlier => earlier >= area.first_month and books.branch.trading.covers(earlier))
+    .map(earlier => {
+      saved: read Return? = books.returns.get(earlier)
+      figures = if saved?.status == :sent_back { none } else { saved?.entry.figures }
+      Benchmark { month: earlier, figures, is_waiting: saved?.status == :waiting }
+    })
 }
 
 // A decision names only the version, so the figures that are shown with it have to be its own.
@@ -98,6 +107,7 @@ pub spec fn is_as_saved(shown: Sheet, db: State, branch_id: Text, month: YearMon
   shown.version == Version { branch_id, month, revision: saved?.history.size else 0 }
     and shown.entry == saved?.entry
     and shown.standing == facts.standing(db, branch_id, month)
+    and shown.benchmarks == facts.benchmarks(db, branch_id, month)
 }
 
 export mutation hand_in(
@@ -134,7 +144,8 @@ export mutation hand_in(
     fail calls.forbidden(reason)
   }
 
-  check_is_due(db.area_settings(), branch, month, now)
+  check_is_due(db.area_settings(), month, now)
+  check_was_trading(branch, month)
   check_may_correct(previous)
   entry = change.over(previous?.entry) else fail calls.invalid("Enter the month's figures.")
   check_figures(entry.figures, branch.trading.days_in(month))
@@ -165,15 +176,19 @@ spec fn is_welcome(
     and (typed.sales == 0 or typed.days_open > 0)
 }
 
-fn check_is_due(area: Area, branch: Branch, month: YearMonth, now: Moment) {
-  name = months.full_name(month)
-  if month >= area.this_month(now) { fail calls.invalid("{name} hasn't ended yet.") }
+fn check_is_due(area: Area, month: YearMonth, now: Moment) {
+  if month >= area.this_month(now) {
+    fail calls.invalid("{months.full_name(month)} hasn't ended yet.")
+  }
+
   if month < area.first_month {
     fail calls.invalid("Returns are only collected from {months.full_name(area.first_month)} on.")
   }
+}
 
+fn check_was_trading(branch: Branch, month: YearMonth) {
   if not branch.trading.covers(month) {
-    fail calls.invalid("{branch.name} wasn't trading in {name}.")
+    fail calls.invalid("{branch.name} wasn't trading in {months.full_name(month)}.")
   }
 }
 

@@ -80,6 +80,10 @@ fn Model.standing(self, shop: Shop, month: Month) -> Standing {
   }
 }
 
+fn Model.is_shown(self, shop: Shop, month: Month) -> Bool {
+  @filed(shop, month) is not none or @standing(shop, month) is not :not_trading
+}
+
 fn Model.is_impartial(self, who: Person, shop: Shop, filed: Filed) -> Bool {
   filed.author != who and not @manages(who, shop)
 }
@@ -207,7 +211,7 @@ fn Office.take_step(self, edit model: Model, step: Step) {
 fn Office.check_sheet(self, model: Model, who: Person, shop: Shop, month: Month) {
   if not who.is_area_manager and not model.manages(who, shop) {
     expect read_sheet(@client(who), @id(shop), month.text) fails e and e.kind is :not_found
-  } else if not model.due().has(month) or model.standing(shop, month) is :not_trading {
+  } else if not model.due().has(month) or not model.is_shown(shop, month) {
     expect read_sheet(@client(who), @id(shop), month.text) fails e and e.kind is :invalid
   } else {
     sheet = read_sheet(@client(who), @id(shop), month.text)
@@ -293,6 +297,17 @@ test "months before the first are hidden, but still count as last accepted sales
     :accept(:max, :quay, :january),
     :set_first_month(:february),
     :hand_in(:ann, :park, :january, :usual),
+  ])
+}
+
+test "returns that the dates leave out can be read, unless they're before the first month"
+    with scenarios {
+  check_against_model([
+    :send_back(:max, :mill, :december),
+    :set_dates(:mill, :late),
+    :hand_in(:ann, :mill, :january, :shut),
+    :send_back(:max, :mill, :january),
+    :set_first_month(each(Month.december, Month.january)),
   ])
 }
 

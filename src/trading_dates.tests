@@ -2,6 +2,7 @@
 import test_tabs { css }
 import server/scenarios
 import ../share/trading { day_of }
+import ./area { london, set_up_area }
 import ./branches { change_branch }
 import ./comparison { bridge_amounts, headline, table_rows }
 import ./main { play }
@@ -50,6 +51,26 @@ test "a return outside its branch's dates is listed, and can be read with its hi
       ]
       expect tab.count(css("main input, main button, .benchmarks")) == 0
     }
+  })
+}
+
+test "a return before the branch's first day is in no chart or swing, and hides with the first month"
+    with scenarios, test_tabs {
+  play(() => {
+    scene = new_year(["Ash"], "2026-10")
+    scene.hand_in("Ash", november, 1_000)
+    scene.send_back("Ash", november)
+    scene.file("Ash", december, 9_000)
+    change_branch(scene.zoe, scene.id("Ash"), branch => branch.opened = day_of("2026-12-01"))
+    tab = scene.ann.open_tab("/")
+    expect table_rows(tab)[1..] == ["November 2026 Outside trading dates £1,000.00 25 £40.00"]
+    expect tab.texts(css(".sales-chart .value")) == ["£9K"]
+    expect scene.sheet("Ash", december).benchmarks.is_empty()
+
+    _ = set_up_area(london(december))
+    tab.reload()
+    expect table_rows(tab) == ["December 2026 Accepted £9,000.00 25 £360.00"]
+    expect scene.sheet("Ash", november) fails e and e.message.contains("only collected from")
   })
 }
 

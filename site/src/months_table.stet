@@ -5,7 +5,7 @@ import extra/data_table
 import ../../share/figures { Money }
 import ../../share/months
 import ../../src/overview { MonthLine, Overview }
-import ./wording { Amount, Blank, StandingBadge }
+import ./wording { Amount, Blank, ReturnBadge }
 
 // What the table sorts by.
 data MonthRow { start: Date, status: Text, sales: Money?, days_open: Int?, per_day: Money? }
@@ -14,7 +14,7 @@ MonthRow is fields.Fields
 fn row_for(line: MonthLine) -> MonthRow {
   MonthRow {
     start: line.month.first_day(),
-    status: wording.standing_title(line.standing),
+    status: wording.return_title(line.standing),
     sales: line.figures.map(it => Money(it.sales)),
     days_open: line.figures.map(it => Int(it.days_open)),
     per_day: line.figures?.per_day(),
@@ -43,7 +43,7 @@ pub view MonthsTable(found: Overview) {
         "start" => <a class="row-link" href="/branches/{found.branch.id}/{line.month}">
           {months.full_name(line.month)}
         </a>
-        "status" => <StandingBadge standing={line.standing}/>
+        "status" => <ReturnBadge standing={line.standing}/>
         "sales" => <Amount amount={row.sales} currency={found.currency}/>
         "days_open" => if row.days_open is some(days) { "{days}" } else { <Blank/> }
         else => <Amount amount={row.per_day} currency={found.currency}/>

@@ -9,19 +9,23 @@ import ../../src/returns { Sheet }
 import ./decision { DecisionButtons }
 import ./layout { Field, Shell }
 import ./return_figures { Benchmarks, FiguresSummary }
-import ./wording { StandingBadge }
+import ./wording { ReturnBadge }
 
 view ReturnScreen(branch_id: Text, month: YearMonth) at "/branches/{branch_id}/{month}" in Shell {
   live sheet = await Server.returns.sheet(branch_id, month)
 
   <title>"{@sheet.branch_name}, {months.full_name(month)}"</title>
   <hgroup>
-    <h1 class="row">{months.full_name(month)}<StandingBadge standing={@sheet.standing}/></h1>
+    <h1 class="row">{months.full_name(month)}<ReturnBadge standing={@sheet.standing}/></h1>
     <p>"Sales return for "<a href="/branches/{branch_id}">{@sheet.branch_name}</a></p>
   </hgroup>
   <div class="with-aside">
     <div class="stack">
-      if @sheet.history.last() is some(line)
+      if @sheet.standing is :not_trading {
+        <p class="alert">
+          "The branch's trading dates leave this month out, so its return isn't owed and counts nowhere."
+        </p>
+      } else if @sheet.history.last() is some(line)
           and line.action is :sent_back(reason) | :reopened(reason) {
         <p class="alert danger">"{line.name} sent this back: {reason}"</p>
       }

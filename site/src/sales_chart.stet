@@ -8,7 +8,8 @@ import ./wording
 const months_shown = 13
 
 pub view SalesChart(lines: List<MonthLine>, currency: Str) {
-  live recent = lines[max(0, lines.size - months_shown)..]
+  live traded = lines.filter(line => line.standing is not :not_trading)
+  live recent = @traded[max(0, @traded.size - months_shown)..]
   live tallest = @recent.filter_map(line => line.standing.sales()?.units).max() else 0
 
   <ol class="sales-chart">

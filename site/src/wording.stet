@@ -41,6 +41,15 @@ pub view StandingBadge(standing: Standing) {
   <span class="badge {standing_tone(standing)}">{standing_title(standing)}</span>
 }
 
+// On its branch's pages, a month without trading is only shown if a return is saved for it.
+pub fn return_title(standing: Standing) -> Str {
+  if standing is :not_trading { "Outside trading dates" } else { standing_title(standing) }
+}
+
+pub view ReturnBadge(standing: Standing) {
+  <span class="badge {standing_tone(standing)}">{return_title(standing)}</span>
+}
+
 pub view Amount(amount: Money?, currency: Str) {
   if amount is some(known) { {money(known, currency)} } else { <Blank/> }
 }
