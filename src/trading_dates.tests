@@ -7,7 +7,7 @@ import ./branches { change_branch }
 import ./comparison { bridge_amounts, headline, table_rows }
 import ./main { play }
 import ./new_year { NewYear, december, new_year, november }
-import ./people { invited }
+import ./people { id_of, invited }
 import ./returns { read_sheet }
 import ./review { as_it_is }
 import ./chasing
@@ -108,5 +108,67 @@ test "it counts nowhere and isn't owed, until the dates cover it again" with sce
     expect bridge_amounts(office)[1..6] == ["£0.00", "—", "—", "—", "−£5,000.00"]
     office.visit("/chase")
     expect office.texts(css(".ranking h3")) == ["Birch"]
+  })
+}
+
+// ## One's own branch
+
+const own_dates =
+  "You manage this branch and it has returns, so another area manager must change its dates."
+
+test "an area manager can't take their own branch's fall out of like for like"
+    with scenarios, test_tabs {
+  play(() => {
+    scene = new_year(["Ash", "Birch"])
+    (zoe, ash) = (scene.zoe, scene.id("Ash"))
+    change_branch(scene.admin, ash, branch => branch.manager_ids.push(scene.zoe_id))
+    scene.file("Ash", november, 1_000)
+    scene.file("Ash", december, 700)
+    scene.file("Birch", november, 2_000)
+    scene.file("Birch", december, 2_100)
+
+    tab = zoe.open_tab("/branches/{ash}")
+    tab.click("Edit branch")
+    tab.type("Branch name", "Alder")
+    tab.type("First day of trading", "2026-11-02")
+    tab.click("Save")
+    expect tab.is_visible(own_dates)
+    expect change_branch(zoe, ash, branch => branch.closed = day_of("2026-12-30")) fails e
+      and e.message == own_dates
+    expect change_branch(zoe, ash, branch => {
+      branch.opened = day_of("2026-11-02")
+      _ = branch.manager_ids.pop()
+    }) fails e and e.message == own_dates
+
+    sheet = scene.sheet("Ash", december)
+    expect sheet.branch_name == "Ash" and sheet.is_standing_in
+    comparison = zoe.open_tab(the_two_months)
+    expect headline(comparison)[0] == "−6.7%" and bridge_amounts(comparison)[1] == "−£200.00"
+
+    tab.type("First day of trading", "2019-04-01")
+    tab.click("Save")
+    expect tab.texts(css("h1")) == ["Alder"]
+    change_branch(scene.admin, ash, branch => branch.opened = day_of("2026-11-02"))
+    comparison.reload()
+    expect headline(comparison)[0] == "+5.0%"
+    expect bridge_amounts(comparison)[1..3] == ["+£100.00", "−£300.00"]
+  })
+}
+
+test "an admin changes their own branch's dates only until it has any return" with scenarios {
+  play(() => {
+    scene = new_year(["Fir"])
+    (admin, fir) = (scene.admin, scene.id("Fir"))
+    change_branch(admin, fir, branch => branch.manager_ids.push(id_of(admin, "admin")))
+    change_branch(admin, fir, branch => branch.opened = day_of("2020-01-01"))
+    scene.hand_in("Fir", november, 1_000)
+    for step in 0..3 {
+      if step == 1 { scene.send_back("Fir", november) }
+      if step == 2 { _ = set_up_area(london(december)) }
+      expect change_branch(admin, fir, branch => branch.opened = day_of("2021-01-01")) fails e
+        and e.message == own_dates
+    }
+
+    change_branch(scene.zoe, fir, branch => branch.opened = day_of("2021-01-01"))
   })
 }
