@@ -137,6 +137,18 @@ pub State is saved_state.Stored {
     )
     proved require kept_branches
 
+    // Its dates decide which part of a bridge its returns count in.
+    keeps_own_dates = branches.all_changes(before.branches, (id, was, now) => {
+      (some(previous), some(changed)) = (was, now) else return true
+      previous.trading == changed.trading
+        or not before.manages(tx.user_id, id)
+        or before.returns.all().under(id).count() == 0
+    })
+
+    kept_dates =
+      tx.keeps_rule("nobody changes their own branch's dates once it has a return", keeps_own_dates)
+    proved require kept_dates
+
     kept_reminders = tx.keeps_rule(
       "only an area manager reminds a branch",
       reminded_at.all_changes(before.reminded_at, (_, _, _) => is_area_manager),

@@ -176,6 +176,25 @@ test "nobody accepts or reopens their own branch's return, even as they leave it
   })
 }
 
+test "nobody changes their own branch's dates once it has a return, even as they leave it" {
+  (status, managers) = (each(Status.all), each<List<Text>>(["ann", "max"], ["ann"]))
+  for trading in [
+    Trading { opened: day_of("2027-01-09") },
+    Trading { ..quay().trading, closed: day_of("2030-01-01") },
+  ] {
+    changed = Branch { name: "Dock", trading, manager_ids: managers }
+    var before = with_max_standing_in(status)
+    expect not is_allowed(before, "max", db => db.branches.put("quay", changed))
+    expect is_allowed(before, "meg", db => db.branches.put("quay", changed))
+    expect is_allowed(before, "max", db => {
+      db.branches.put("quay", Branch { ..changed, trading: quay().trading })
+    })
+
+    before.returns.clear()
+    expect is_allowed(before, "max", db => db.branches.put("quay", changed))
+  }
+}
+
 test "there's no deciding on a return that isn't in, or has been sent back" {
   var before = with_max_standing_in(:sent_back)
   expect not is_allowed(before, "max", db => force(edit db, "max", :sent_back))
