@@ -20,6 +20,7 @@ Who may see and do what:
   branches, or changes the branches and the area.
 - Nobody, not even an admin, accepts or reopens a return of a branch that they manage now, or one
   that they were the last to hand in. Decisions that are already saved stand.
+- Nobody, not even an admin, changes the dates of a branch that they manage, once it has any return.
 - An admin is an area manager who can also give out roles.
 - An area manager may change a branch manager's name, and an admin anyone's, including their own.
   Nobody else changes a name, even their own.
@@ -113,6 +114,8 @@ Comparisons:
 - People's names needn't be unique, and a history shows today's.
 - No two branches share a name. One that has any return can be closed, but not removed.
 - A branch's dates can't be changed so as to contradict a waiting or accepted return.
+- A save that changes the dates of one's own branch is refused whole, even if it also takes one off
+  the branch, or its only returns are sent back or hidden. One that first puts one on it is taken.
 - A sent-back return that a branch's dates leave out stays on its page, as "Outside trading dates",
   and can be read. It can't be handed in or decided on, isn't owed, and is in no comparison, chart
   or swing. If the dates cover it again, it's sent back and owed.

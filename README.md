@@ -17,7 +17,7 @@ To check a change, run `stet prove --thorough` and `stet test --thorough --scrip
 
 ## Limits
 
-- Nobody accepts or reopens a return of a branch that they manage, so such a branch needs another area manager. But an area manager can take themselves off a branch, decide on any of its returns that they weren't the last to hand in, and put themselves back. The history shows the decision, but not the change of managers.
+- Nobody accepts or reopens a return of a branch that they manage, or changes its dates once it has a return, so such a branch needs another area manager. But an area manager can take themselves off a branch, change its dates or decide on any of its returns that they weren't the last to hand in, and put themselves back. The history shows a decision, but not a change of dates or managers.
 - A card on "Returns to review" takes no press for two seconds after someone else's change has added or moved it. A press that ends later than that goes to whichever card is there, and a card that keeps moving has to be decided from its own page. Your own decisions stop nothing, unless they were made in another tab, or someone else's change arrives with them.
 - A return with nothing to be set beside is never marked "Large swing", however large it is. That's when the month before and the same month a year before each have no accepted or waiting return with a day open, as in a branch's first month. Nor is a return that has no day open itself.
 - "Accept all" names each return in one request, which can be up to 2 MB, or about 25,000 returns. A longer list is refused whole. Moving the first month later for a while shortens it.

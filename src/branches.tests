@@ -10,9 +10,13 @@ pub fn long_open(name: Str, manager_ids: List<Text> = []) -> Details {
   Details { name, opened: day_of("2019-04-01"), manager_ids }
 }
 
-pub fn change_branch(admin: TestClient, id: Str, change: fn(edit Details)) {
-  was = (admin.send(Server.branches.list()).first_where(it => it.id == id)
+pub fn saved_details(reader: TestClient, id: Str) -> Details {
+  copy (reader.send(Server.branches.list()).first_where(it => it.id == id)
     else panic("not listed")).details
+}
+
+pub fn change_branch(admin: TestClient, id: Str, change: fn(edit Details)) {
+  was = saved_details(admin, id)
   var changed = copy was
   change(edit changed)
   _ = admin.send(Server.branches.update(id, Edit.of(was, changed)))

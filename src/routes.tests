@@ -1,11 +1,11 @@
 // Plays generated steps on the server and on a plain model, and compares each refusal and what each
 // person is then shown. The model is written from NOTES.md, and calls none of the server's rules.
-import calls { Seen }
+import calls { Edit, Seen }
 import server/scenarios { TestClient, kill, start }
 import ../share/figures { Sales, Standing }
 import ../share/trading { day_of, month_of }
 import ./area { london, set_up_area }
-import ./branches { change_branch, long_open }
+import ./branches { Details, change_branch, long_open, saved_details }
 import ./main { play }
 import ./people { invited }
 import ./returns { Version, entry_of, handing_in, read_sheet }
@@ -47,7 +47,7 @@ type Step =
   | accept(Person, Shop, Month)
   | accept_all(Person)
   | send_back(Person, Shop, Month)
-  | set_dates(Shop, Dates)
+  | set_dates(Person, Shop, Dates)
   | set_managers(Shop, Person, Person)
   | set_first_month(Month)
   | restart
@@ -104,9 +104,10 @@ fn Model.allows(self, step: Step) -> Bool {
       and @filed(shop, month) is some(filed)
       and (filed.status is :waiting
         or (filed.status is :accepted and @is_impartial(who, shop, filed)))
-    :set_dates(shop, dates) => Month.all.all(month => {
+    :set_dates(who, shop, dates) => who.is_area_manager and Month.all.all(month => {
       filed = @filed(shop, month) else return true
-      filed.status is :sent_back or dates.allow(month, filed.takings)
+      (dates == @shops[Int(shop)].dates or not @manages(who, shop))
+        and (filed.status is :sent_back or dates.allow(month, filed.takings))
     })
     else => true
   }
@@ -130,7 +131,7 @@ fn Model.apply(edit self, step: Step) {
       for (shop, month) in @acceptable_by(who) { @apply(:accept(who, shop, month)) }
     }
     :send_back(_, shop, month) => @decide(shop, month, :sent_back)
-    :set_dates(shop, dates) => @shops[Int(shop)].dates = dates
+    :set_dates(_, shop, dates) => @shops[Int(shop)].dates = dates
     :set_managers(shop, one, other) => @shops[Int(shop)].managers = [one, other]
     :set_first_month(month) => @first_month = month
     :restart => {}
@@ -184,9 +185,11 @@ fn Office.send(self, model: Model, step: Step) {
     :send_back(who, shop, month) => {
       @client(who).send(Server.review.send_back(Seen.of(@version(model, shop, month)), "Check it."))
     }
-    :set_dates(shop, dates) => change_branch(@client(:max), @id(shop), branch => {
-      (branch.opened, branch.closed) = (day_of(dates.opened), dates.closed.map(day_of))
-    })
+    :set_dates(who, shop, dates) => {
+      was = saved_details(@client(:max), @id(shop))
+      changed = Details { ..was, opened: day_of(dates.opened), closed: dates.closed.map(day_of) }
+      _ = @client(who).send(Server.branches.update(@id(shop), Edit.of(was, changed)))
+    }
     :set_managers(shop, one, other) => change_branch(@client(:max), @id(shop), branch => {
       branch.manager_ids = [one, other].map(who => @people[Int(who)].1)
     })
@@ -304,7 +307,8 @@ test "returns that the dates leave out can be read, unless they're before the fi
     with scenarios {
   check_against_model([
     :send_back(:max, :mill, :december),
-    :set_dates(:mill, :late),
+    :set_dates(:meg, :mill, :late),
+    :set_dates(:max, :mill, :late),
     :hand_in(:ann, :mill, :january, :shut),
     :send_back(:max, :mill, :january),
     :set_first_month(each(Month.december, Month.january)),

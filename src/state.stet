@@ -142,7 +142,7 @@ pub State is saved_state.Stored {
       (some(previous), some(changed)) = (was, now) else return true
       previous.trading == changed.trading
         or not before.manages(tx.user_id, id)
-        or before.returns.all().under(id).count() == 0
+        or before.returns.all().under(id).keys().is_empty()
     })
 
     kept_dates =
