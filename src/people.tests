@@ -1,6 +1,6 @@
 import tasks
 import test_tabs { css, open_tab }
-import server/scenarios { TestClient, anonymous, checkpoint }
+import server/scenarios { TestClient, anonymous, checkpoint, wait }
 import ./account { mailed_code, signed_in }
 import ./main { play }
 import ./people
@@ -59,6 +59,36 @@ test "an admin can disable another, even the first, but not themselves" with sce
     ann.send(Server.people.set_disabled(id_of(ann, "admin"), true))
     expect first.send(Server.people.list()) fails e and e.kind is :signed_out
     expect ann.send(Server.people.set_disabled(ann_id, true)) fails e and e.kind is :forbidden
+  })
+}
+
+// ## Inviting someone again
+
+test "a second invitation with the form's default role is refused, and the first link still works"
+    with scenarios, test_tabs {
+  play(() => {
+    (admin, start) = (signed_in("admin"), checkpoint())
+    admin.send(Server.people.invite("Max", "max@example.com", :area_manager))
+    first_code = mailed_code("max", start)
+
+    (tab, since) = (admin.open_tab("/people"), checkpoint())
+    tab.type("Their name", "Max")
+    tab.type("Their email", "max@example.com")
+    tab.click("Invite")
+    expect tab.has_text(css("main form"), "Max is already invited as an area manager")
+    wait(1h)
+    expect since.outgoing_calls("").is_empty()
+
+    uses_new_link = each(false, true)
+    if uses_new_link {
+      tab.type("Their role", "Area manager")
+      tab.click("Invite")
+    }
+
+    code = if uses_new_link { mailed_code("max", since) } else { first_code }
+    anonymous().send(Server.reset.set_password(code, "a-password"))
+    me = signed_in("max").send(Server.account.me())
+    expect me.is_area_manager and not me.is_admin
   })
 }
 
