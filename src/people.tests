@@ -92,6 +92,47 @@ test "a second invitation with the form's default role is refused, and the first
   })
 }
 
+table invited_as(role: Role) -> Str {
+  :branch_manager => "invited as a branch manager"
+  :area_manager   => "invited as an area manager"
+  :admin          => "invited as an admin"
+}
+
+test "no invitation changes anyone's role, and one that's refused changes and mails nothing"
+    with scenarios {
+  play(() => {
+    (admin, (zoe, _), had) = (signed_in("admin"), invited("zoe", :area_manager), each(Role.all))
+    has_joined = each(false, true)
+    if has_joined {
+      _ = invited("max", had)
+    } else {
+      admin.send(Server.people.invite("max", "max@example.com", had))
+    }
+
+    wait(1h)
+    for (inviter, is_admin) in [(admin, true), (zoe, false)] {
+      for asked in Role.all {
+        for email in ["max@example.com", "MAX@Example.com", " max@example.com "] {
+          (before, since) = (admin.send(Server.people.list()), checkpoint())
+          reply = inviter.post_call(Server.people.invite("Lee {asked.name}", email, asked))
+          wait(1h)
+          after = admin.send(Server.people.list())
+          expect after.map(it => (it.id, it.role)) == before.map(it => (it.id, it.role))
+          may_ask =
+            not has_joined and (is_admin or asked is :branch_manager) and email == email.trim()
+          if may_ask and asked == had {
+            expect reply.status() == 200 and since.outgoing_calls("MAIL").size == 1
+          } else {
+            expect 400 <= reply.status() < 500 and after == before
+            expect since.outgoing_calls("").is_empty()
+            expect not may_ask or reply.contains(invited_as(had))
+          }
+        }
+      }
+    }
+  })
+}
+
 // ## Names
 
 fn renaming(id: Str, was: UserName, name: UserName) -> calls.ExportCall<UserName> {
