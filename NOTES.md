@@ -60,6 +60,8 @@ Comparisons:
 ## Other rules that people will notice
 
 - There is one area to a server, and every area manager sees all of it.
+- Inviting someone again before they've joined sends a new link if the role is the same. With any
+  other it's refused, nothing changes or is mailed, and the page says which role they have.
 - Calls aren't limited per account, since everyone is invited and can be disabled.
 - A total holds only accepted returns, with no guess for the rest, and says how many it covers.
 - A return is *missing* until it's accepted, so also while it's waiting or sent back.

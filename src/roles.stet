@@ -14,6 +14,12 @@ pub table Role.rank(self) -> Int {
 // The claims on who may see and decide go by these ranks, so they'd all hold if two were the same.
 claim Role.branch_manager.rank() < Role.area_manager.rank() < Role.admin.rank()
 
+pub table Role.in_words(self) -> Str {
+  :branch_manager => "a branch manager"
+  :area_manager   => "an area manager"
+  :admin          => "an admin"
+}
+
 pub fn with_rank(rank: Int) -> Role {
   Role.all.filter(role => role.rank() <= rank).max_by(role => role.rank()) else :branch_manager
 }
