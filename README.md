@@ -6,7 +6,7 @@ Branch managers hand in each month's sales and days open, and an area manager ac
 
 ## Starting it
 
-It's written in Stet, and its tests and `stet run --watch` need Node 22.15 or later.
+It's written in Stet, and its tests and `stet run --watch` need Node 22.15 or later. Tests that measure the page also need Chromium.
 
     stet build
     ADMIN_EMAIL=you@example.com ADMIN_PASSWORD=… SMTP=log tmp/main
@@ -62,6 +62,7 @@ Proved of every change that anyone can make:
 - Only an area manager decides on a return, or changes the branches or the area.
 - A decision changes neither the figures nor who handed them in. Accepted figures can't change unless they're reopened first.
 - Nobody accepts or reopens a return that they were the last to hand in, or one of a branch that they manage at that moment. This goes by account, so it doesn't stop someone who has two.
+- Nobody changes the first or last day of a branch that they manage at that moment, once it has any return.
 - No return is deleted. Each change adds one line to its history, which says who did what and when, and has any figures that were handed in.
 - No return is handed in more than 20 times without a decision.
 
@@ -70,7 +71,11 @@ Proved of handing in, deciding and editing a branch:
 - A decision is refused if the return has changed since the server sent its figures.
 - A waiting or accepted return never ends up with more days open than its branch traded. A branch with returns isn't removed.
 
-Only tested: that the list to review is complete, the branch name and earlier months that come with a return, that a history has the reasons that were typed, that valid changes to a branch are taken, and that no two branches share a name.
+Proved of reading a return:
+- Whatever a branch's dates are, anyone who may see it is shown each of its returns for a month that's due, and can open it, with its figures and what each line of its history did, and when.
+- A return is set beside just the month before and the same month a year before, where the branch owed a return. Those have figures just when they're accepted or waiting, and say which. A return outside its branch's dates is set beside nothing.
+
+Only tested: that the list to review is complete, the branch name that comes with a return, the names in a history, that it has the reasons that were typed, that valid changes to a branch are taken, and that no two branches share a name.
 
 ### Accept all
 
@@ -88,7 +93,7 @@ Proved:
 - Another branch's returns and reminders make no difference to what a branch manager is told on their starting screen, the list of branches, a branch or a return, or when they hand one in.
 - A branch manager can't change any name, even their own. "Change name", under People, changes nobody's but the chosen person's.
 
-Only tested: signing in, invitations and roles, and that area managers and admins can change the names that they may. So is the rest of privacy: that visitors and other calls get no figures, that only area managers see email addresses, and that a reminder has no figures and goes only to its branch's managers.
+Only tested: signing in, invitations and roles, that a second invitation changes no role, and that area managers and admins can change the names that they may. So is the rest of privacy: that visitors and other calls get no figures, that only area managers see email addresses, and that a reminder has no figures and goes only to its branch's managers.
 
 ### Where the proofs stop
 
@@ -103,7 +108,7 @@ src/routes.tests plays generated steps on the server and on a plain model, src/p
 - share/periods.stet says what can be compared, share/bridge.stet and share/like_for_like.stet do the sums, and src/absence.stet ranks who is missing.
 - src/state.stet has what's saved and its rules, and src/access.stet says who may see and do what. Most other files in src/ export what the screens call.
 - Claims sit at the top of the functions that they're about, apart from those on secrecy, in src/privacy.stet. src/facts.stet says what the saved rows mean, without calling the code that's checked, and src/proofs/ has lemmas.
-- site/src/ is the page, which starts in app.stet.
+- site/src/ is the page, which starts in app.stet. moved_cards.stet stops a press on a card that has just moved, and return_figures.stet says what's a large swing.
 
 The page uses Stet's look, data tables, dialogs, menus, comboboxes, toasts and tooltips. The bridge and the rankings aren't data tables, since their order is their meaning and mustn't be sorted away. There are no tabs, so that a bridge is never read without the branches that it's missing. The charts are plain markup, since there's no part for them.
 
