@@ -34,8 +34,8 @@ pub fn is_standing_in(user: User, saved: Branch) -> Bool {
   is_area_manager(user) and manages(user, saved)
 }
 
-pub fn check_may_change_dates(user: User, books: Ledger) {
-  if manages(user, books.branch) and books.returns.size > 0 {
+pub fn check_may_change_dates(user_id: Str, books: Ledger) {
+  if books.branch.manager_ids.has(user_id) and books.returns.size > 0 {
     fail calls.forbidden(
       "You manage this branch and it has returns, so another area manager must change its dates."
     )

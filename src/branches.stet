@@ -78,7 +78,7 @@ export mutation add(_: Staff, edit db: State, edit tx: Tx, details: Details) -> 
 }
 
 export mutation update(
-  user: User,
+  staff: Staff,
   edit db: State,
   edit tx: Tx,
   id: Text,
@@ -91,10 +91,9 @@ export mutation update(
     }
   }
 
-  access.check_is_area_manager(user)
-  books = access.ledger_of(db, user, id)
+  books = access.ledger_of(db, User.of_staff(staff), id)
   branch = checked(db, tx, id, change.over(details_of(books.branch)))
-  if branch.trading != books.branch.trading { access.check_may_change_dates(user, books) }
+  if branch.trading != books.branch.trading { access.check_may_change_dates(tx.user_id, books) }
 
   // The rule on one's own dates counts the saved rows, and not the ledger's.
   prove if db.returns.all().under(id).keys().first() is some(key) { books.returns.has(key.1) }
