@@ -6,14 +6,17 @@ import server/scenarios {
   TestClient, anonymous, becomes_true, checkpoint, day, kill, move_clock, start, wait,
 }
 import ../share/figures { Sales }
-import ./area { london, set_up_area }
-import ./branches { change_branch, long_open }
-import ./comparison { bridge_amounts, headline }
+import ./branches
 import ./main { play }
-import ./people { invited }
-import ./returns { Sheet, entry_of, handing_in, read_sheet }
-import ./review { as_it_is, file_return }
+import ./returns { Sheet }
+import ./review
 import ./sales_return
+import ./testing/accounts { invited }
+import ./testing/requests {
+  as_it_is, change_branch, entry_of, file_return, handing_in, london, long_open, read_sheet,
+  set_up_area,
+}
+import ./testing/screens { bridge_amounts, headline }
 
 // Ann manages all the branches, and Zoe is an area manager. `ids` are by the branch's name.
 data Orchard { ann: TestClient, zoe: TestClient, zoe_id: Text, ids: Map<Text, Text> }

@@ -3,15 +3,19 @@ import server/access_test { Customer }
 import server/scenarios { Reply, TestClient, anonymous }
 import server/two_worlds { Worlds }
 import ../share/trading { month_of }
-import ./account { joined, signed_in }
-import ./area { london, saving_area, set_up_area }
-import ./branches { change_branch, long_open }
-import ./main { play }
-import ./people { invited }
-import ./returns { OneBranch, Version, entry_of, handing_in, one_branch, read_sheet }
-import ./review { as_it_is, file_return }
-import ./sales_return { Entry }
+import ./account { joined }
+import ./branches
 import ./chasing
+import ./main { play }
+import ./people
+import ./returns { OneBranch, Version, one_branch }
+import ./review
+import ./sales_return { Entry }
+import ./testing/accounts { invited, signed_in }
+import ./testing/requests {
+  as_it_is, change_branch, entry_of, file_return, handing_in, london, long_open, read_sheet,
+  saving_area, set_up_area,
+}
 
 // This fails if a user can see or change what's another's, or use what's only for area managers. It
 // finds each export by itself.

@@ -1,23 +1,10 @@
 import test_tabs
-import server/scenarios { TestClient }
+import server/scenarios
 import ../share/trading { day_of, month_of }
-import ./account { joined, signed_in }
+import ./account { joined }
 import ./main { play }
-
-pub fn london(first_month: Str = "2026-12") -> Area {
-  Area { currency: "GBP", time_zone: "Europe/London", first_month: month_of(first_month) }
-}
-
-pub fn saving_area(area: Area, was: Area) -> calls.ExportCall<Settings?> {
-  Server.area.save(Edit.of(some(shown(was)), some(shown(area))))
-}
-
-// Returns the admin. Scenes start on 1 March 2027, so December, January and February are due.
-pub fn set_up_area(area: Area = london()) -> TestClient {
-  admin = signed_in("admin")
-  _ = admin.send(Server.area.save(Edit.of(admin.send(Server.area.settings()), some(shown(area)))))
-  admin
-}
+import ./testing/accounts { signed_in }
+import ./testing/requests { london, saving_area, set_up_area, settings_of }
 
 test "an area manager sets the area up, and can change it later" with scenarios, test_tabs {
   play(() => {
@@ -28,7 +15,7 @@ test "an area manager sets the area up, and can change it later" with scenarios,
     tab.type("Time zone", "lond")
     tab.click("Europe/London")
     tab.click("Save")
-    expect admin.send(Server.area.settings()) == shown(london())
+    expect admin.send(Server.area.settings()) == settings_of(london())
 
     tab.visit("/settings")
     tab.type("First month to collect", "March 2027")
@@ -37,7 +24,7 @@ test "an area manager sets the area up, and can change it later" with scenarios,
     expect tab.is_visible("Enter three capital letters, such as GBP.")
     tab.type("Currency", "GBP")
     tab.click("Save")
-    expect admin.send(Server.area.settings()) == shown(london("2027-03"))
+    expect admin.send(Server.area.settings()) == settings_of(london("2027-03"))
   })
 }
 
@@ -66,7 +53,7 @@ test "bad settings are refused, and so is a branch manager" with scenarios {
       expect set_up_area(bad) fails e and e.kind is :invalid
     }
 
-    saving = Server.area.save(Edit.of(none, some(shown(london()))))
+    saving = Server.area.save(Edit.of(none, some(settings_of(london()))))
     expect joined("ann").send(saving) fails e and e.kind is :forbidden
   })
 }

@@ -1,26 +1,9 @@
 import test_tabs { css }
 import server/scenarios { TestClient, anonymous }
-import ../share/trading { day_of }
-import ./account { signed_in }
-import ./area { set_up_area }
 import ./main { play }
-import ./people { invited }
-
-pub fn long_open(name: Str, manager_ids: List<Text> = []) -> Details {
-  Details { name, opened: day_of("2019-04-01"), manager_ids }
-}
-
-pub fn saved_details(reader: TestClient, id: Str) -> Details {
-  copy (reader.send(Server.branches.list()).first_where(it => it.id == id)
-    else panic("not listed")).details
-}
-
-pub fn change_branch(admin: TestClient, id: Str, change: fn(edit Details)) {
-  was = saved_details(admin, id)
-  var changed = copy was
-  change(edit changed)
-  _ = admin.send(Server.branches.update(id, Edit.of(was, changed)))
-}
+import ./people
+import ./testing/accounts { invited, signed_in }
+import ./testing/requests { change_branch, long_open, set_up_area }
 
 fn names_seen(client: TestClient) -> List<Text> {
   client.send(Server.branches.list()).map(branch => Text(branch.details.name))

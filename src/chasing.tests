@@ -3,14 +3,16 @@ import test_tabs { css }
 import server/scenarios { becomes_true, checkpoint, move_clock, set_peer, wait }
 import ../share/months
 import ../share/trading { day_of }
-import ./account { signed_in }
-import ./area { london, set_up_area }
-import ./branches { change_branch }
-import ./comparison { SevenBranches, autumn, percent_in_style, seven_branches }
+import ./comparison { SevenBranches, autumn, seven_branches }
 import ./main { play }
-import ./returns { OneBranch, entry_of, handing_in, one_branch }
-import ./review { as_it_is, file_return, one_waiting }
-import ./people { invited }
+import ./people
+import ./returns { OneBranch, one_branch }
+import ./review { one_waiting }
+import ./testing/accounts { invited, signed_in }
+import ./testing/requests {
+  as_it_is, change_branch, entry_of, file_return, handing_in, london, set_up_area,
+}
+import ./testing/screens { percent_in_style }
 
 // Abbey's December is larger than anything of Wharf's, and was accepted after its February.
 test "branches are chased in order of their latest accepted month's sales"

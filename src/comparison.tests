@@ -2,13 +2,16 @@ import test_tabs { BrowserTab, css }
 import server/scenarios { TestClient, becomes_true }
 import ../share/figures { Money, Sales }
 import ../share/trading { day_of, month_of }
-import ./area { london, set_up_area }
-import ./branches { Details, change_branch, long_open }
+import ./branches { Details }
 import ./main { play }
-import ./people { invited }
-import ./returns { OneBranch, entry_of, handing_in, one_branch }
-import ./review { as_it_is, file_return }
+import ./returns { OneBranch, one_branch }
+import ./review
 import ./sales_return { Entry }
+import ./testing/accounts { invited }
+import ./testing/requests {
+  as_it_is, change_branch, entry_of, file_return, handing_in, london, long_open, set_up_area,
+}
+import ./testing/screens { bridge_amounts, downloaded_rows, headline, percent_in_style, table_rows }
 
 pub data SevenBranches { admin: TestClient, ann: TestClient, abbey: Text, wharf: Text }
 
@@ -52,8 +55,6 @@ pub fn seven_branches() -> SevenBranches {
 }
 
 fn id_in(ids: Map<Text, Text>, name: Str) -> Text { ids.get(name) else panic("no such branch") }
-
-pub fn headline(tab: BrowserTab) -> List<Text> { tab.texts(css(".stats dd")) }
 
 test "the headline uses only branches accepted in both months, and follows an acceptance"
     with scenarios, test_tabs {
@@ -127,9 +128,9 @@ test "there's a bridge from before the first branch opened, and to after the las
 
     file_return(ann, admin, quay, "2027-01", entry_of(900))
     tab = admin.open_tab("/compare?base=2026-12&month=2027-01")
-    expect tab.texts(css(".bridge .amount")) == ["£0.00", "—", "+£900.00", "—", "—", "—", "£900.00"]
+    expect bridge_amounts(tab) == ["£0.00", "—", "+£900.00", "—", "—", "—", "£900.00"]
     tab.visit("/compare")
-    expect tab.texts(css(".bridge .amount")) == ["£900.00", "—", "—", "−£900.00", "—", "—", "£0.00"]
+    expect bridge_amounts(tab) == ["£900.00", "—", "—", "−£900.00", "—", "—", "£0.00"]
   })
 }
 
@@ -170,7 +171,7 @@ test "the bridge shows each part's branches, amount and bar" with scenarios, tes
     ]
     expect tab.texts(css(".bridge small"))
       == ["Mill and Quay", "Park", "Ferry", "Feb 2027 sales of Abbey", "Jan 2027 sales of Wharf"]
-    expect tab.texts(css(".bridge .amount"))
+    expect bridge_amounts(tab)
       == ["£5,800.00", "+£60.00", "+£70.00", "−£300.00", "+£2,000.00", "−£4,000.00", "£3,630.00"]
     expect tab.has_text(css(".footnote"), "The parts add up to −£2,170.00")
     expect tab.has_text(css(".footnote"), "Neither total has a return from Dock.")
@@ -194,7 +195,7 @@ test "the bridge that's shown adds up in a currency that has no pennies" with sc
     _ = set_up_area(state.Area { ..london(), currency: "JPY" })
     file_return(ann, admin, quay, "2027-01", entry_of(100.40))
     file_return(ann, admin, quay, "2027-02", entry_of(100.60))
-    expect admin.open_tab("/compare").texts(css(".bridge .amount"))
+    expect bridge_amounts(admin.open_tab("/compare"))
       == ["¥100.40", "+¥0.20", "—", "—", "—", "—", "¥100.60"]
   })
 }
@@ -228,22 +229,9 @@ test "what's reviewed and bridged is shown to the penny" (
 
     tab.click("Accept Quay, February 2027")
     tab.visit("/compare")
-    amounts = tab.texts(css(".bridge .amount")).filter(shown => shown != "—")
+    amounts = bridge_amounts(tab).filter(shown => shown != "—")
     expect amounts.map(amount_in) == [Money(earlier), Money(later) - earlier, Money(later)]
   })
-}
-
-pub fn percent_in_style(tab: BrowserTab, target: Str, property: Str) -> F64 {
-  style = tab.attribute(target, "style") else ""
-  rest = style.cut_text("{property}:").1 else panic("it has no such style")
-  rest.cut('%').0.trim().to_float() else panic("that isn't a percentage")
-}
-
-// The rows of the screen's table, with single spaces between the cells.
-pub fn table_rows(tab: BrowserTab, within: Str = "main") -> List<Text> {
-  tab.texts(css("{within} tbody tr"))
-    .map(row => row.words().list().join(" "))
-    .filter(row => not row.is_empty())
 }
 
 test "the table lists each branch with its part of the bridge" with scenarios, test_tabs {
@@ -264,9 +252,8 @@ test "the table lists each branch with its part of the bridge" with scenarios, t
 test "the download leaves a missing return's cells empty" with scenarios, test_tabs {
   play(() => {
     tab = seven_branches().admin.open_tab("/compare")
-    tab.click("Download CSV")
+    rows = downloaded_rows(tab, "Download CSV")
     expect tab.downloads()[0].name == "sales-2027-01-to-2027-02.csv"
-    rows = tab.downloads()[0].text().lines().map(row => row.replace(`"`, ""))
     expect rows[0].contains(
       "In the bridge (GBP),Jan 2027 status,Jan 2027 sales,Jan 2027 days open,Feb"
     )
@@ -280,13 +267,6 @@ test "the download leaves a missing return's cells empty" with scenarios, test_t
       "Wharf,Missing in Feb 2027,-4000.00,Accepted,4000.00,20,Sent back,,",
     ]
   })
-}
-
-// Presses the button, and gives the file's rows without their quotes.
-pub fn downloaded_rows(tab: BrowserTab, button: Str) -> List<Text> {
-  tab.click(button)
-  [.., file] = tab.downloads() else panic("nothing was downloaded")
-  file.text().replace(`"`, "").lines().map(row => Text(row))
 }
 
 test "the bridge's download has both totals and the five parts" with scenarios, test_tabs {
@@ -358,8 +338,6 @@ fn Autumn.open_comparison(self) -> BrowserTab {
   @admin.open_tab("/compare?base=2026-10&month=2026-11")
 }
 
-pub fn bridge_amounts(tab: BrowserTab) -> List<Text> { tab.texts(css(".bridge .amount")) }
-
 fn ash_birch_and_cedar() -> Autumn {
   scene = autumn()
   _ = scene.add("Ash", entry_of(30_000, 26), entry_of(29_000, 25))
@@ -400,8 +378,7 @@ test "the table and the download put a part month where the bridge does, and the
       "Cedar Closures closed Nov 5, 2026 £12,000.00 26 days £2,000.00 4 days −£10,000.00 — —",
     ]
 
-    tab.click("Download CSV")
-    expect tab.downloads()[0].text().replace(`"`, "").lines()[1..] == [
+    expect downloaded_rows(tab, "Download CSV")[1..] == [
       "Ash,Like for like,-1000.00,Accepted,30000.00,26,Accepted,29000.00,25",
       "Birch,Openings,27000.00,Accepted,3000.00,3,Accepted,30000.00,25",
       "Cedar,Closures,-10000.00,Accepted,12000.00,26,Accepted,2000.00,4",

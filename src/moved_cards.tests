@@ -1,12 +1,10 @@
 // Scenes in which the list to review changes while an area manager is about to press a button.
 import test_tabs { BoundingBox, BrowserTab, css }
 import server/scenarios { wait }
-import ./area { london, set_up_area }
-import ./branches { change_branch }
 import ./main { play }
 import ./new_year { NewYear, december, new_year, november }
-import ./returns { entry_of }
 import ./sales_return { Entry }
+import ./testing/requests { change_branch, entry_of, london, set_up_area }
 
 // Birch and Cedar are waiting for December, and Ash has yet to hand it in.
 fn two_waiting() -> NewYear {

@@ -1,12 +1,14 @@
 // An area for scenes that are set in January 2027.
 import server/scenarios { TestClient, day, move_clock }
 import ../share/figures { Sales }
-import ./area { london, set_up_area }
-import ./branches { long_open }
-import ./people { invited }
-import ./returns { Sheet, entry_of, handing_in, read_sheet }
-import ./review { as_it_is }
+import ./branches
+import ./returns { Sheet }
+import ./review
 import ./sales_return { Entry }
+import ./testing/accounts { invited }
+import ./testing/requests {
+  as_it_is, entry_of, handing_in, london, long_open, read_sheet, set_up_area,
+}
 
 pub const november = "2026-11"
 pub const december = "2026-12"

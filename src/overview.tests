@@ -1,11 +1,11 @@
 import test_tabs { css }
 import server/scenarios
-import ./account { signed_in }
-import ./area { london, set_up_area }
-import ./comparison { SevenBranches, percent_in_style, seven_branches, table_rows }
+import ./comparison { SevenBranches, seven_branches }
 import ./main { play }
-import ./returns { OneBranch, entry_of, one_branch }
-import ./review { file_return }
+import ./returns { OneBranch, one_branch }
+import ./testing/accounts { signed_in }
+import ./testing/requests { entry_of, file_return, london, set_up_area }
+import ./testing/screens { percent_in_style, table_rows }
 
 test "each person starts where their work is" with scenarios, test_tabs {
   play(() => {

@@ -5,13 +5,11 @@ import ../share/bridge { Bridge, Part, Total }
 import ../share/figures { Money }
 import ../share/like_for_like { LikeForLike }
 import ../share/trading { day_of, month_of }
-import ./area { london, set_up_area }
 import ./branches { Details }
-import ./main { play }
-import ./people { invited }
-import ./returns { entry_of, handing_in }
-import ./review { file_return }
 import ./comparison
+import ./main { play }
+import ./testing/accounts { invited }
+import ./testing/requests { entry_of, file_return, handing_in, london, set_up_area }
 
 const calendar: List<Text> = ["2026-09", "2026-10", "2026-11", "2026-12", "2027-01", "2027-02"]
 

@@ -4,15 +4,15 @@ import time
 import server/scenarios { TestClient, becomes_true }
 import ../share/figures { DaysOpen, Money, Sales }
 import ../share/trading { day_of, month_of }
-import ./area { london, set_up_area }
 import ./branches { Details }
-import ./comparison { bridge_amounts, downloaded_rows, headline, table_rows }
+import ./comparison
 import ./main { play }
-import ./people { invited }
-import ./returns { entry_of, handing_in }
-import ./review { as_it_is, file_return }
+import ./review
 import ./sales_return { Entry }
 import ./state { Area }
+import ./testing/accounts { invited }
+import ./testing/requests { as_it_is, entry_of, file_return, handing_in, london, set_up_area }
+import ./testing/screens { bridge_amounts, downloaded_rows, headline, table_rows }
 
 const the_quarters = "/compare?base=2025-12&month=2026-12&length=3"
 const their_months: List<Text> = ["2025-10", "2025-11", "2025-12", "2026-10", "2026-11", "2026-12"]

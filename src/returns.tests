@@ -1,15 +1,12 @@
 import calls { ExportCall }
 import test_tabs { css }
 import server/scenarios { TestClient, anonymous, kill, start, wait }
-import ../share/figures { DaysOpen, Sales }
 import ../share/trading { day_of, month_of }
-import ./area { set_up_area }
-import ./branches { change_branch, long_open }
+import ./branches
 import ./main { play }
-import ./people { invited }
-
-pub fn entry_of(sales: Sales, days_open: DaysOpen = 20) -> Entry {
-  Entry { figures: Figures { sales, days_open } }
+import ./testing/accounts { invited }
+import ./testing/requests {
+  change_branch, entry_of, handing_in, long_open, read_sheet, set_up_area,
 }
 
 // An area with one branch, Quay, which Ann manages.
@@ -19,19 +16,6 @@ pub fn one_branch() -> OneBranch {
   (admin, (ann, ann_id)) = (set_up_area(), invited("ann"))
   quay = admin.send(Server.branches.add(long_open("Quay", [ann_id])))
   OneBranch { admin, ann, quay }
-}
-
-pub fn handing_in(
-  branch_id: Str,
-  month: Str,
-  entry: Entry,
-  was: Entry? = none,
-) -> ExportCall<Entry?> {
-  Server.returns.hand_in(branch_id, month_of(month), Edit.of(was, some(entry)))
-}
-
-pub fn read_sheet(reader: TestClient, branch_id: Str, month: Str) -> Sheet {
-  reader.send(Server.returns.sheet(branch_id, month_of(month)))
 }
 
 test "a return is handed in once, even if it's sent again after the server is killed"

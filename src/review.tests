@@ -1,15 +1,14 @@
 import tasks
 import test_tabs { css }
 import server/scenarios { TestClient, becomes_true, power_loss, start, wait }
-import ./area { london, set_up_area }
-import ./branches { change_branch, long_open }
+import ./branches
 import ./main { play }
-import ./people { invited }
-import ./returns { OneBranch, entry_of, handing_in, one_branch, read_sheet }
+import ./returns { OneBranch, one_branch }
 import ./sales_return { Entry }
-
-pub fn as_it_is(reader: TestClient, branch_id: Str, month: Str = "2027-02") -> Seen<Version> {
-  Seen.of(read_sheet(reader, branch_id, month).version)
+import ./testing/accounts { invited }
+import ./testing/requests {
+  as_it_is, change_branch, entry_of, file_return, handing_in, london, long_open, read_sheet,
+  set_up_area,
 }
 
 // Ann has handed in 900 for February.
@@ -139,18 +138,6 @@ test "accepting races with sending back and correcting, and only takes the figur
 }
 
 // ## Through the page
-
-// Has a manager hand in a return, and the admin accept it.
-pub fn file_return(
-  manager: TestClient,
-  admin: TestClient,
-  branch_id: Str,
-  month: Str,
-  entry: Entry,
-) {
-  _ = manager.send(handing_in(branch_id, month, entry))
-  admin.send(Server.review.accept(as_it_is(admin, branch_id, month)))
-}
 
 test "a return is sent back, corrected, accepted and reopened" with scenarios, test_tabs {
   play(() => {

@@ -4,12 +4,14 @@ import calls { Edit, Seen }
 import server/scenarios { TestClient, kill, start }
 import ../share/figures { Sales, Standing }
 import ../share/trading { day_of, month_of }
-import ./area { london, set_up_area }
-import ./branches { Details, change_branch, long_open, saved_details }
+import ./branches { Details }
 import ./main { play }
-import ./people { invited }
-import ./returns { Version, entry_of, handing_in, read_sheet }
+import ./returns { Version }
 import ./sales_return { Entry, Status }
+import ./testing/accounts { invited }
+import ./testing/requests {
+  change_branch, entry_of, handing_in, london, long_open, read_sheet, saved_details, set_up_area,
+}
 
 table Person | is_area_manager: Bool {
   ann        | false

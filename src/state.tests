@@ -1,9 +1,8 @@
 // These tests break each rule in `State.rules` on purpose. The mutations never do, so nothing else
 // would notice if a rule were weakened or removed.
 import ../share/trading { day_of, month_of }
-import ./area { london }
-import ./returns { entry_of }
 import ./sales_return { Action, Entry, Event, Status }
+import ./testing/requests { entry_of, london }
 
 // Ann manages Quay, and Bo manages no branch. Max and Meg are area managers.
 fn rank_of(user_id: Str) -> Int {

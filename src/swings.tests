@@ -2,11 +2,11 @@
 import test_tabs { BrowserTab, css }
 import server/scenarios
 import ../share/figures { DaysOpen, Sales }
-import ./comparison { headline }
 import ./main { play }
 import ./new_year { december, new_year, november }
-import ./returns { entry_of }
 import ./sales_return { Status }
+import ./testing/requests { entry_of }
+import ./testing/screens { headline }
 
 fn benchmarks(tab: BrowserTab) -> List<Text> { tab.texts(css(".benchmarks li")) }
 

@@ -2,15 +2,13 @@
 import test_tabs { css }
 import server/scenarios
 import ../share/trading { day_of }
-import ./area { london, set_up_area }
-import ./branches { change_branch }
-import ./comparison { bridge_amounts, headline, table_rows }
+import ./chasing
 import ./main { play }
 import ./new_year { NewYear, december, new_year, november }
-import ./people { id_of, invited }
-import ./returns { read_sheet }
-import ./review { as_it_is }
-import ./chasing
+import ./review
+import ./testing/accounts { id_of, invited }
+import ./testing/requests { as_it_is, change_branch, london, read_sheet, set_up_area }
+import ./testing/screens { bridge_amounts, headline, table_rows }
 
 const the_two_months = "/compare?base=2026-11&month=2026-12"
 
