@@ -2,31 +2,17 @@
 import calls { ExportCall, Seen }
 import tasks
 import test_tabs { BrowserTab, css }
-import server/scenarios {
-  TestClient, anonymous, becomes_true, checkpoint, day, kill, move_clock, start, wait,
-}
-import ../share/figures { Sales }
-import ./branches
+import server/scenarios { anonymous, becomes_true, checkpoint, kill, start, wait }
 import ./main { play }
 import ./returns { Sheet }
 import ./review
 import ./sales_return
 import ./testing/accounts { invited }
-import ./testing/requests {
-  as_it_is, change_branch, entry_of, file_return, handing_in, london, long_open, read_sheet,
-  set_up_area,
+import ./testing/requests { as_it_is, change_branch, entry_of, handing_in, london, set_up_area }
+import ./testing/scenes {
+  Scene, accepted, area_of, december, new_year, november, sent_back, the_two_months, waiting,
 }
 import ./testing/screens { bridge_amounts, headline }
-
-// Ann manages all the branches, and Zoe is an area manager. `ids` are by the branch's name.
-data Orchard { ann: TestClient, zoe: TestClient, zoe_id: Text, ids: Map<Text, Text> }
-
-const november = "2026-11"
-const december = "2026-12"
-
-const takings: List<(Text, Sales, Sales)> = [
-  ("Ash", 1_000, 1_100), ("Birch", 2_000, 2_100), ("Cedar", 3_000, 4_500), ("Damson", 4_000, 3_900),
-]
 
 const the_four: List<(Text, Text)> = [
   ("Birch", november),
@@ -35,51 +21,38 @@ const the_four: List<(Text, Text)> = [
   ("Cedar", december),
 ]
 
-// It's January 2027. `the_four` are waiting, Damson's December is sent back, and the rest accepted.
-fn orchard() -> Orchard {
-  move_clock(day * -50)
-  admin = set_up_area(london(november))
-  ((ann, ann_id), (zoe, zoe_id)) = (invited("ann"), invited("zoe", :area_manager))
-  var ids = Map<Text, Text>()
-  for (name, earlier, later) in takings {
-    id = admin.send(Server.branches.add(long_open(name, [ann_id])))
-    _ = ann.send(handing_in(id, november, entry_of(earlier, 25)))
-    _ = ann.send(handing_in(id, december, entry_of(later, 25)))
-    if name != "Birch" { zoe.send(Server.review.accept(as_it_is(zoe, id, november))) }
-    if name == "Damson" {
-      zoe.send(Server.review.send_back(as_it_is(zoe, id, december), "Low."))
-    }
-
-    ids[name] = id
-  }
-
-  Orchard { ann, zoe, zoe_id, ids }
+// The returns that are waiting are `the_four`.
+fn four_waiting() -> Scene {
+  var scene = new_year()
+  scene.add("Ash", [accepted(1_000), waiting(1_100)])
+  scene.add("Birch", [waiting(2_000), waiting(2_100)])
+  scene.add("Cedar", [accepted(3_000), waiting(4_500)])
+  scene.add("Damson", [accepted(4_000), sent_back(3_900)])
+  scene
 }
 
-fn Orchard.id(self, name: Str) -> Text { copy (@ids.get(name) else panic("no such branch")) }
-fn Orchard.sheet(self, name: Str, month: Str) -> Sheet { read_sheet(@zoe, @id(name), month) }
-
-fn Orchard.sheets(self) -> List<Sheet> {
-  takings.flat_map(((name, _, _)) => [@sheet(name, november), @sheet(name, december)])
+fn all_sheets(scene: Scene) -> List<Sheet> {
+  scene.ids.keys().flat_map(name => [scene.sheet(name, november), scene.sheet(name, december)])
 }
 
 // The call for all that's on the list now.
-fn Orchard.accepting_all(self) -> ExportCall<Int> {
-  Server.review.accept_all(Seen.of(@zoe.send(Server.review.waiting()).map(sheet => sheet.version)))
+fn accepting_all(scene: Scene) -> ExportCall<Int> {
+  listed = scene.zoe.send(Server.review.waiting())
+  Server.review.accept_all(Seen.of(listed.map(sheet => sheet.version)))
 }
 
-fn Orchard.correcting_cedar(self) -> ExportCall<sales_return.Entry?> {
-  handing_in(@id("Cedar"), december, entry_of(45_000, 25), was: entry_of(4_500, 25))
+fn correcting_cedar(scene: Scene) -> ExportCall<sales_return.Entry?> {
+  handing_in(scene.id("Cedar"), december, entry_of(45_000, 25), was: entry_of(4_500, 25))
 }
 
 test "each return gains one line and keeps its figures, and nothing else changes or is mailed"
     with scenarios {
   play(() => {
-    scene = orchard()
-    (before, since) = (scene.sheets(), checkpoint())
+    scene = four_waiting()
+    (before, since) = (all_sheets(scene), checkpoint())
     wait(1h)
-    expect scene.zoe.send(scene.accepting_all()) == 4
-    for i, sheet in scene.sheets() {
+    expect scene.zoe.send(accepting_all(scene)) == 4
+    for i, sheet in all_sheets(scene) {
       if before[i].standing != :missing(:waiting) {
         expect sheet == before[i]
         continue
@@ -99,14 +72,14 @@ test "each return gains one line and keeps its figures, and nothing else changes
 
 test "a branch manager and a visitor can't accept all" with scenarios {
   play(() => {
-    scene = orchard()
-    before = scene.sheets()
-    for call in [scene.accepting_all(), Server.review.accept_all(Seen.of([]))] {
+    scene = four_waiting()
+    before = all_sheets(scene)
+    for call in [accepting_all(scene), Server.review.accept_all(Seen.of([]))] {
       expect scene.ann.send(call) fails e and e.kind is :forbidden
       expect anonymous().send(call) fails e and e.kind is :signed_out
     }
 
-    expect scene.sheets() == before
+    expect all_sheets(scene) == before
   })
 }
 
@@ -114,10 +87,10 @@ type Meanwhile = corrected | accepted | sent_back | first_month_moved
 
 test "nothing is accepted if one of the returns has changed, or left the list" with scenarios {
   play(() => {
-    scene = orchard()
-    (call, cedar) = (scene.accepting_all(), as_it_is(scene.zoe, scene.id("Cedar"), december))
+    scene = four_waiting()
+    (call, cedar) = (accepting_all(scene), as_it_is(scene.zoe, scene.id("Cedar"), december))
     match each(Meanwhile.all) {
-      :corrected => _ = scene.ann.send(scene.correcting_cedar())
+      :corrected => _ = scene.ann.send(correcting_cedar(scene))
       :accepted => scene.zoe.send(Server.review.accept(cedar))
       :sent_back => scene.zoe.send(Server.review.send_back(cedar, "High."))
       :first_month_moved => _ = set_up_area(london(december))
@@ -133,11 +106,9 @@ test "nothing is accepted if one of the returns has changed, or left the list" w
 
 test "a return that arrives after the list was shown stays waiting" with scenarios {
   play(() => {
-    scene = orchard()
-    call = scene.accepting_all()
-    _ = scene.ann.send(
-      handing_in(scene.id("Damson"), december, entry_of(5), was: entry_of(3_900, 25))
-    )
+    scene = four_waiting()
+    call = accepting_all(scene)
+    scene.hand_in("Damson", december, 5, 20)
     expect scene.zoe.send(call) == 4
     expect scene.sheet("Damson", december).standing == :missing(:waiting)
   })
@@ -146,8 +117,8 @@ test "a return that arrives after the list was shown stays waiting" with scenari
 test "a list that names a return twice, or one that isn't waiting, is refused whole"
     with scenarios {
   play(() => {
-    scene = orchard()
-    (before, ash) = (scene.sheets(), scene.sheet("Ash", december).version)
+    scene = four_waiting()
+    (before, ash) = (all_sheets(scene), scene.sheet("Ash", december).version)
     expect scene.zoe.send(Server.review.accept_all(Seen.of([ash, ash]))) fails e
       and e.code == "changed_elsewhere"
     for other in [scene.sheet("Ash", november), scene.sheet("Damson", december)] {
@@ -155,18 +126,18 @@ test "a list that names a return twice, or one that isn't waiting, is refused wh
         and e.kind is :forbidden
     }
 
-    expect scene.sheets() == before
+    expect all_sheets(scene) == before
   })
 }
 
 test "accepting all is no way round the rule on one's own branch or figures" with scenarios {
   play(() => {
-    scene = orchard()
+    scene = four_waiting()
     change_branch(scene.zoe, scene.id("Cedar"), branch => branch.manager_ids.push(scene.zoe_id))
-    expect scene.zoe.send(scene.accepting_all()) fails e and e.kind is :forbidden
-    _ = scene.zoe.send(scene.correcting_cedar())
+    expect scene.zoe.send(accepting_all(scene)) fails e and e.kind is :forbidden
+    _ = scene.zoe.send(correcting_cedar(scene))
     change_branch(scene.zoe, scene.id("Cedar"), branch => _ = branch.manager_ids.pop())
-    expect scene.zoe.send(scene.accepting_all()) fails e and e.kind is :forbidden
+    expect scene.zoe.send(accepting_all(scene)) fails e and e.kind is :forbidden
     expect scene.zoe.send(Server.review.waiting_count()) == 4
   })
 }
@@ -174,12 +145,12 @@ test "accepting all is no way round the rule on one's own branch or figures" wit
 test "of two who accept all and one who corrects, all at once, just one succeeds" with scenarios {
   set_time_limit(5m)
   play(() => {
-    scene = orchard()
-    ((meg, _), call) = (invited("meg", :area_manager), scene.accepting_all())
+    scene = four_waiting()
+    ((meg, _), call) = (invited("meg", :area_manager), accepting_all(scene))
     statuses = simulate(only: [], () => tasks.map_index(3, who => match who {
       0 => scene.zoe.post_call(call).status()
       1 => meg.post_call(call).status()
-      else => scene.ann.post_call(scene.correcting_cedar()).status()
+      else => scene.ann.post_call(correcting_cedar(scene)).status()
     }))
 
     expect statuses.count(status => status == 200) == 1 and statuses.all(status => status < 500)
@@ -195,8 +166,6 @@ test "of two who accept all and one who corrects, all at once, just one succeeds
 
 // ## Through the page
 
-const the_two_months = "/compare?base=2026-11&month=2026-12"
-
 fn question(tab: BrowserTab) -> List<Text> { tab.texts(css("dialog h2, dialog p")) }
 
 fn accept_all(tab: BrowserTab, returns: Str) {
@@ -207,14 +176,14 @@ fn accept_all(tab: BrowserTab, returns: Str) {
 test "the confirmation counts the returns and the large swings, and cancelling changes nothing"
     with scenarios, test_tabs {
   play(() => {
-    scene = orchard()
-    (before, tab) = (scene.sheets(), scene.zoe.open_tab("/review"))
+    scene = four_waiting()
+    (before, tab) = (all_sheets(scene), scene.zoe.open_tab("/review"))
     expect tab.texts(css("article:has(.warning) h2")) == ["Cedar"]
     tab.click("Accept all")
     expect question(tab)
       == ["Accept all?", "4 returns will be accepted. 1 is marked “Large swing”."]
     tab.click("Cancel")
-    expect tab.count(css("article")) == 4 and scene.sheets() == before
+    expect tab.count(css("article")) == 4 and all_sheets(scene) == before
     tab.visit(the_two_months)
     expect headline(tab)[4..] == ["—", "0 of 4 branches accepted"]
   })
@@ -222,7 +191,7 @@ test "the confirmation counts the returns and the large swings, and cancelling c
 
 test "the list, its count and an open comparison follow accepting all" with scenarios, test_tabs {
   play(() => {
-    scene = orchard()
+    scene = four_waiting()
     (comparison, tab) = (scene.zoe.open_tab(the_two_months), scene.zoe.open_tab("/review"))
     expect tab.texts(css("nav .badge")) == ["4"]
     accept_all(tab, "4 returns")
@@ -244,7 +213,7 @@ test "the list, its count and an open comparison follow accepting all" with scen
 test "after a lost reply and a restart, each return has been accepted just once"
     with scenarios, test_tabs {
   play(() => {
-    scene = orchard()
+    scene = four_waiting()
     (ash, tab) = (scene.sheet("Ash", november), scene.zoe.open_tab("/review"))
     tab.set_network(:lost_reply(1), only: "/_calls/review/accept_all")
     accept_all(tab, "4 returns")
@@ -266,7 +235,7 @@ test "after a lost reply and a restart, each return has been accepted just once"
 
 test "one of them can be reopened on its own" with scenarios, test_tabs {
   play(() => {
-    scene = orchard()
+    scene = four_waiting()
     tab = scene.zoe.open_tab("/review")
     accept_all(tab, "4 returns")
     tab.visit("/branches/{scene.id("Cedar")}/{december}")
@@ -285,7 +254,7 @@ test "one of them can be reopened on its own" with scenarios, test_tabs {
 test "a return from before the first month stays waiting, and alone it gets no Accept all"
     with scenarios, test_tabs {
   play(() => {
-    scene = orchard()
+    scene = four_waiting()
     _ = set_up_area(london(december))
     tab = scene.zoe.open_tab("/review")
     tab.click("Accept all")
@@ -305,7 +274,7 @@ test "a return from before the first month stays waiting, and alone it gets no A
 test "deciding on the odd one first doesn't get in the way of accepting the rest"
     with scenarios, test_tabs {
   play(() => {
-    scene = orchard()
+    scene = four_waiting()
     tab = scene.zoe.open_tab("/review")
     tab.click("Send back Cedar, December 2026")
     tab.type("What should the branch check?", "That's high.")
@@ -322,10 +291,10 @@ test "deciding on the odd one first doesn't get in the way of accepting the rest
 test "Accept all is stopped once if figures change before or during the confirmation"
     with scenarios, test_tabs {
   play(() => {
-    scene = orchard()
+    scene = four_waiting()
     (tab, is_asking) = (scene.zoe.open_tab("/review"), each(false, true))
     if is_asking { tab.click("Accept all") }
-    _ = scene.ann.send(scene.correcting_cedar())
+    _ = scene.ann.send(correcting_cedar(scene))
     wait(15s)
     if not is_asking { tab.click("Accept all") }
     tab.click("Accept 4 returns")
@@ -339,12 +308,9 @@ test "Accept all is stopped once if figures change before or during the confirma
 test "a return that's marked against two earlier months is one large swing"
     with scenarios, test_tabs {
   play(() => {
-    scene = orchard()
+    scene = four_waiting()
     _ = set_up_area(london("2025-12"))
-    for name in ["Ash", "Cedar"] {
-      file_return(scene.ann, scene.zoe, scene.id(name), "2025-12", entry_of(2_000, 25))
-    }
-
+    for name in ["Ash", "Cedar"] { scene.file(name, "2025-12", 2_000) }
     tab = scene.zoe.open_tab("/review")
     expect tab.count(css("article .warning")) == 3
     tab.click("Accept all")
@@ -355,13 +321,13 @@ test "a return that's marked against two earlier months is one large swing"
 test "what's accepted is what the confirmation counted, even if a slow save brings more"
     with scenarios, test_tabs {
   play(() => {
-    scene = orchard()
+    scene = four_waiting()
     tab = scene.zoe.open_tab("/review")
     tab.set_network(:late_request(5s), only: "/_calls/review/accept")
     tab.click("Accept Ash, December 2026")
     tab.click("Accept all")
     wait(each(0s, 4.9s))  // The correction comes before the save, or along with its reply.
-    _ = scene.ann.send(scene.correcting_cedar())
+    _ = scene.ann.send(correcting_cedar(scene))
     wait(15s)
     tab.set_network(:ok)
     tab.click("Accept 4 returns")
@@ -373,10 +339,10 @@ test "what's accepted is what the confirmation counted, even if a slow save brin
 
 test "an open confirmation goes if someone else accepts all first" with scenarios, test_tabs {
   play(() => {
-    scene = orchard()
+    scene = four_waiting()
     (tab, (meg, _)) = (scene.zoe.open_tab("/review"), invited("meg", :area_manager))
     tab.click("Accept all")
-    expect meg.send(scene.accepting_all()) == 4
+    expect meg.send(accepting_all(scene)) == 4
     expect becomes_true(15s, () => tab.is_visible("Nothing is waiting for you."))
     expect tab.has_text(css("body"), "This page changed before you could answer")
     expect not tab.is_visible("Accept 4 returns")
@@ -388,7 +354,7 @@ test "an open confirmation goes if someone else accepts all first" with scenario
 test "Accept all leaves one's own branch and figures to another area manager"
     with scenarios, test_tabs {
   play(() => {
-    scene = orchard()
+    scene = four_waiting()
     (zoe, ash, cedar) = (scene.zoe, scene.id("Ash"), scene.id("Cedar"))
     for id in [ash, cedar] {
       change_branch(zoe, id, branch => branch.manager_ids.push(scene.zoe_id))
@@ -417,17 +383,11 @@ test "Accept all leaves one's own branch and figures to another area manager"
 test "1,200 returns are accepted with one confirmation" with scenarios, test_tabs {
   set_time_limit(5m)
   play(() => {
-    admin = set_up_area(london("2025-10"))
-    ((ann, ann_id), (zoe, _)) = (invited("ann"), invited("zoe", :area_manager))
-    for number in 0..200 {
-      id = admin.send(Server.branches.add(long_open("Branch {number}", [ann_id])))
-      for month in 10..=12 {
-        _ = ann.send(handing_in(id, "2025-{month}", entry_of(100, 25)))
-        _ = ann.send(handing_in(id, "2026-{month}", entry_of(110, 25)))
-      }
-    }
+    var scene = area_of(["2025-10", "2025-11", "2025-12", "2026-10", "2026-11", "2026-12"])
+    filings = List.filled(3, waiting(100)) + List.filled(3, waiting(110))
+    for number in 0..200 { scene.add("Branch {number}", filings) }
 
-    tab = zoe.open_tab("/review")
+    tab = scene.zoe.open_tab("/review")
     accept_all(tab, "1,200 returns")
     expect tab.is_visible("Accepted 1,200 returns.")
       and tab.is_visible("Nothing is waiting for you.")

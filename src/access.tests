@@ -8,7 +8,7 @@ import ./branches
 import ./chasing
 import ./main { play }
 import ./people
-import ./returns { OneBranch, Version, one_branch }
+import ./returns { Version }
 import ./review
 import ./sales_return { Entry }
 import ./testing/accounts { invited, signed_in }
@@ -16,6 +16,7 @@ import ./testing/requests {
   as_it_is, change_branch, entry_of, file_return, handing_in, london, long_open, read_sheet,
   saving_area, set_up_area,
 }
+import ./testing/scenes { OneBranch, one_branch }
 
 // This fails if a user can see or change what's another's, or use what's only for area managers. It
 // finds each export by itself.

@@ -3,35 +3,34 @@ import test_tabs { css }
 import server/scenarios { becomes_true, checkpoint, move_clock, set_peer, wait }
 import ../share/months
 import ../share/trading { day_of }
-import ./comparison { SevenBranches, autumn, seven_branches }
 import ./main { play }
 import ./people
-import ./returns { OneBranch, one_branch }
-import ./review { one_waiting }
+import ./review
 import ./testing/accounts { invited, signed_in }
 import ./testing/requests {
   as_it_is, change_branch, entry_of, file_return, handing_in, london, set_up_area,
 }
+import ./testing/scenes { OneBranch, accepted, area_of, one_branch, one_waiting, seven_branches }
 import ./testing/screens { percent_in_style }
 
 // Abbey's December is larger than anything of Wharf's, and was accepted after its February.
 test "branches are chased in order of their latest accepted month's sales"
     with scenarios, test_tabs {
   play(() => {
-    SevenBranches { admin, ann, abbey, wharf } = seven_branches()
-    tab = admin.open_tab("/chase")
+    scene = seven_branches()
+    tab = scene.admin.open_tab("/chase")
     expect tab.texts(css(".ranking h3")) == ["Wharf", "Dock"]
 
-    admin.send(Server.review.send_back(as_it_is(admin, abbey, "2027-01"), "Check it."))
+    scene.send_back("Abbey", "2027-01")
     expect becomes_true(15s, () => tab.texts(css(".ranking h3")) == ["Wharf", "Abbey", "Dock"])
     expect tab.texts(css(".last-sales b")) == ["£4,000.00", "£2,000.00", "Size unknown"]
     expect tab.texts(css(".last-sales small"))
       == ["Last accepted, Jan 2027", "Last accepted, Feb 2027", "No open month accepted"]
     expect percent_in_style(tab, css("li:nth-child(2) .weight"), "width") == 50
 
-    _ = ann.send(handing_in(wharf, "2027-02", entry_of(5_000), was: entry_of(5)))
+    scene.hand_in("Wharf", "2027-02", 5_000, 20)
     expect becomes_true(15s, () => tab.texts(css(".ranking h3")) == ["Abbey", "Dock"])
-    expect ann.send(Server.chasing.list()) fails e and e.kind is :forbidden
+    expect scene.ann.send(Server.chasing.list()) fails e and e.kind is :forbidden
   })
 }
 
@@ -76,11 +75,11 @@ test "a branch owes one more return as each month ends" with scenarios, test_tab
 test "a branch that was shut for a refit is ranked by its last month open"
     with scenarios, test_tabs {
   play(() => {
-    scene = autumn()
-    _ = scene.add("Alder", none, entry_of(0, 0))
-    _ = scene.add("Gorse", none, entry_of(0, 3))
-    _ = scene.add("Fir", none, entry_of(50, 2))
-    _ = scene.add("Elm", entry_of(10_000, 26), entry_of(0, 0))
+    var scene = area_of(["2026-10", "2026-11"])
+    scene.add("Alder", [none, accepted(0, 0)])
+    scene.add("Gorse", [none, accepted(0, 3)])
+    scene.add("Fir", [none, accepted(50, 2)])
+    scene.add("Elm", [accepted(10_000, 26), accepted(0, 0)])
     for address in ["/chase", "/compare?base=2026-11&month=2026-12"] {
       tab = scene.admin.open_tab(address)
       expect tab.texts(css(".ranking h3")) == ["Elm", "Fir", "Gorse", "Alder"]
@@ -134,12 +133,12 @@ test "two area managers who remind a branch at once send one mail, until 12 hour
 
 test "a reminder is refused if nothing is owed, or there's nobody to tell" with scenarios {
   play(() => {
-    SevenBranches { admin, ann, abbey, wharf } = seven_branches()
-    expect ann.send(Server.chasing.remind(wharf)) fails e and e.kind is :forbidden
+    scene = seven_branches()
+    (admin, abbey, wharf) = (scene.admin, scene.id("Abbey"), scene.id("Wharf"))
+    expect scene.ann.send(Server.chasing.remind(wharf)) fails e and e.kind is :forbidden
     expect admin.send(Server.chasing.remind(abbey)) fails e
       and e.message == "Abbey has handed everything in."
-    ann_id = copy admin.send(Server.branches.list())[0].details.manager_ids[0]
-    admin.send(Server.people.set_disabled(ann_id, true))
+    admin.send(Server.people.set_disabled(scene.ann_id, true))
     expect admin.send(Server.chasing.remind(wharf)) fails e
       and e.message == "Wharf has no manager who can sign in."
   })

@@ -1,66 +1,17 @@
 import test_tabs { BrowserTab, css }
-import server/scenarios { TestClient, becomes_true }
+import server/scenarios { becomes_true }
 import ../share/figures { Money, Sales }
 import ../share/trading { day_of, month_of }
-import ./branches { Details }
 import ./main { play }
-import ./returns { OneBranch, one_branch }
-import ./review
-import ./sales_return { Entry }
-import ./testing/accounts { invited }
-import ./testing/requests {
-  as_it_is, change_branch, entry_of, file_return, handing_in, london, long_open, set_up_area,
-}
+import ./testing/requests { change_branch, entry_of, file_return, handing_in, london, set_up_area }
+import ./testing/scenes { OneBranch, Scene, accepted, area_of, one_branch, seven_branches, waiting }
 import ./testing/screens { bridge_amounts, downloaded_rows, headline, percent_in_style, table_rows }
-
-pub data SevenBranches { admin: TestClient, ann: TestClient, abbey: Text, wharf: Text }
-
-// Ann manages them all. A return that's only a number is accepted, and is for 20 days unless noted.
-//
-//           December    January           February
-//   Quay    900         1,000 (25 days)   1,100
-//   Mill    450         500               460
-//   Ferry   310         300               closed
-//   Park    not open    not open          70
-//   Abbey   9,000       2,400, waiting    2,000
-//   Wharf   3,000       4,000             5, sent back
-//   Dock    not open    not open          not handed in
-pub fn seven_branches() -> SevenBranches {
-  (admin, (ann, ann_id)) = (set_up_area(), invited("ann"))
-  var ids = Map<Text, Text>()
-  for name in ["Quay", "Mill", "Ferry", "Park", "Dock", "Abbey", "Wharf"] {
-    var details = long_open(name, [ann_id])
-    if name == "Ferry" { details.closed = day_of("2027-01-31") }
-    if name == "Park" or name == "Dock" { details.opened = day_of("2027-02-01") }
-    ids[name] = admin.send(Server.branches.add(details))
-  }
-
-  accepted = [
-    ("Quay", "2026-12", entry_of(900)), ("Quay", "2027-01", entry_of(1_000, 25)),
-    ("Quay", "2027-02", entry_of(1_100)),
-    ("Mill", "2026-12", entry_of(450)), ("Mill", "2027-01", entry_of(500)),
-    ("Mill", "2027-02", entry_of(460)),
-    ("Ferry", "2026-12", entry_of(310)), ("Ferry", "2027-01", entry_of(300)),
-    ("Park", "2027-02", entry_of(70)),
-    ("Abbey", "2027-02", entry_of(2_000)), ("Abbey", "2026-12", entry_of(9_000)),
-    ("Wharf", "2026-12", entry_of(3_000)), ("Wharf", "2027-01", entry_of(4_000)),
-  ]
-  for (name, month, entry) in accepted { file_return(ann, admin, id_in(ids, name), month, entry) }
-
-  (abbey, wharf) = (id_in(ids, "Abbey"), id_in(ids, "Wharf"))
-  _ = ann.send(handing_in(abbey, "2027-01", entry_of(2_400)))
-  _ = ann.send(handing_in(wharf, "2027-02", entry_of(5)))
-  admin.send(Server.review.send_back(as_it_is(admin, wharf), "Too low."))
-  SevenBranches { admin, ann, abbey, wharf }
-}
-
-fn id_in(ids: Map<Text, Text>, name: Str) -> Text { ids.get(name) else panic("no such branch") }
 
 test "the headline uses only branches accepted in both months, and follows an acceptance"
     with scenarios, test_tabs {
   play(() => {
-    SevenBranches { admin, abbey, .. } = seven_branches()
-    tab = admin.open_tab("/compare")
+    scene = seven_branches()
+    tab = scene.admin.open_tab("/compare")
     expect tab.is_visible("February 2027 against January 2027")
     expect headline(tab) == [
       "+4.0%",
@@ -74,7 +25,7 @@ test "the headline uses only branches accepted in both months, and follows an ac
       "4 of 6 branches accepted",
     ]
 
-    admin.send(Server.review.accept(as_it_is(admin, abbey, "2027-01")))
+    scene.accept("Abbey", "2027-01")
     expect becomes_true(15s, () => headline(tab)[0] == "−8.7%")
     expect tab.texts(css(".stats dt"))[2..] == ["January 2027 total", "February 2027 total so far"]
   })
@@ -304,45 +255,17 @@ test "the bridge's download has zero for an unused part, and nothing for an unkn
 
 // ## Part months
 
-// An area that collects returns from October 2026. Ann manages all of its branches.
-pub data Autumn { admin: TestClient, ann: TestClient, ann_id: Text }
+const autumn: List<Text> = ["2026-10", "2026-11"]
 
-pub fn autumn() -> Autumn {
-  (admin, (ann, ann_id)) = (set_up_area(london("2026-10")), invited("ann"))
-  Autumn { admin, ann, ann_id }
+fn open_autumn(scene: Scene) -> BrowserTab {
+  scene.admin.open_tab("/compare?base=2026-10&month=2026-11")
 }
 
-// Adds a branch with these returns accepted, and gives its id.
-pub fn Autumn.add(
-  self,
-  name: Str,
-  october: Entry?,
-  november: Entry?,
-  opened: Str = "2019-04-01",
-  closed: Str? = none,
-) -> Text {
-  details = Details {
-    name,
-    opened: day_of(opened),
-    closed: closed.map(day_of),
-    manager_ids: [@ann_id],
-  }
-
-  id = @admin.send(Server.branches.add(details))
-  if october is some(entry) { file_return(@ann, @admin, id, "2026-10", entry) }
-  if november is some(entry) { file_return(@ann, @admin, id, "2026-11", entry) }
-  id
-}
-
-fn Autumn.open_comparison(self) -> BrowserTab {
-  @admin.open_tab("/compare?base=2026-10&month=2026-11")
-}
-
-fn ash_birch_and_cedar() -> Autumn {
-  scene = autumn()
-  _ = scene.add("Ash", entry_of(30_000, 26), entry_of(29_000, 25))
-  _ = scene.add("Birch", entry_of(3_000, 3), entry_of(30_000, 25), opened: "2026-10-29")
-  _ = scene.add("Cedar", entry_of(12_000, 26), entry_of(2_000, 4), closed: "2026-11-05")
+fn ash_birch_and_cedar() -> Scene {
+  var scene = area_of(autumn)
+  scene.add("Ash", [accepted(30_000, 26), accepted(29_000, 25)])
+  scene.add("Birch", [accepted(3_000, 3), accepted(30_000, 25)], opened: "2026-10-29")
+  scene.add("Cedar", [accepted(12_000, 26), accepted(2_000, 4)], closed: "2026-11-05")
   scene
 }
 
@@ -365,7 +288,7 @@ test "a part month is an opening or a closure, and not growth" with scenarios, t
 test "the table and the download put a part month where the bridge does, and the page says why"
     with scenarios, test_tabs {
   play(() => {
-    tab = ash_birch_and_cedar().open_comparison()
+    tab = open_autumn(ash_birch_and_cedar())
     expect headline(tab)[1]
       == "−£1,000.00 at 1 branch accepted in both months and trading throughout"
     expect tab.has_text(
@@ -388,9 +311,9 @@ test "the table and the download put a part month where the bridge does, and the
 
 test "the headline says when a part month is why it has no figure" with scenarios, test_tabs {
   play(() => {
-    scene = autumn()
-    _ = scene.add("Ash", entry_of(100), entry_of(130), opened: "2026-10-02")
-    expect headline(scene.open_comparison())[..3]
+    var scene = area_of(autumn)
+    scene.add("Ash", [accepted(100, 20), accepted(130, 20)], opened: "2026-10-02")
+    expect headline(open_autumn(scene))[..3]
       == ["—", "No branch is accepted in both months and trading throughout", "£100.00"]
   })
 }
@@ -398,8 +321,8 @@ test "the headline says when a part month is why it has no figure" with scenario
 test "one day short is a part month, and a closure if it's short at both ends"
     with scenarios, test_tabs {
   play(() => {
-    scene = autumn()
-    id = scene.add("Ash", entry_of(100), entry_of(130))
+    var scene = area_of(autumn)
+    scene.add("Ash", [accepted(100, 20), accepted(130, 20)])
     cases: List<(Text, Text, Text, List<Text>)> = [
       ("2026-10-01", "2026-11-30", "+30.0%", ["+£30.00", "—", "—"]),
       ("2026-10-02", "2026-11-30", "—", ["—", "+£30.00", "—"]),
@@ -407,11 +330,11 @@ test "one day short is a part month, and a closure if it's short at both ends"
       ("2026-10-02", "2026-11-29", "—", ["—", "—", "+£30.00"]),
     ]
     for (opened, closed, growth, parts) in cases {
-      change_branch(scene.admin, id, branch => {
+      change_branch(scene.admin, scene.id("Ash"), branch => {
         (branch.opened, branch.closed) = (day_of(opened), day_of(closed))
       })
 
-      tab = scene.open_comparison()
+      tab = open_autumn(scene)
       expect headline(tab)[0] == growth and bridge_amounts(tab)[1..4] == parts
     }
   })
@@ -420,22 +343,20 @@ test "one day short is a part month, and a closure if it's short at both ends"
 test "a part month that's waiting is missing, and neither an opening nor a closure"
     with scenarios, test_tabs {
   play(() => {
-    scene = autumn()
-    _ = scene.add("Ash", entry_of(30_000, 26), entry_of(29_000, 25))
-    birch = scene.add("Birch", none, entry_of(30_000, 25), opened: "2026-10-29")
-    cedar = scene.add("Cedar", entry_of(12_000, 26), none, closed: "2026-11-05")
-    _ = scene.ann.send(handing_in(birch, "2026-10", entry_of(3_000, 3)))
-    _ = scene.ann.send(handing_in(cedar, "2026-11", entry_of(2_000, 4)))
-    expect bridge_amounts(scene.open_comparison())
+    var scene = area_of(autumn)
+    scene.add("Ash", [accepted(30_000, 26), accepted(29_000, 25)])
+    scene.add("Birch", [waiting(3_000, 3), accepted(30_000, 25)], opened: "2026-10-29")
+    scene.add("Cedar", [accepted(12_000, 26), waiting(2_000, 4)], closed: "2026-11-05")
+    expect bridge_amounts(open_autumn(scene))
       == ["£42,000.00", "−£1,000.00", "—", "—", "+£30,000.00", "−£12,000.00", "£59,000.00"]
   })
 }
 
 test "a refit isn't a part month, so it stays like for like" with scenarios, test_tabs {
   play(() => {
-    scene = autumn()
-    _ = scene.add("Elm", entry_of(10_000, 26), entry_of(0, 0))
-    expect bridge_amounts(scene.open_comparison())
+    var scene = area_of(autumn)
+    scene.add("Elm", [accepted(10_000, 26), accepted(0, 0)])
+    expect bridge_amounts(open_autumn(scene))
       == ["£10,000.00", "−£10,000.00", "—", "—", "—", "—", "£0.00"]
   })
 }

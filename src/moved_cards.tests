@@ -2,15 +2,14 @@
 import test_tabs { BoundingBox, BrowserTab, css }
 import server/scenarios { wait }
 import ./main { play }
-import ./new_year { NewYear, december, new_year, november }
-import ./sales_return { Entry }
-import ./testing/requests { change_branch, entry_of, london, set_up_area }
+import ./testing/requests { change_branch, london, set_up_area }
+import ./testing/scenes { Scene, accepted, december, new_year, november, waiting }
 
 // Birch and Cedar are waiting for December, and Ash has yet to hand it in.
-fn two_waiting() -> NewYear {
-  scene = new_year(["Ash", "Birch", "Cedar"])
-  for name in ["Ash", "Birch", "Cedar"] { scene.file(name, november, 1_000) }
-  for name in ["Birch", "Cedar"] { scene.hand_in(name, december, 1_100) }
+fn two_waiting() -> Scene {
+  var scene = new_year()
+  scene.add("Ash", [accepted(1_000)])
+  for name in ["Birch", "Cedar"] { scene.add(name, [accepted(1_000), waiting(1_100)]) }
   scene
 }
 
@@ -27,7 +26,7 @@ fn click_at(tab: BrowserTab, place: BoundingBox) {
 }
 
 // Zoe's mouse sets off for Birch's Accept as `meanwhile` happens, and clicks where that was.
-fn aim_at_birch(scene: NewYear, delay: Duration, meanwhile: fn()) -> BrowserTab {
+fn aim_at_birch(scene: Scene, delay: Duration, meanwhile: fn()) -> BrowserTab {
   tab = scene.zoe.open_tab("/review")
   place = tab.bounding_box("Accept Birch, December 2026")
   point_to(tab, place.x + 100.0, place.y - 100.0)
@@ -37,7 +36,7 @@ fn aim_at_birch(scene: NewYear, delay: Duration, meanwhile: fn()) -> BrowserTab 
   tab
 }
 
-fn is_untouched(scene: NewYear, name: Str) -> Bool {
+fn is_untouched(scene: Scene, name: Str) -> Bool {
   sheet = scene.sheet(name, december)
   sheet.standing == :missing(:waiting) and sheet.history.size == 1
 }
@@ -112,14 +111,12 @@ type Change =
   | last_accepted
   | first_sent_back
 
-fn make(scene: NewYear, change: Change) {
+fn make(scene: Scene, change: Change) {
   match change {
     :last_arrives => scene.hand_in("Gum", december, 1_100)
     :first_arrives => scene.hand_in("Ash", december, 1_100)
     :corrected => scene.hand_in("Birch", december, 1_200)
-    :long_note_added => {
-      scene.hand_in_entry("Damson", december, Entry { ..entry_of(900), note: "Snow. ".repeat(80) })
-    }
+    :long_note_added => scene.hand_in("Damson", december, 900, 20, note: "Snow. ".repeat(80))
     :branch_renamed => change_branch(scene.admin, scene.id("Cedar"), it => it.name = "Eucalyptus")
     :earlier_month_shown => _ = set_up_area(london(november))
     :zoe_made_manager => {

@@ -1,10 +1,9 @@
 import test_tabs { css }
 import server/scenarios
-import ./comparison { SevenBranches, seven_branches }
 import ./main { play }
-import ./returns { OneBranch, one_branch }
 import ./testing/accounts { signed_in }
 import ./testing/requests { entry_of, file_return, london, set_up_area }
+import ./testing/scenes { OneBranch, one_branch, seven_branches }
 import ./testing/screens { percent_in_style, table_rows }
 
 test "each person starts where their work is" with scenarios, test_tabs {
@@ -20,8 +19,8 @@ test "each person starts where their work is" with scenarios, test_tabs {
 test "a branch's screen has what it owes, a chart of what's accepted, and every return"
     with scenarios, test_tabs {
   play(() => {
-    SevenBranches { ann, abbey, wharf, .. } = seven_branches()
-    tab = ann.open_tab("/branches/{wharf}")
+    scene = seven_branches()
+    tab = scene.ann.open_tab("/branches/{scene.id("Wharf")}")
     expect table_rows(tab) == [
       "February 2027 Sent back £5.00 20 £0.25",
       "January 2027 Accepted £4,000.00 20 £200.00",
@@ -34,7 +33,7 @@ test "a branch's screen has what it owes, a chart of what's accepted, and every 
     tab.click("Fill in February 2027")
     expect tab.value("Days open") == "20"
 
-    tab.visit("/branches/{abbey}")
+    tab.visit("/branches/{scene.id("Abbey")}")
     expect tab.is_visible("You're up to date. There's nothing to hand in.")
   })
 }

@@ -1,12 +1,12 @@
 import tasks
-import test_tabs { css, open_tab }
+import test_tabs { css }
 import server/scenarios { TestClient, anonymous, checkpoint, wait }
 import ./main { play }
 import ./people
 import ./reset
-import ./review { one_waiting }
 import ./roles { Role }
 import ./testing/accounts { id_of, invited, mailed_code, signed_in }
+import ./testing/scenes { one_waiting }
 
 test "an admin invites an area manager, demotes them, and disables them" with scenarios, test_tabs {
   play(() => {

@@ -4,12 +4,10 @@ import server/scenarios { TestClient }
 import ../share/bridge { Bridge, Part, Total }
 import ../share/figures { Money }
 import ../share/like_for_like { LikeForLike }
-import ../share/trading { day_of, month_of }
-import ./branches { Details }
+import ../share/trading { month_of }
 import ./comparison
 import ./main { play }
-import ./testing/accounts { invited }
-import ./testing/requests { entry_of, file_return, handing_in, london, set_up_area }
+import ./testing/scenes { HandedIn, accepted, area_of, waiting }
 
 const calendar: List<Text> = ["2026-09", "2026-10", "2026-11", "2026-12", "2027-01", "2027-02"]
 
@@ -112,28 +110,11 @@ fn check_like_for_like(found: LikeForLike?, shops: [Shop], pairs: [(Int, Int)]) 
 
 // ## The server
 
-// Returns the admin.
-fn area_with(shops: [Shop]) -> TestClient {
-  (admin, (ann, ann_id)) = (set_up_area(london(calendar[0])), invited("ann"))
-  for i, shop in shops {
-    id = admin.send(Server.branches.add(Details {
-      name: "Shop {i}",
-      opened: day_of(shop.dates.opened),
-      closed: shop.dates.closed.map(day_of),
-      manager_ids: [ann_id],
-    }))
-
-    for month, filing in shop.filings {
-      entry = entry_of(Money.units(filing.pennies), filing.days)
-      if shop.has(month) {
-        file_return(ann, admin, id, calendar[month], entry)
-      } else if shop.traded(month) and filing == :waiting {
-        _ = ann.send(handing_in(id, calendar[month], entry))
-      }
-    }
-  }
-
-  admin
+fn Shop.on_server(self, month: Int) -> HandedIn? {
+  filing = @filings[month]
+  if not @traded(month) or filing == :absent { return none }
+  sales = Money.units(filing.pennies)
+  if filing.is_accepted { accepted(sales, filing.days) } else { waiting(sales, filing.days) }
 }
 
 // `base` and `last` are the periods' last months.
@@ -156,10 +137,15 @@ fn check_pick(admin: TestClient, shops: [Shop], base: Int, last: Int, length: In
 test "every pick of periods agrees with a plain model" (shops: [Shop; 4]) with scenarios {
   set_time_limit(5m)
   play(() => {
-    admin = area_with(shops)
+    var scene = area_of(calendar)
+    for i, shop in shops {
+      filings = List.filled_by(calendar.size, month => shop.on_server(month))
+      scene.add("Shop {i}", filings, opened: shop.dates.opened, closed: shop.dates.closed)
+    }
+
     for last in 0..6 {
       for base in 0..=last {
-        for length in 1..=3 { check_pick(admin, shops, base, last, length) }
+        for length in 1..=3 { check_pick(scene.admin, shops, base, last, length) }
       }
     }
   })

@@ -1,77 +1,47 @@
 // Scenes that compare periods longer than a month.
 import test_tabs { BrowserTab, css }
 import time
-import server/scenarios { TestClient, becomes_true }
-import ../share/figures { DaysOpen, Money, Sales }
-import ../share/trading { day_of, month_of }
-import ./branches { Details }
+import server/scenarios { becomes_true }
+import ../share/figures { Money, Sales }
+import ../share/trading { month_of }
 import ./comparison
 import ./main { play }
-import ./review
-import ./sales_return { Entry }
 import ./state { Area }
-import ./testing/accounts { invited }
-import ./testing/requests { as_it_is, entry_of, file_return, handing_in, london, set_up_area }
+import ./testing/requests { london, set_up_area }
+import ./testing/scenes { Scene, accepted, area_of, waiting }
 import ./testing/screens { bridge_amounts, downloaded_rows, headline, table_rows }
 
 const the_quarters = "/compare?base=2025-12&month=2026-12&length=3"
-const their_months: List<Text> = ["2025-10", "2025-11", "2025-12", "2026-10", "2026-11", "2026-12"]
 
-// An area that collects returns from April 2025. Ann manages all of its branches.
-data Grove { admin: TestClient, ann: TestClient, ann_id: Text }
-
-fn grove() -> Grove {
-  (admin, (ann, ann_id)) = (set_up_area(london("2025-04")), invited("ann"))
-  Grove { admin, ann, ann_id }
+// Its months are those of the two quarters.
+fn two_quarters(first_month: Str = "2025-04") -> Scene {
+  months: List<Text> = ["2025-10", "2025-11", "2025-12", "2026-10", "2026-11", "2026-12"]
+  area_of(months, first_month: first_month)
 }
 
-fn sold(sales: Sales, days_open: DaysOpen = 25) -> Entry? { entry_of(sales, days_open) }
-
-// Adds a branch with these returns accepted for the quarters' months, and gives its id.
-fn Grove.add(
-  self,
-  name: Str,
-  accepted: [Entry?],
-  opened: Str = "2019-04-01",
-  closed: Str? = none,
-) -> Text {
-  details = Details {
-    name,
-    opened: day_of(opened),
-    closed: closed.map(day_of),
-    manager_ids: [@ann_id],
-  }
-
-  id = @admin.send(Server.branches.add(details))
-  for i, filed in accepted {
-    if filed is some(entry) { file_return(@ann, @admin, id, their_months[i], entry) }
-  }
-
-  id
-}
-
-// Also gives Damson's id. Its December 2026 is waiting.
-fn four_branches() -> (Grove, Text) {
-  scene = grove()
-  _ = scene.add("Ash", [
-    sold(1_000), sold(1_000), sold(4_000), sold(1_100), sold(1_200), sold(3_600, 20),
+fn four_branches() -> Scene {
+  var scene = two_quarters()
+  scene.add("Ash", [
+    accepted(1_000), accepted(1_000), accepted(4_000),
+    accepted(1_100), accepted(1_200), accepted(3_600, 20),
   ])
-  _ = scene.add(
+  scene.add(
     "Birch",
-    [none, sold(200, 10), sold(800), sold(500), sold(600), sold(920)],
+    [none, accepted(200, 10), accepted(800), accepted(500), accepted(600), accepted(920)],
     opened: "2025-11-16",
   )
-  _ = scene.add(
+  scene.add(
     "Cedar",
-    [sold(700), sold(700), sold(900), sold(630), sold(150, 8)],
+    [accepted(700), accepted(700), accepted(900), accepted(630), accepted(150, 8)],
     closed: "2026-11-10",
   )
-  damson = scene.add("Damson", [none, sold(2_000), sold(5_000), sold(2_100), sold(2_300)])
-  _ = scene.ann.send(handing_in(damson, "2026-12", entry_of(4_000, 25)))
-  (scene, damson)
+  scene.add("Damson", [
+    none, accepted(2_000), accepted(5_000), accepted(2_100), accepted(2_300), waiting(4_000),
+  ])
+  scene
 }
 
-fn open_quarters() -> BrowserTab { four_branches().0.admin.open_tab(the_quarters) }
+fn open_quarters() -> BrowserTab { four_branches().admin.open_tab(the_quarters) }
 
 test "a quarter's figures come from its pairs' sums, in either order" with scenarios, test_tabs {
   play(() => {
@@ -106,9 +76,9 @@ test "a quarter's figures come from its pairs' sums, in either order" with scena
 
 test "a quarter follows an acceptance" with scenarios, test_tabs {
   play(() => {
-    (scene, damson) = four_branches()
+    scene = four_branches()
     tab = scene.admin.open_tab(the_quarters)
-    scene.admin.send(Server.review.accept(as_it_is(scene.admin, damson, "2026-12")))
+    scene.accept("Damson", "2026-12")
     expect becomes_true(15s, () => headline(tab)[0] == "−5.2%")
     expect headline(tab)[2..4] == ["Rests on £14,500.00, or 89% of the earlier total", "+0.4%"]
     expect headline(tab)[7..] == ["£17,100.00", "11 of 11 returns accepted"]
@@ -119,8 +89,8 @@ test "a quarter follows an acceptance" with scenarios, test_tabs {
 
 // November 2026 is a real zero, and December isn't handed in.
 fn open_elm() -> BrowserTab {
-  scene = grove()
-  _ = scene.add("Elm", [sold(100), sold(200), sold(300), sold(110), sold(0, 0)])
+  var scene = two_quarters()
+  scene.add("Elm", [accepted(100), accepted(200), accepted(300), accepted(110), accepted(0, 0)])
   scene.admin.open_tab(the_quarters)
 }
 
@@ -145,8 +115,8 @@ test "one wholly missing month doesn't stop a quarter's bridge" with scenarios, 
 
 test "a wholly missing quarter has no total and no bridge" with scenarios, test_tabs {
   play(() => {
-    scene = grove()
-    _ = scene.add("Elm", [sold(100), sold(200), sold(300)])
+    var scene = two_quarters()
+    scene.add("Elm", [accepted(100), accepted(200), accepted(300)])
     tab = scene.admin.open_tab(the_quarters)
     expect headline(tab)[2..]
       == ["£600.00", "3 of 3 returns accepted", "—", "0 of 3 returns accepted"]
@@ -166,8 +136,8 @@ test "a wholly missing quarter has no total and no bridge" with scenarios, test_
 
 test "a quarter in which no branch traded totals zero" with scenarios, test_tabs {
   play(() => {
-    scene = grove()
-    _ = scene.add("Fir", [none, none, none, none, sold(70)], opened: "2026-11-01")
+    var scene = two_quarters()
+    scene.add("Fir", [none, none, none, none, accepted(70)], opened: "2026-11-01")
     tab = scene.admin.open_tab(the_quarters)
     expect bridge_amounts(tab) == ["£0.00", "—", "+£70.00", "—", "—", "—", "£70.00"]
     expect tab.has_text(
@@ -179,7 +149,7 @@ test "a quarter in which no branch traded totals zero" with scenarios, test_tabs
 
 test "periods that are refused say why, and can be picked again" with scenarios, test_tabs {
   play(() => {
-    scene = grove()
+    scene = two_quarters()
     tab = scene.admin.open_tab("/compare?base=2026-10&month=2026-12")
     tab.type("Length", "3 months")
     expect tab.is_visible("Both periods hold October 2026. Pick two that share no month.")
@@ -222,9 +192,9 @@ test "a branch has a row for each part that it's in" with scenarios, test_tabs {
 test "pairs in neither total get a row, unless the branch traded in neither month"
     with scenarios, test_tabs {
   play(() => {
-    scene = grove()
-    fir = scene.add("Fir", [], opened: "2026-11-01")
-    _ = scene.ann.send(handing_in(fir, "2026-12", entry_of(70)))
+    var scene = two_quarters()
+    scene.add("Fir", opened: "2026-11-01")
+    scene.hand_in("Fir", "2026-12", 70, 20)
     tab = scene.admin.open_tab(the_quarters)
     expect table_rows(tab, ".by-branch") == [
       "Fir In neither total Not trading Nov to Dec 2025 Not handed in Nov 2026 Awaiting review Dec 2026 — — —",
@@ -234,7 +204,7 @@ test "pairs in neither total get a row, unless the branch traded in neither mont
       "Fir,In neither total,,2025-12,2026-12,Not trading,,,Awaiting review,,",
     ]
     tab.click("Awaiting review")
-    expect tab.address() == "/branches/{fir}/2026-12"
+    expect tab.address() == "/branches/{scene.id("Fir")}/2026-12"
   })
 }
 
@@ -309,9 +279,10 @@ test "month by month tells a shut month from a missing one" with scenarios, test
 test "each missing branch is named once, with all of its gaps in the two periods"
     with scenarios, test_tabs {
   play(() => {
-    scene = grove()
-    for i, name in ["Fir", "Gorse", "Hazel", "Ivy"] { _ = scene.add(name, [sold(Money(i + 1))]) }
-    _ = scene.ann.send(handing_in(scene.add("Alder", []), "2026-11", entry_of(9)))
+    var scene = two_quarters()
+    for i, name in ["Fir", "Gorse", "Hazel", "Ivy"] { scene.add(name, [accepted(Money(i + 1))]) }
+    scene.add("Alder")
+    scene.hand_in("Alder", "2026-11", 9, 20)
     tab = scene.admin.open_tab(the_quarters)
     expect tab.texts(css(".ranking h3")) == ["Ivy", "Hazel", "Gorse", "Fir"]
     tab.click("Show all 5 branches")
@@ -334,7 +305,7 @@ fn start_year_in(year_start: time.Month) {
 test "the shortcuts go by the financial year, and are offered if their months are due"
     with scenarios, test_tabs {
   play(() => {
-    tab = grove().admin.open_tab("/compare?base=2026-11&month=2026-03")
+    tab = two_quarters().admin.open_tab("/compare?base=2026-11&month=2026-03")
     expect not tab.is_visible("Year to date")
     tab.click("Quarter to date")
     expect tab.is_visible("October to November 2026 against October to November 2025")
@@ -358,7 +329,7 @@ test "the shortcuts go by the financial year, and are offered if their months ar
 
 test "the financial year changes no comparison" with scenarios {
   play(() => {
-    admin = four_branches().0.admin
+    admin = four_branches().admin
     asking = Server.comparison.compare(month_of("2025-12"), month_of("2026-12"), 3)
     from_january = admin.send(asking)?.outcome
     for month in [4, 2] {
@@ -370,12 +341,11 @@ test "the financial year changes no comparison" with scenarios {
 
 test "twelve months are paired in order, over a new year" with scenarios, test_tabs {
   play(() => {
-    scene = grove()
-    _ = set_up_area(london("2025-03"))
-    oak = scene.add("Oak", [])
+    var scene = two_quarters(first_month: "2025-03")
+    scene.add("Oak")
     for i, month in month_of("2025-03").through(month_of("2027-02")) {
       if "{month}" is "2026-05" | "2026-07" { continue }
-      file_return(scene.ann, scene.admin, oak, "{month}", entry_of(Money(1_000_000 + 1_000 * i)))
+      scene.file("Oak", "{month}", Money(1_000_000 + 1_000 * i), 20)
     }
 
     tab = scene.admin.open_tab("/compare?base=2026-02&month=2027-02&length=12")

@@ -1,22 +1,12 @@
-import calls { ExportCall }
+import calls
 import test_tabs { css }
-import server/scenarios { TestClient, anonymous, kill, start, wait }
+import server/scenarios { anonymous, kill, start, wait }
 import ../share/trading { day_of, month_of }
 import ./branches
 import ./main { play }
 import ./testing/accounts { invited }
-import ./testing/requests {
-  change_branch, entry_of, handing_in, long_open, read_sheet, set_up_area,
-}
-
-// An area with one branch, Quay, which Ann manages.
-pub data OneBranch { admin: TestClient, ann: TestClient, quay: Text }
-
-pub fn one_branch() -> OneBranch {
-  (admin, (ann, ann_id)) = (set_up_area(), invited("ann"))
-  quay = admin.send(Server.branches.add(long_open("Quay", [ann_id])))
-  OneBranch { admin, ann, quay }
-}
+import ./testing/requests { change_branch, entry_of, handing_in, read_sheet }
+import ./testing/scenes { OneBranch, one_branch }
 
 test "a return is handed in once, even if it's sent again after the server is killed"
     with scenarios {

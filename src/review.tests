@@ -3,20 +3,13 @@ import test_tabs { css }
 import server/scenarios { TestClient, becomes_true, power_loss, start, wait }
 import ./branches
 import ./main { play }
-import ./returns { OneBranch, one_branch }
 import ./sales_return { Entry }
 import ./testing/accounts { invited }
 import ./testing/requests {
   as_it_is, change_branch, entry_of, file_return, handing_in, london, long_open, read_sheet,
   set_up_area,
 }
-
-// Ann has handed in 900 for February.
-pub fn one_waiting() -> OneBranch {
-  scene = one_branch()
-  _ = scene.ann.send(handing_in(scene.quay, "2027-02", entry_of(900)))
-  scene
-}
+import ./testing/scenes { OneBranch, one_branch, one_waiting }
 
 test "an accepted return is locked, even after a power cut, until it's reopened" with scenarios {
   play(() => {

@@ -3,9 +3,8 @@ import test_tabs { BrowserTab, css }
 import server/scenarios
 import ../share/figures { DaysOpen, Sales }
 import ./main { play }
-import ./new_year { december, new_year, november }
 import ./sales_return { Status }
-import ./testing/requests { entry_of }
+import ./testing/scenes { december, new_year, november, the_two_months }
 import ./testing/screens { headline }
 
 fn benchmarks(tab: BrowserTab) -> List<Text> { tab.texts(css(".benchmarks li")) }
@@ -30,7 +29,7 @@ test "a slip is marked after a waiting month, and after one with no sales"
     tab.click("Cancel")
 
     // The waiting figures count nowhere else.
-    tab.visit("/compare?base=2026-11&month=2026-12")
+    tab.visit(the_two_months)
     expect headline(tab)[2..4] == ["£0.00", "1 of 2 branches accepted"]
 
     scene.send_back("Birch", november)
@@ -63,7 +62,7 @@ test "nothing after nothing isn't marked, and nor is anything after a shut month
     scene = new_year(["Ash", "Birch"])
     scene.hand_in("Ash", november, 0)
     scene.hand_in("Ash", december, 0)
-    scene.hand_in_entry("Birch", november, entry_of(0, 0))
+    scene.hand_in("Birch", november, 0, 0)
     scene.hand_in("Birch", december, 1_000)
     expect benchmarks(scene.zoe.open_tab("/review")) == [
       "Nov 2026: £0.00 a day (waiting for review)",
@@ -87,10 +86,10 @@ test "a waiting month from a year before is enough for a mark" with scenarios, t
 test "the largest rise and the largest fall are marked" with scenarios, test_tabs {
   play(() => {
     scene = new_year(["Ash", "Birch"])
-    (least, most) = (entry_of(0.01, 1), entry_of(999_999_999_999.99, 1))
+    (least, most) = (Sales(0.01), Sales(999_999_999_999.99))
     for (name, earlier, later) in [("Ash", least, most), ("Birch", most, least)] {
-      scene.hand_in_entry(name, november, earlier)
-      scene.hand_in_entry(name, december, later)
+      scene.hand_in(name, november, earlier, 1)
+      scene.hand_in(name, december, later, 1)
     }
 
     expect scene.zoe.open_tab("/review").texts(css("article:has(.warning) h2")) == ["Ash", "Birch"]
@@ -127,8 +126,8 @@ test "just the returns that deserve it are marked, wherever the mark is shown or
     )
     scene = new_year(cases.map(((name, _, _)) => name[..]), "2025-12")
     for (name, earlier, later) in cases {
-      scene.hand_in_entry(name, month, entry_of(earlier.sales, earlier.days_open))
-      scene.hand_in_entry(name, december, entry_of(later.sales, later.days_open))
+      scene.hand_in(name, month, earlier.sales, earlier.days_open)
+      scene.hand_in(name, december, later.sales, later.days_open)
       if status is :accepted { scene.accept(name, month) }
       if status is :sent_back { scene.send_back(name, month) }
     }

@@ -4,24 +4,19 @@ import server/scenarios
 import ../share/trading { day_of }
 import ./chasing
 import ./main { play }
-import ./new_year { NewYear, december, new_year, november }
 import ./review
 import ./testing/accounts { id_of, invited }
 import ./testing/requests { as_it_is, change_branch, london, read_sheet, set_up_area }
+import ./testing/scenes { Scene, accepted, december, new_year, november, the_two_months }
 import ./testing/screens { bridge_amounts, headline, table_rows }
-
-const the_two_months = "/compare?base=2026-11&month=2026-12"
 
 // ## A return that the dates leave out
 
 // Zoe has reopened Birch's December, and then closed Birch on 30 November.
-fn closed_too_early() -> NewYear {
-  scene = new_year(["Ash", "Birch"])
-  for month in [november, december] {
-    scene.file("Ash", month, 1_000)
-    scene.file("Birch", month, 5_000)
-  }
-
+fn closed_too_early() -> Scene {
+  var scene = new_year()
+  scene.add("Ash", [accepted(1_000), accepted(1_000)])
+  scene.add("Birch", [accepted(5_000), accepted(5_000)])
   (zoe, birch) = (scene.zoe, scene.id("Birch"))
   zoe.send(Server.review.send_back(as_it_is(zoe, birch, december), "It had closed."))
   change_branch(zoe, birch, branch => branch.closed = day_of("2026-11-30"))
