@@ -1,6 +1,7 @@
 import test_tabs { BrowserTab, css, open_tab }
-import server/scenarios { Reply, TestClient, anonymous, as_user, checkpoint }
+import server/scenarios { Reply, TestClient, anonymous, as_user, checkpoint, wait }
 import ./main { play }
+import ./people
 import ./testing/accounts { invited, mailed_code, sign_in_by_form, signed_in }
 
 pub fn joined(name: Str) -> TestClient {
@@ -41,6 +42,25 @@ test "signing in takes the right password, which its owner can change" with scen
     tab.type("New password", "another-password")
     tab.click("Change password")
     expect tab.is_visible("Your password has been changed.")
+  })
+}
+
+test "a visitor can only sign in, and a call to join adds and mails nothing"
+    with scenarios, test_tabs {
+  play(() => {
+    expect open_tab("/").texts(css("button")) == ["Sign in"]
+    (admin, since) = (signed_in("admin"), checkpoint())
+    for code in [none, some("k7qm-2x9d-ht4b")] {
+      joining = Server.account.join("eve", "eve@example.com", "a-password", code)
+      expect anonymous().send(joining) fails e
+        and e.kind is :forbidden
+        and e.message == "You need an invitation to join."
+    }
+
+    wait(1h)
+    expect since.outgoing_calls("").is_empty()
+    expect admin.send(Server.people.list()).map(person => person.email) == ["admin@example.com"]
+    expect anonymous().send(Server.account.sign_in("eve@example.com", "a-password")) fails _
   })
 }
 

@@ -1,16 +1,19 @@
 import tasks
-import test_tabs { css }
+import test_tabs { BrowserTab, css }
 import server/scenarios { becomes_true, checkpoint, move_clock, set_peer, wait }
 import ../share/months
 import ../share/trading { day_of }
 import ./main { play }
 import ./people
 import ./review
-import ./testing/accounts { invited, signed_in }
+import ./testing/accounts { id_of, invited, signed_in }
 import ./testing/requests {
-  as_it_is, change_branch, entry_of, file_return, handing_in, london, set_up_area,
+  as_it_is, change_branch, entry_of, file_return, handing_in, london, read_sheet, set_up_area,
 }
-import ./testing/scenes { OneBranch, accepted, area_of, one_branch, one_waiting, seven_branches }
+import ./testing/scenes {
+  OneBranch, accepted, area_of, december, new_year, one_branch, one_waiting, seven_branches,
+  waiting,
+}
 import ./testing/screens { percent_in_style }
 
 // Abbey's December is larger than anything of Wharf's, and was accepted after its February.
@@ -94,6 +97,36 @@ test "a branch that was shut for a refit is ranked by its last month open"
   })
 }
 
+// The text and the address of each badge for a missing return.
+fn gap_links(tab: BrowserTab) -> List<(Text, Text?)> {
+  tab.texts(css(".gaps a")).map(text => (text, tab.attribute(css(".gaps a", text: text), "href")))
+}
+
+test "a badge links to its return, or to the branch if it stands for several"
+    with scenarios, test_tabs {
+  play(() => {
+    scene = new_year(["Ash"], "2026-07")
+    scene.hand_in("Ash", "2026-10", 1_000)
+    scene.send_back("Ash", "2026-10")
+    (tab, ash) = (scene.zoe.open_tab("/chase"), "/branches/{scene.id("Ash")}")
+    expect gap_links(tab) == [
+      ("Dec 2026 not handed in", "{ash}/2026-12"),
+      ("Nov 2026 not handed in", "{ash}/2026-11"),
+      ("Oct 2026 sent back", "{ash}/2026-10"),
+      ("3 more", ash),
+    ]
+
+    tab.visit("/compare?base=2026-09&month=2026-12&length=3")
+    expect gap_links(tab) == [
+      ("Nov to Dec 2026 not handed in", ash),
+      ("Jul to Sep 2026 not handed in", ash),
+      ("Oct 2026 sent back", "{ash}/2026-10"),
+    ]
+    expect tab.attribute(css(".by-branch a", text: "Sent back"), "href") == "{ash}/2026-10"
+    expect tab.count(css(".by-branch a.badge-link[href='{ash}']")) == 2
+  })
+}
+
 // ## Reminders
 
 test "a reminder names the months that are owed, and no figures" with scenarios, test_tabs {
@@ -141,6 +174,50 @@ test "a reminder is refused if nothing is owed, or there's nobody to tell" with 
     admin.send(Server.people.set_disabled(scene.ann_id, true))
     expect admin.send(Server.chasing.remind(wharf)) fails e
       and e.message == "Wharf has no manager who can sign in."
+  })
+}
+
+test "a branch with no manager can't be reminded, until one is invited" with scenarios, test_tabs {
+  play(() => {
+    scene = new_year(["Ash"])
+    (zoe, ash) = (scene.zoe, scene.id("Ash"))
+    change_branch(zoe, ash, branch => branch.manager_ids.clear())
+    tab = zoe.open_tab("/branches")
+    expect tab.is_visible("No manager")
+    tab.visit("/chase")
+    expect tab.is_visible("It has no manager to hand anything in.")
+    expect tab.is_disabled("Remind Ash")
+
+    zoe.send(Server.people.invite("bo", "bo@example.com", :branch_manager))
+    change_branch(zoe, ash, branch => branch.manager_ids.push(id_of(zoe, "bo")))
+    wait(1m)  // The invitation goes out first.
+    since = checkpoint()
+    tab.click("Remind Ash")
+    wait(5m)
+    [sent] = since.outgoing_calls("MAIL") else panic("there should be just one mail")
+    expect since.outgoing_calls("MAIL bo@example.com").size == 1
+    expect sent.body.contains("for:\n\nNovember 2026\nDecember 2026\n\n")
+  })
+}
+
+test "a disabled manager is still named, but is only reminded once they're enabled"
+    with scenarios, test_tabs {
+  play(() => {
+    var scene = new_year()
+    scene.add("Ash", [none, waiting(1_000)])
+    scene.admin.send(Server.people.set_disabled(scene.ann_id, true))
+    (tab, since) = (scene.zoe.open_tab("/chase"), checkpoint())
+    expect tab.is_visible("Managed by ann")
+    tab.click("Remind Ash")
+    expect tab.has_text(css("body"), "Ash has no manager who can sign in.")
+
+    scene.admin.send(Server.people.set_disabled(scene.ann_id, false))
+    expect scene.ann.send(Server.account.me()) fails e and e.kind is :signed_out
+    expect read_sheet(signed_in("ann"), scene.id("Ash"), december).entry == entry_of(1_000, 25)
+    tab.click("Remind Ash")
+    wait(5m)
+    expect since.outgoing_calls("MAIL").size == 1
+    expect since.outgoing_calls("MAIL ann@example.com").size == 1
   })
 }
 

@@ -3,8 +3,13 @@ import server/scenarios { becomes_true }
 import ../share/figures { Money, Sales }
 import ../share/trading { day_of, month_of }
 import ./main { play }
-import ./testing/requests { change_branch, entry_of, file_return, handing_in, london, set_up_area }
-import ./testing/scenes { OneBranch, Scene, accepted, area_of, one_branch, seven_branches, waiting }
+import ./testing/requests {
+  change_branch, entry_of, file_return, handing_in, london, saving_area, set_up_area,
+}
+import ./testing/scenes {
+  OneBranch, Scene, accepted, area_of, december, new_year, november, one_branch, seven_branches,
+  the_two_months, waiting,
+}
 import ./testing/screens { bridge_amounts, downloaded_rows, headline, percent_in_style, table_rows }
 
 test "the headline uses only branches accepted in both months, and follows an acceptance"
@@ -250,6 +255,27 @@ test "the bridge's download has zero for an unused part, and nothing for an unkn
       rows = downloaded_rows(admin.open_tab("/compare?month={month}"), "Download bridge")
       expect rows[1..].map(row => Text(row.split(',').list()[1])).join(" ").trim() == expected
     }
+  })
+}
+
+test "a new currency relabels the figures, and a name like a formula is downloaded as text"
+    with scenarios, test_tabs {
+  play(() => {
+    var scene = new_year()
+    name = `=Ash, "Old"`
+    scene.add(name, [accepted(1_000), accepted(900)])
+    in_euros = state.Area { ..london(november), currency: "EUR" }
+    _ = scene.zoe.send(saving_area(in_euros, was: london(november)))
+    tab = scene.zoe.open_tab("/branches/{scene.id(name)}/{december}")
+    expect tab.texts(css(".history p"))
+      == ["Admin accepted it", "ann handed in €900.00 for 25 days"]
+
+    tab.visit(the_two_months)
+    expect bridge_amounts(tab) == ["€1,000.00", "−€100.00", "—", "—", "—", "—", "€900.00"]
+    expect downloaded_rows(tab, "Download CSV")[0].split(',').list()[2] == "In the bridge (EUR)"
+    expect tab.downloads()[0].text().lines()[1..] == [
+      `"'=Ash, ""Old""","Like for like","-100.00","Accepted","1000.00","25","Accepted","900.00","25"`,
+    ]
   })
 }
 

@@ -85,6 +85,67 @@ test "a return that has just arrived can be accepted at once from its own page"
   })
 }
 
+test "a dialog that's already open isn't stopped when its card moves" with scenarios, test_tabs {
+  play(() => {
+    var scene = new_year(["Ash"])
+    scene.add("Birch", [none, waiting(1_100)])
+    tab = scene.zoe.open_tab("/review")
+    tab.click("Send back Birch, December 2026")
+    tab.type("What should the branch check?", "Refunds.")
+    scene.hand_in("Ash", december, 1_100)
+    wait(1s)
+    expect tab.texts(css("hgroup h2")) == ["Ash", "Birch"]
+    tab.click("Send it back")
+    birch = scene.sheet("Birch", december)
+    expect birch.standing == :missing(:sent_back)
+    expect birch.history[1].action == :sent_back("Refunds.")
+    expect is_untouched(scene, "Ash")
+  })
+}
+
+test "a return that arrives on an empty list is stopped, even just after Back"
+    with scenarios, test_tabs {
+  play(() => {
+    scene = new_year(["Ash"])
+    (tab, is_away) = (scene.zoe.open_tab("/review"), each(false, true))
+    if is_away { tab.click("People") }
+    scene.hand_in("Ash", december, 1_100)
+    if is_away { tab.back() }
+    wait(1s)
+    tab.click("Accept Ash, December 2026")
+    expect is_untouched(scene, "Ash") and says_it_moved(tab, "Ash")
+  })
+}
+
+test "nothing is stopped on coming back from deciding on a return's own page"
+    with scenarios, test_tabs {
+  play(() => {
+    scene = two_waiting()
+    tab = scene.zoe.open_tab("/review")
+    tab.click("Birch")
+    tab.click("Accept Birch, December 2026")
+    if each(false, true) { tab.back() } else { tab.click(css("nav a[href='/review']")) }
+    tab.click("Accept Cedar, December 2026")
+    expect tab.is_visible("Nothing is waiting for you.")
+  })
+}
+
+test "one's own decision stops nothing if it's saved after a return to the list"
+    with scenarios, test_tabs {
+  play(() => {
+    scene = two_waiting()
+    tab = scene.zoe.open_tab("/review")
+    tab.click("Birch")
+    tab.set_network(:late_request(3s), only: "/_calls/review/accept")
+    tab.click("Accept Birch, December 2026")
+    tab.back()
+    wait(4s)
+    tab.set_network(:ok)
+    tab.click("Accept Cedar, December 2026")
+    expect tab.is_visible("Nothing is waiting for you.")
+  })
+}
+
 test "one return after another is accepted, a second apart" with scenarios, test_tabs {
   play(() => {
     scene = two_waiting()

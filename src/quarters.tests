@@ -8,7 +8,7 @@ import ./comparison
 import ./main { play }
 import ./state { Area }
 import ./testing/requests { london, set_up_area }
-import ./testing/scenes { Scene, accepted, area_of, waiting }
+import ./testing/scenes { Scene, accepted, area_of, december, waiting }
 import ./testing/screens { bridge_amounts, downloaded_rows, headline, table_rows }
 
 const the_quarters = "/compare?base=2025-12&month=2026-12&length=3"
@@ -144,6 +144,34 @@ test "a quarter in which no branch traded totals zero" with scenarios, test_tabs
       css(".footnote"),
       "Neither total has a return from Fir for at least one pair of months.",
     )
+  })
+}
+
+test "a month and a longer period each have their own words" with scenarios, test_tabs {
+  play(() => {
+    var scene = two_quarters()
+    (quarters, months) = (
+      scene.admin.open_tab(the_quarters),
+      scene.admin.open_tab("/compare?base=2025-12&month=2026-12"),
+    )
+    expect quarters.is_visible("No branch was trading in either period.")
+    expect months.is_visible("No branch was trading in either month.")
+
+    scene.add("Birch", [none, none, accepted(80, 10)], opened: "2025-12-16")
+    months.reload()
+    expect months.is_visible("There's no bridge while all of a month's returns are missing.")
+
+    scene.file("Birch", december, 200)
+    for (tab, ending) in [
+      (months, "a month."),
+      (quarters, "a month, only for that month's pair."),
+    ] {
+      tab.reload()
+      expect tab.has_text(
+        css(".footnote"),
+        "Birch, which opened or closed partway through {ending}",
+      )
+    }
   })
 }
 

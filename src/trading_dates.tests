@@ -6,7 +6,9 @@ import ./chasing
 import ./main { play }
 import ./review
 import ./testing/accounts { id_of, invited }
-import ./testing/requests { as_it_is, change_branch, london, read_sheet, set_up_area }
+import ./testing/requests {
+  as_it_is, change_branch, london, read_sheet, saved_details, set_up_area,
+}
 import ./testing/scenes { Scene, accepted, december, new_year, november, the_two_months }
 import ./testing/screens { bridge_amounts, headline, table_rows }
 
@@ -44,6 +46,21 @@ test "a return outside its branch's dates is listed, and can be read with its hi
       ]
       expect tab.count(css("main input, main button, .benchmarks")) == 0
     }
+  })
+}
+
+test "beyond its branch's own pages, that month is just not trading" with scenarios, test_tabs {
+  play(() => {
+    scene = closed_too_early()
+    tab = scene.zoe.open_tab("/branches/{scene.id("Birch")}")
+    expect tab.texts(css("tbody .badge")) == ["Outside trading dates", "Accepted"]
+    tab.click("December 2026")
+    expect tab.texts(css("h1 .badge")) == ["Outside trading dates"]
+    expect tab.has_text(css(".alert"), "The branch's trading dates leave this month out")
+    tab.visit("/branches")
+    expect tab.name_of(css("tbody tr:nth-child(2) .mark:nth-child(2)")) == "Dec 2026: Not trading"
+    tab.visit(the_two_months)
+    expect table_rows(tab)[1..] == ["Birch Closures £5,000.00 25 days Not trading −£5,000.00 — —"]
   })
 }
 
@@ -163,5 +180,23 @@ test "an admin changes their own branch's dates only until it has any return" wi
     }
 
     change_branch(scene.zoe, fir, branch => branch.opened = day_of("2021-01-01"))
+  })
+}
+
+test "a save that first puts one on a branch may change its dates, and the next may not"
+    with scenarios {
+  play(() => {
+    var scene = new_year()
+    scene.add("Ash", [accepted(1_000)])
+    (zoe, ash) = (scene.zoe, scene.id("Ash"))
+    change_branch(zoe, ash, branch => {
+      branch.manager_ids.push(scene.zoe_id)
+      branch.opened = day_of("2020-01-01")
+    })
+
+    expect change_branch(zoe, ash, branch => branch.opened = day_of("2021-01-01")) fails e
+      and e.message == own_dates
+    saved = saved_details(zoe, ash)
+    expect saved.opened == day_of("2020-01-01") and saved.manager_ids.has(scene.zoe_id)
   })
 }
