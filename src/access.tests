@@ -3,7 +3,7 @@ import server/access_test { Customer }
 import server/scenarios { Reply, TestClient, anonymous }
 import server/two_worlds { Worlds }
 import ../share/trading { month_of }
-import ./account { joined }
+import ./account
 import ./branches
 import ./chasing
 import ./main { play }
@@ -99,7 +99,7 @@ fn play_in_area(scene: fn()) {
 // This is called for each of two branch managers, on one server.
 fn set_up_users(name: Str) -> Customer {
   (admin, (manager, manager_id), signed_out) =
-    (signed_in("admin"), invited(name), joined("old-{name}"))
+    (signed_in("admin"), invited(name), invited("old-{name}").0)
   expect signed_out.post("/_calls/sign_out", "").status() == 204
   (area_manager, _) = invited("area-{name}", :area_manager)
   (leaver, leaver_id) = invited("left-{name}")

@@ -1,9 +1,8 @@
 import test_tabs
 import server/scenarios
 import ../share/trading { day_of, month_of }
-import ./account { joined }
 import ./main { play }
-import ./testing/accounts { signed_in }
+import ./testing/accounts { invited, signed_in }
 import ./testing/requests { london, saving_area, set_up_area, settings_of }
 
 test "an area manager sets the area up, and can change it later" with scenarios, test_tabs {
@@ -32,7 +31,7 @@ test "the financial year starts in January until an area manager changes it"
     with scenarios, test_tabs {
   play(() => {
     (admin, from_april) = (set_up_area(), Area { ..london(), year_start: 4 })
-    expect joined("ann").send(saving_area(from_april, was: london())) fails e
+    expect invited("ann").0.send(saving_area(from_april, was: london())) fails e
       and e.kind is :forbidden
 
     tab = admin.open_tab("/settings")
@@ -54,7 +53,7 @@ test "bad settings are refused, and so is a branch manager" with scenarios {
     }
 
     saving = Server.area.save(Edit.of(none, some(settings_of(london()))))
-    expect joined("ann").send(saving) fails e and e.kind is :forbidden
+    expect invited("ann").0.send(saving) fails e and e.kind is :forbidden
   })
 }
 

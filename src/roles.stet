@@ -4,7 +4,7 @@ import calls
 
 pub type Role = branch_manager | area_manager | admin
 
-// The gap is for roles that you add later, since a saved rank can't change its meaning.
+// These numbers are saved with the accounts, so none of them can change its meaning.
 pub table Role.rank(self) -> Int {
   :branch_manager => 0
   :area_manager   => 1

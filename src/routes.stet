@@ -15,7 +15,7 @@ import ./returns
 import ./review
 import ./state { database }
 
-// To keep one user from filling the server, add `calls_per_tenant` (`stet doc OVERLOAD`).
+// Calls aren't limited per account, since everyone is invited and can be disabled.
 pub fn config() -> http.Config {
   http.Config {
     logged_params: ["id"],  // The log shows each mutation's id, so it mustn't be a secret.
@@ -35,7 +35,6 @@ pub fn add(edit router: backend.Router) {
   returns.add_routes(edit router)
   review.add_routes(edit router)
   backend.add_sign_out(edit router, database)
-  router.background(() => account_mail.send_codes(database))
   router.background(() => account_mail.send_links(database))
   router.background(() => reminder_mail.send_queued())
 }
