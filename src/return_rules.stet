@@ -1,4 +1,4 @@
-// What `State.rules` asks of each return that changes. `was` is none for a new return, and `now`
+// What state_rules.stet asks of each return that changes. `was` is none for a new return, and `now`
 // for one that's being deleted.
 import ./sales_return { Action, Return, Status }
 
