@@ -20,15 +20,6 @@ pub spec fn are_whole_area(ledgers: [Ledger], db: State) -> Bool {
 }
 
 pub fn Ledger.standing(self, month: YearMonth) -> Standing {
-  claim (result is :not_trading) == not @branch.trading.covers(month)
-  claim if @branch.trading.covers(month)
-      and @returns.get(month) is some(found)
-      and found.status is :accepted {
-    result == :accepted(found.entry.figures)
-  } else {
-    result is not :accepted(_)
-  }
-
   claim every db: State {
     if @is_as_saved(db) { result == facts.standing(db, @id, month) }
   }
@@ -58,18 +49,6 @@ pub data LastAccepted { month: YearMonth, sales: Sales }
 
 // The latest accepted month with a day open, whatever order they were accepted in.
 pub fn Ledger.last_accepted(self) -> LastAccepted? {
-  claim if result is some(last) {
-    @returns.get(last.month) is some(found)
-      and found.status is :accepted
-      and found.entry.figures.sales == last.sales
-  }
-
-  claim every other_month, other in @returns {
-    if other.status is :accepted and other.entry.figures.days_open > 0 {
-      result is some(last) and other_month <= last.month
-    }
-  }
-
   claim every db: State {
     if @is_as_saved(db) { facts.is_last_accepted(db, @id, result) }
   }

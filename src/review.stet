@@ -5,7 +5,7 @@ import server/backend { Now, Staff, User }
 import ./access
 import ./returns { Sheet, Version }
 import ./roles { Role }
-import ./sales_return { Event, Reason, Return, Status }
+import ./sales_return { Event, Reason, Return }
 import ./state { State }
 
 export query waiting(user: User, db: State) -> List<Sheet> {
@@ -47,15 +47,12 @@ spec fn are_as_saved(sheets: [Sheet], db: State) -> Bool {
 }
 
 export mutation accept(user: User, edit db: State, now: Now, seen: Seen<Version>) {
-  claim if succeeds { is_decided(old db, db, seen.value, :accepted) }
   claim if succeeds { are_accepted(old db, db, [seen.value], user, now) }
 
   // An area manager can always accept a waiting return that they have no stake in, as it is now.
   claim if user.role >= Role.area_manager.rank()
       and identical(seen, Seen.of(seen.value))
-      and return_at(old db, seen.value) is some(found)
-      and found.status is :waiting
-      and is_impartial(old db, user, seen.value.branch_id, found) {
+      and is_acceptable(old db, user, seen.value) {
     succeeds
   }
 
@@ -76,15 +73,6 @@ export mutation accept_all(user: User, edit db: State, now: Now, seen: Seen<List
 
   // No return is counted twice, and none is from before the first month.
   claim if succeeds { are_listed_once(old db, seen.value) }
-
-  // Nobody's figures change.
-  claim if succeeds {
-    every id: Text {
-      every month: YearMonth {
-        db.saved_return(id, month)?.entry == (old db).saved_return(id, month)?.entry
-      }
-    }
-  }
 
   // An area manager can always accept any number of listed returns that they could accept singly.
   claim if user.role >= Role.area_manager.rank()
@@ -111,7 +99,7 @@ export mutation send_back(
   seen: Seen<Version>,
   reason: Reason,
 ) {
-  claim if succeeds { is_decided(old db, db, seen.value, :sent_back) }
+  claim if succeeds { is_sent_back(old db, db, seen.value) }
 
   // An area manager can always send a waiting return back, or reopen one that they have no stake
   // in, as it is now.
@@ -158,10 +146,10 @@ spec fn is_impartial(db: State, user: User, branch_id: Text, saved: Return) -> B
     and not branch.manager_ids.has(user.id)
 }
 
-// The return was at the version that was seen, it now has this status, and no other has changed.
-spec fn is_decided(before: State, after: State, seen: Version, status: Status) -> Bool {
+// The return was at the version that was seen, it is now sent back, and no other has changed.
+spec fn is_sent_back(before: State, after: State, seen: Version) -> Bool {
   return_at(before, seen) is not none
-    and after.saved_return(seen.branch_id, seen.month)?.status == status
+    and after.saved_return(seen.branch_id, seen.month)?.status == :sent_back
     and after.returns.differs_only_at(before.returns, (seen.branch_id, seen.month))
 }
 
@@ -179,9 +167,9 @@ spec fn are_listed_once(db: State, versions: [Version]) -> Bool {
   }
 }
 
-// Each of these returns was waiting at that version, and is now accepted, with one more line in its
-// history. Nothing else has changed. Accepting one and accepting all both claim this, so they leave
-// the same rows for comparisons and the list to chase.
+// Each of these returns was waiting at that version, and is now accepted, with the same figures and
+// one more line in its history. Nothing else has changed. Accepting one and accepting all both
+// claim this, so they leave the same rows for comparisons and the list to chase.
 spec fn are_accepted(
   before: State,
   after: State,
