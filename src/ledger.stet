@@ -41,6 +41,12 @@ pub fn Ledger.standings(self, months: [YearMonth]) -> List<MonthStanding> {
   months.map(month => MonthStanding { month, standing: @standing(month) })
 }
 
+// Whether the branch's page lists this month and its return can be opened, once it's due. A saved
+// return stays there even if the branch's dates now leave it out.
+pub fn Ledger.can_open(self, month: YearMonth) -> Bool {
+  @branch.trading.covers(month) or @returns.has(month)
+}
+
 pub fn Ledger.months_owed(self, area: Area, now: Moment) -> List<YearMonth> {
   area.months_due(now).filter(month => @standing(month).is_owed())
 }

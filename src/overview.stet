@@ -42,7 +42,7 @@ export query of_branch(user: User, db: State, now: Now, id: Text) -> Overview {
 
   (books, area) = (access.ledger_of(db, user, id), db.area_settings())
   due = area.months_due(now)
-  months = due.filter(month => books.branch.trading.covers(month) or books.returns.has(month))
+  months = due.filter(month => books.can_open(month))
   Overview {
     branch: branches.listed(db, books, due),
     currency: area.currency,

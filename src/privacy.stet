@@ -70,7 +70,14 @@ pub fn overview_keeps_secrets(
   proved require look_alike(one, other, user)
   claim result
 
-  agree(one, other, db => overview.of_branch(user, db, now, id))
+  first = outcome(() => overview.of_branch(user, one, now, id))
+  second = outcome(() => overview.of_branch(user, other, now, id))
+  if first is :replied(shown) and second is :replied(again) {
+    prove every month: YearMonth { one.saved_return(id, month) == other.saved_return(id, month) }
+    prove shown.months == again.months
+  }
+
+  proof_only(identical(first, second))
 }
 
 pub fn list_keeps_secrets(one: State, other: State, user: User, now: Now) -> ProofOnly<Bool>

@@ -53,7 +53,7 @@ export query sheet(user: User, db: State, now: Now, branch_id: Text, month: Year
 
   books = access.ledger_of(db, user, branch_id)
   check_is_due(db.area_settings(), month, now)
-  if not books.returns.has(month) { check_was_trading(books.branch, month) }
+  if not books.can_open(month) { fail was_not_trading(books.branch, month) }
   sheet_for(db, user, books, month)
 }
 
@@ -145,7 +145,7 @@ export mutation hand_in(
   }
 
   check_is_due(db.area_settings(), month, now)
-  check_was_trading(branch, month)
+  if not branch.trading.covers(month) { fail was_not_trading(branch, month) }
   check_may_correct(previous)
   entry = change.over(previous?.entry) else fail calls.invalid("Enter the month's figures.")
   check_figures(entry.figures, branch.trading.days_in(month))
@@ -186,10 +186,8 @@ fn check_is_due(area: Area, month: YearMonth, now: Moment) {
   }
 }
 
-fn check_was_trading(branch: Branch, month: YearMonth) {
-  if not branch.trading.covers(month) {
-    fail calls.invalid("{branch.name} wasn't trading in {months.full_name(month)}.")
-  }
+fn was_not_trading(branch: Branch, month: YearMonth) -> calls.CallError {
+  calls.invalid("{branch.name} wasn't trading in {months.full_name(month)}.")
 }
 
 fn check_may_correct(previous: Return?) {
