@@ -20,7 +20,8 @@ pub fn Figures.per_day(self) -> Money? {
 pub type Gap = not_handed_in | waiting | sent_back
 
 // Where a branch stands in one month. Only an accepted return has figures, so there's no zero that
-// a missing one could be mistaken for.
+// a missing one could be mistaken for. :not_trading goes by the branch's dates alone, whether or
+// not a return is saved for that month.
 pub type Standing = not_trading | missing(Gap) | accepted(Figures)
 
 pub fn Standing.figures(self) -> Figures? {

@@ -3,6 +3,7 @@ import ../../share/figures { Gap, Standing }
 import ../../share/months
 import ../../share/periods
 import ../../src/absence { Absentee }
+import ./labels { label_of }
 import ./wording
 
 // Without these, a branch that's years behind or the first day of a month would fill the screen.
@@ -15,10 +16,10 @@ pub view Gaps(absentee: Absentee) {
   <div class="gaps">
     for gap in absentee.gaps[@hidden..].reversed() {
       <a
-        class="badge {wording.standing_tone(gap.standing)}"
+        class="badge {label_of(gap.standing).tone}"
         href="/branches/{absentee.branch_id}/{gap.month}"
       >
-        "{months.short_name(gap.month)} {wording.standing_title(gap.standing).lower_ascii()}"
+        "{months.short_name(gap.month)} {label_of(gap.standing).title.lower_ascii()}"
       </a>
     }
     if @hidden > 0 {
@@ -35,7 +36,7 @@ view RunsOfGaps(absentee: Absentee) {
       alike = absentee.gaps.filter(it => it.standing == standing)
       for run in periods.runs_of(alike.map(it => it.month)).reversed() key "{run.first}" {
         <a
-          class="badge {wording.standing_tone(standing)}"
+          class="badge {label_of(standing).tone}"
           href={
             if run.is_one_month() {
               "/branches/{absentee.branch_id}/{run.first}"
@@ -44,7 +45,7 @@ view RunsOfGaps(absentee: Absentee) {
             }
           }
         >
-          "{run.short_name()} {wording.standing_title(standing).lower_ascii()}"
+          "{run.short_name()} {label_of(standing).title.lower_ascii()}"
         </a>
       }
     }

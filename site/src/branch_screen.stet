@@ -5,10 +5,10 @@ import ../../share/months
 import ../../src/branches { ListedBranch }
 import ../../src/overview { Overview }
 import ./branch_form { EditBranchDialog }
+import ./labels { Badge, label_of }
 import ./layout { Shell }
 import ./months_table { MonthsTable }
 import ./sales_chart { SalesChart }
-import ./wording { StandingBadge }
 
 view BranchScreen(id: Text) at "/branches/{id}" in Shell {
   live found = await Server.overview.of_branch(id)
@@ -57,7 +57,7 @@ view ToHandIn(found: Overview) {
         for i, line in @owed {
           name = months.full_name(line.month)
           <li>
-            <div class="row"><b>{name}</b><StandingBadge standing={line.standing}/></div>
+            <div class="row"><b>{name}</b><Badge label={label_of(line.standing)}/></div>
             <a
               class="button"
               class.primary={i == 0}

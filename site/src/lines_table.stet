@@ -9,7 +9,8 @@ import ../../share/pairs { BranchPart }
 import ../../share/periods
 import ../../src/comparison { Comparison }
 import ./bridge_chart { part_title }
-import ./wording { Blank, Growth, StandingBadge }
+import ./labels { Badge, label_of }
+import ./wording { Blank, Growth }
 
 // What the table sorts by.
 data LineRow {
@@ -115,7 +116,7 @@ view SalesCell(branch_id: Str, held: List<MonthStanding>, found: Comparison) {
 fn by_status(held: [MonthStanding]) -> List<List<MonthStanding>> {
   var found = Map<Text, List<MonthStanding>>()
   for it in held {
-    found.get_or_insert(wording.standing_title(it.standing), []).push(it)
+    found.get_or_insert(label_of(it.standing).title, []).push(it)
   }
 
   found.values()
@@ -142,8 +143,8 @@ view Sales(branch_id: Str, alike: List<MonthStanding>, currency: Str) {
         }
       }
     >
-      <StandingBadge standing={first.standing}/>
+      <Badge label={label_of(first.standing)}/>
     </a>
-    :not_trading => <span class="muted">{wording.standing_title(first.standing)}</span>
+    :not_trading => <span class="muted">{label_of(first.standing).title}</span>
   }
 }

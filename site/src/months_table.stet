@@ -5,16 +5,21 @@ import extra/data_table
 import ../../share/figures { Money }
 import ../../share/months
 import ../../src/overview { MonthLine, Overview }
-import ./wording { Amount, Blank, ReturnBadge }
+import ./labels { Badge, Label, label_of }
+import ./wording { Amount, Blank }
 
 // What the table sorts by.
 data MonthRow { start: Date, status: Text, sales: Money?, days_open: Int?, per_day: Money? }
 MonthRow is fields.Fields
 
+fn label_for(line: MonthLine) -> Label {
+  label_of(line.standing, has_return: line.figures is not none)
+}
+
 fn row_for(line: MonthLine) -> MonthRow {
   MonthRow {
     start: line.month.first_day(),
-    status: wording.return_title(line.standing),
+    status: label_for(line).title,
     sales: line.figures.map(it => Money(it.sales)),
     days_open: line.figures.map(it => Int(it.days_open)),
     per_day: line.figures?.per_day(),
@@ -43,7 +48,7 @@ pub view MonthsTable(found: Overview) {
         "start" => <a class="row-link" href="/branches/{found.branch.id}/{line.month}">
           {months.full_name(line.month)}
         </a>
-        "status" => <ReturnBadge standing={line.standing}/>
+        "status" => <Badge label={label_for(line)}/>
         "sales" => <Amount amount={row.sales} currency={found.currency}/>
         "days_open" => if row.days_open is some(days) { "{days}" } else { <Blank/> }
         else => <Amount amount={row.per_day} currency={found.currency}/>

@@ -7,21 +7,23 @@ import widgets/toasts
 import ../../share/months
 import ../../src/returns { Sheet }
 import ./decision { DecisionButtons }
+import ./labels { Badge, label_of }
 import ./layout { Field, Shell }
 import ./return_figures { Benchmarks, FiguresSummary }
-import ./wording { ReturnBadge }
+import ./wording
 
 view ReturnScreen(branch_id: Text, month: YearMonth) at "/branches/{branch_id}/{month}" in Shell {
   live sheet = await Server.returns.sheet(branch_id, month)
+  live label = label_of(@sheet.standing, has_return: @sheet.entry is not none)
 
   <title>"{@sheet.branch_name}, {months.full_name(month)}"</title>
   <hgroup>
-    <h1 class="row">{months.full_name(month)}<ReturnBadge standing={@sheet.standing}/></h1>
+    <h1 class="row">{months.full_name(month)}<Badge label={@label}/></h1>
     <p>"Sales return for "<a href="/branches/{branch_id}">{@sheet.branch_name}</a></p>
   </hgroup>
   <div class="with-aside">
     <div class="stack">
-      if @sheet.standing is :not_trading {
+      if @label is :outside_dates {
         <p class="alert">
           "The branch's trading dates leave this month out, so its return isn't owed and counts nowhere."
         </p>

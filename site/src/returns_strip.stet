@@ -2,12 +2,12 @@
 import icons { Icon }
 import ../../share/figures { Figures, MonthStanding, Standing }
 import ../../share/months
-import ./wording
+import ./labels { label_of }
 
 pub view ReturnsStrip(recent: List<MonthStanding>) {
   <span class="strip">
     for mark in recent {
-      label = "{months.short_name(mark.month)}: {wording.standing_title(mark.standing)}"
+      label = "{months.short_name(mark.month)}: {label_of(mark.standing).title}"
       <Mark standing={mark.standing} role="img" aria-label={label} data-tip={label}/>
     }
   </span>
@@ -24,13 +24,13 @@ const explained: List<Standing> = [
 pub view Legend() {
   <div class="row legend muted">
     for i, standing in explained key i {
-      <span class="strip"><Mark standing={standing}/>{wording.standing_title(standing)}</span>
+      <span class="strip"><Mark standing={standing}/>{label_of(standing).title}</span>
     }
   </div>
 }
 
 view Mark(standing: Standing, ...span) {
-  <span class="mark {wording.standing_tone(standing)}" ...>
+  <span class="mark {label_of(standing).tone}" ...>
     match standing {
       :accepted(_) => <Icon name={icons.check}/>
       :missing(:waiting) => <Icon name={icons.clock}/>

@@ -2,6 +2,7 @@
 import locale
 import ../../share/months
 import ../../src/overview { MonthLine }
+import ./labels { label_of }
 import ./wording
 
 // With thirteen, the latest month can be seen beside the same one a year before.
@@ -32,7 +33,7 @@ view Column(line: MonthLine, tallest: Int, currency: Str) {
         <span class="value">{locale.money(sales, currency, compact: true)}</span>
       </div>
     } else {
-      <div class="gap" data-tip="{@name}: {wording.standing_title(line.standing)}">
+      <div class="gap" data-tip="{@name}: {label_of(line.standing).title}">
         <span class="value">"Missing"</span>
       </div>
     }

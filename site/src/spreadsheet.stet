@@ -7,7 +7,7 @@ import ../../share/periods { Period }
 import ../../src/comparison { Comparison }
 import ./bridge_chart { part_title }
 import ./headline { total_title }
-import ./wording
+import ./labels { label_of }
 
 pub fn download_branches(found: Comparison) { download("sales", found, branches_csv(found)) }
 pub fn download_bridge(found: Comparison) { download("bridge", found, bridge_csv(found)) }
@@ -57,7 +57,7 @@ fn branches_csv(found: Comparison) -> Text {
 
 // Without an accepted return the cells are empty, so a spreadsheet's average won't count a zero.
 fn cells(standing: Standing) -> List<Text> {
-  title = Text(wording.standing_title(standing))
+  title = Text(label_of(standing).title)
   accepted = standing.figures() else return [title, "", ""]
   [title, "{accepted.sales}", "{accepted.days_open}"]
 }
