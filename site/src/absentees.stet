@@ -1,7 +1,7 @@
 // The pieces of a list of missing branches.
 import ../../share/figures { Gap, Standing }
 import ../../share/months
-import ../../share/periods
+import ../../share/periods { Period }
 import ../../src/absence { Absentee }
 import ./labels { label_of }
 import ./wording
@@ -10,17 +10,28 @@ import ./wording
 const max_gaps_shown = 3
 const max_branches_shown = 4
 
+// One missing month leads to its return, and several lead to their branch.
+pub fn link_to_missing(branch_id: Str, missing: Period) -> Href {
+  if missing.is_one_month() { return "/branches/{branch_id}/{missing.first}" }
+  "/branches/{branch_id}"
+}
+
+view GapBadge(branch_id: Str, run: Period, standing: Standing) {
+  label = label_of(standing)
+
+  <a class="badge {label.tone}" href={link_to_missing(branch_id, run)}>
+    "{run.short_name()} {label.title.lower_ascii()}"
+  </a>
+}
+
+// The latest gaps, one by one.
 pub view Gaps(absentee: Absentee) {
   live hidden = max(0, absentee.gaps.size - max_gaps_shown)
 
   <div class="gaps">
     for gap in absentee.gaps[@hidden..].reversed() {
-      <a
-        class="badge {label_of(gap.standing).tone}"
-        href="/branches/{absentee.branch_id}/{gap.month}"
-      >
-        "{months.short_name(gap.month)} {label_of(gap.standing).title.lower_ascii()}"
-      </a>
+      run = Period { first: gap.month, last: gap.month }
+      <GapBadge branch_id={absentee.branch_id} run={run} standing={gap.standing}/>
     }
     if @hidden > 0 {
       <a class="badge" href="/branches/{absentee.branch_id}">"{@hidden} more"</a>
@@ -35,18 +46,7 @@ view RunsOfGaps(absentee: Absentee) {
       standing = Standing.missing(gap)
       alike = absentee.gaps.filter(it => it.standing == standing)
       for run in periods.runs_of(alike.map(it => it.month)).reversed() key "{run.first}" {
-        <a
-          class="badge {label_of(standing).tone}"
-          href={
-            if run.is_one_month() {
-              "/branches/{absentee.branch_id}/{run.first}"
-            } else {
-              "/branches/{absentee.branch_id}"
-            }
-          }
-        >
-          "{run.short_name()} {label_of(standing).title.lower_ascii()}"
-        </a>
+        <GapBadge branch_id={absentee.branch_id} run={run} standing={standing}/>
       }
     }
   </div>

@@ -6,8 +6,9 @@ import ../../share/bridge { Part }
 import ../../share/figures { Money, MonthStanding }
 import ../../share/like_for_like
 import ../../share/pairs { BranchPart }
-import ../../share/periods
+import ../../share/periods { Period }
 import ../../src/comparison { Comparison }
+import ./absentees { link_to_missing }
 import ./bridge_chart { part_title }
 import ./labels { Badge, label_of }
 import ./wording { Blank, Growth }
@@ -126,7 +127,7 @@ fn by_status(held: [MonthStanding]) -> List<List<MonthStanding>> {
 view Sales(branch_id: Str, alike: List<MonthStanding>, currency: Str) {
   live accepted = alike.filter_map(it => it.standing.figures())
 
-  first = alike.first() else return
+  (some(first), some(last)) = (alike.first(), alike.last()) else return
 
   match first.standing {
     :accepted(_) => <span>
@@ -135,13 +136,7 @@ view Sales(branch_id: Str, alike: List<MonthStanding>, currency: Str) {
     </span>
     :missing(_) => <a
       class="badge-link"
-      href={
-        if alike.size == 1 {
-          "/branches/{branch_id}/{first.month}"
-        } else {
-          "/branches/{branch_id}"
-        }
-      }
+      href={link_to_missing(branch_id, Period { first: first.month, last: last.month })}
     >
       <Badge label={label_of(first.standing)}/>
     </a>
