@@ -9,10 +9,6 @@ pub data Period { first: YearMonth, last: YearMonth }
 
 pub fn Period.is_one_month(self) -> Bool { @first == @last }
 
-pub fn Period.noun(self) -> Text {
-  if @is_one_month() { "month" } else { "period" }
-}
-
 pub fn Period.full_name(self) -> Text {
   @name(time.month_names[@first.month - 1], months.full_name(@last))
 }

@@ -1,25 +1,13 @@
 // The bridge, drawn as a statement with a bar beside each amount.
 import locale
-import ../../share/bridge { Line, Part, Step }
+import ../../share/bridge { Line, Step }
 import ../../share/figures { Money }
 import ../../share/pairs { all_lines }
 import ../../share/periods { Period }
 import ../../src/comparison { Comparison }
+import ./span { span_of }
 import ./waterfall { Bar }
 import ./wording { Blank }
-
-pub fn part_title(part: Part?, found: Comparison) -> Text {
-  match part {
-    some(:like_for_like) => "Like for like"
-    some(:openings) => "Openings"
-    some(:closures) => "Closures"
-    some(:missing_earlier) if not found.later.is_one_month() => "Missing in the earlier period"
-    some(:missing_later) if not found.later.is_one_month() => "Missing in the later period"
-    some(:missing_earlier) => "Missing in {found.earlier.short_name()}"
-    some(:missing_later) => "Missing in {found.later.short_name()}"
-    none => "In neither total"
-  }
-}
 
 pub view BridgeChart(found: Comparison) {
   if found.bridge.earlier.sales is some(start) and found.bridge.later.sales is some(end) {
@@ -33,9 +21,7 @@ pub view BridgeChart(found: Comparison) {
     </ol>
     <Footnote found={found} difference={end - start} is_cut={bars.is_cut}/>
   } else {
-    <p class="empty">
-      "There's no bridge while all of a {found.later.noun()}'s returns are missing."
-    </p>
+    <p class="empty">{wording.no_bridge(span_of(found))}</p>
   }
 }
 
@@ -52,15 +38,12 @@ view StepRow(found: Comparison, step: Step, bar: Bar) {
 
   <li>
     <div>
-      <b>{part_title(step.part, found)}</b>
+      <b>{wording.part_title(step.part, found)}</b>
       <small>
-        match step.part {
-          _ if step.branch_count == 0 => "None in the totals"
-          :missing_earlier | :missing_later
-            if not found.later.is_one_month() => "Sales of {@names} in the paired months"
-          :missing_earlier => "{found.later.short_name()} sales of {@names}"
-          :missing_later => "{found.earlier.short_name()} sales of {@names}"
-          else => "{@names}"
+        if step.branch_count == 0 {
+          "None in the totals"
+        } else {
+          {wording.part_caption(step.part, @names, found)}
         }
       </small>
     </div>
@@ -94,19 +77,14 @@ view Track(bar: Bar, kind: Literal) {
 }
 
 view Footnote(found: Comparison, difference: Money, is_cut: Bool) {
+  live span = span_of(found)
   live outside = all_lines(found.pairs).filter(line => line.part() is none)
   live partial = all_lines(found.pairs).filter(line => line.has_part_month())
 
   <p class="muted footnote">
     "The parts add up to {wording.signed_money(difference, found.currency)}, the difference between the two totals."
-    if not @partial.is_empty() {
-      " Like for like leaves out {names_of(@partial)}, which opened or closed partway through a month"
-      if found.later.is_one_month() { "." } else { ", only for that month's pair." }
-    }
-    if not @outside.is_empty() {
-      " Neither total has a return from {names_of(@outside)}"
-      if found.later.is_one_month() { "." } else { " for at least one pair of months." }
-    }
+    if not @partial.is_empty() { " {wording.part_month_note(@span, names_of(@partial))}" }
+    if not @outside.is_empty() { " {wording.neither_total_note(@span, names_of(@outside))}" }
     if is_cut { " The scale doesn't start at zero." }
   </p>
 }

@@ -10,7 +10,9 @@ import ./layout { Shell }
 import ./lines_table { LinesTable }
 import ./pairs_table { PairsTable }
 import ./period_picker { PeriodPicker, reason_for }
+import ./span { span_of }
 import ./spreadsheet
+import ./wording
 
 view CompareScreen(
   base: YearMonth? = none,
@@ -31,7 +33,7 @@ view CompareScreen(
     match answer.outcome {
       :refused(why) => <p class="empty" role="status">{reason_for(why, answer.pick)}</p>
       :compared(found) if all_lines(found.pairs).is_empty() => <div class="empty">
-        <p>"No branch was trading in either {found.later.noun()}."</p>
+        <p>{wording.no_trading(span_of(found))}</p>
         <a href="/branches">"Add your branches"</a>
       </div>
       :compared(found) => <Report found={found}/>
@@ -46,6 +48,8 @@ view CompareScreen(
 }
 
 view Report(found: Comparison) {
+  live span = span_of(found)
+
   <Headline found={found}/>
   <div class="with-aside">
     <section>
@@ -62,11 +66,11 @@ view Report(found: Comparison) {
       <MissingList
         absentees={found.absentees}
         currency={found.currency}
-        can_show_all={not found.later.is_one_month()}
+        can_show_all={@span.can_show_all}
       />
     </section>
   </div>
-  if not found.later.is_one_month() {
+  if @span.lists_pairs {
     <section>
       <h2>"Month by month"</h2><PairsTable found={found}/>
     </section>

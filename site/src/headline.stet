@@ -4,15 +4,13 @@ import ../../share/like_for_like { LikeForLike }
 import ../../share/pairs { all_lines }
 import ../../share/periods { Period }
 import ../../src/comparison { Comparison }
+import ./span { Span, span_of }
 import ./wording { Blank, Growth }
 
 pub view Headline(found: Comparison) {
-  live both = if found.later.is_one_month() { "both months" } else { "both months of a pair" }
-  live basis = if all_lines(found.pairs).any(line => line.has_part_month()) {
-    "accepted in {@both} and trading throughout"
-  } else {
-    "accepted in {@both}"
-  }
+  live span = span_of(found)
+  live has_part_month = all_lines(found.pairs).any(line => line.has_part_month())
+  live basis = wording.like_for_like_basis(@span, @has_part_month)
 
   <dl class="stats">
     if found.like_for_like is some(measured) {
@@ -27,8 +25,18 @@ pub view Headline(found: Comparison) {
         <dt>"Like for like"</dt><dd><Blank/></dd><dd>"No branch is {@basis}"</dd>
       </div>
     }
-    <TotalStat period={found.earlier} total={found.bridge.earlier} currency={found.currency}/>
-    <TotalStat period={found.later} total={found.bridge.later} currency={found.currency}/>
+    <TotalStat
+      span={@span}
+      period={found.earlier}
+      total={found.bridge.earlier}
+      currency={found.currency}
+    />
+    <TotalStat
+      span={@span}
+      period={found.later}
+      total={found.bridge.later}
+      currency={found.currency}
+    />
   </dl>
 }
 
@@ -54,25 +62,12 @@ view LikeForLikeStats(measured: LikeForLike, basis: Str, earlier_total: Total, c
   </div>
 }
 
-pub fn total_title(period: Period, total: Total) -> Text {
-  "{period.full_name()} total{if total.missing > 0 { " so far" } else { "" }}"
-}
-
-view TotalStat(period: Period, total: Total, currency: Str) {
-  live owed = total.accepted + total.missing
-  live all_owed = if period.is_one_month() {
-    wording.branches(@owed)
-  } else {
-    wording.returns(@owed)
-  }
-
+view TotalStat(span: Span, period: Period, total: Total, currency: Str) {
   <div>
-    <dt>{total_title(period, total)}</dt>
+    <dt>{wording.total_title(period, total)}</dt>
     <dd>
       if total.sales is some(sales) { {wording.money(sales, currency)} } else { <Blank/> }
     </dd>
-    <dd class.warning={total.missing > 0}>
-      "{total.accepted.with_commas()} of {@all_owed} accepted"
-    </dd>
+    <dd class.warning={total.missing > 0}>{wording.accepted_count(span, total)}</dd>
   </div>
 }

@@ -9,8 +9,8 @@ import ../../share/pairs { BranchPart }
 import ../../share/periods { Period }
 import ../../src/comparison { Comparison }
 import ./absentees { link_to_missing }
-import ./bridge_chart { part_title }
 import ./labels { Badge, label_of }
+import ./span { span_of }
 import ./wording { Blank, Growth }
 
 // What the table sorts by.
@@ -63,8 +63,7 @@ pub view LinesTable(found: Comparison) {
     @rows,
     row => "{row.name}, {row.part?.name else "neither"}",
     @columns,
-    // Where a branch can have several rows, they start out together.
-    default_sort: if found.later.is_one_month() { "part" } else { "name" },
+    default_sort: span_of(found).sorted_by,
   )
 
   <data_table.Table table={@table} label="Branch by branch" class="by-branch">
@@ -90,7 +89,7 @@ pub view LinesTable(found: Comparison) {
 
 view PartCell(group: BranchPart, found: Comparison) {
   <span>
-    "{part_title(group.part, found)} "
+    "{wording.part_title(group.part, found)} "
     if group.lines.first_where(line => line.has_part_month())?.shortfall is some(why) {
       <small class="muted">
         match why {
@@ -106,7 +105,7 @@ view SalesCell(branch_id: Str, held: List<MonthStanding>, found: Comparison) {
   for i, alike in by_status(held) key i {
     <div class="months-alike">
       <Sales branch_id={branch_id} alike={alike} currency={found.currency}/>
-      if not found.later.is_one_month() {
+      if span_of(found).names_months {
         runs = periods.runs_of(alike.map(it => it.month))
         <small class="muted months">" {runs.map(run => run.short_name()).join(", ")}"</small>
       }

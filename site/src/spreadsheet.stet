@@ -5,37 +5,24 @@ import ../../share/bridge { Total }
 import ../../share/figures { Money, Standing }
 import ../../share/periods { Period }
 import ../../src/comparison { Comparison }
-import ./bridge_chart { part_title }
-import ./headline { total_title }
 import ./labels { label_of }
+import ./span { span_of }
+import ./wording { part_title, total_title }
 
 pub fn download_branches(found: Comparison) { download("sales", found, branches_csv(found)) }
 pub fn download_bridge(found: Comparison) { download("bridge", found, bridge_csv(found)) }
 
 fn download(subject: Str, found: Comparison, text: Str) {
-  name = if found.later.is_one_month() {
-    "{subject}-{found.earlier.last}-to-{found.later.last}.csv"
-  } else {
-    "{subject}-{found.pairs.size}-months-to-{found.earlier.last}-and-{found.later.last}.csv"
-  }
-
   // Excel needs the byte-order mark to read the file as UTF-8.
-  Files.download(File(["\u{feff}", text], name))
+  Files.download(File(["\u{feff}", text], wording.file_name(subject, found)))
 }
 
 fn branches_csv(found: Comparison) -> Text {
   var sheet = csv.Writer.for_people(',', [:words])
   var headings: List<Text> = ["Branch", "Part", "In the bridge ({found.currency})"]
-  var sides: List<Text> = [found.earlier.short_name(), found.later.short_name()]
-
-  // With several pairs, the rows name their months, and the headings can't.
-  has_several = not found.later.is_one_month()
-  if has_several {
-    sides = ["Earlier", "Later"]
-    headings.append(["Earlier month", "Later month"])
-  }
-
-  for name in sides {
+  names_months = span_of(found).names_months
+  if names_months { headings.append(["Earlier month", "Later month"]) }
+  for name in wording.side_titles(found) {
     headings.append(["{name} status", "{name} sales", "{name} days open"])
   }
 
@@ -44,7 +31,7 @@ fn branches_csv(found: Comparison) -> Text {
     for line in pair.lines {
       effect = amount_cell(found.bridge.effect_of(line))
       var start: List<Text> = [line.name, part_title(line.part(), found), effect]
-      if has_several { start.append(["{pair.earlier}", "{pair.later}"]) }
+      if names_months { start.append(["{pair.earlier}", "{pair.later}"]) }
       rows.push(start + cells(line.earlier) + cells(line.later))
     }
   }
