@@ -23,7 +23,8 @@ pub fn LikeForLike.percent_of(self, earlier_total: Total) -> Int? {
   if whole == 0 { none } else { Int((200 * i128(@earlier.units) + whole) / (2 * whole)) }
 }
 
-data Pair { earlier: Figures, later: Figures }
+// One branch's accepted figures in the two months of a line.
+data BothMonths { earlier: Figures, later: Figures }
 
 // Returns none if no branch is like for like.
 pub fn measure(lines: [Line]) -> LikeForLike? {
@@ -37,15 +38,15 @@ pub fn measure(lines: [Line]) -> LikeForLike? {
   }
 
   own = lines.filter(line => line.part() == :like_for_like)
-  pairs = own.map(pair_of)
-  if pairs.is_empty() { return none }
+  compared = own.map(both_months_of)
+  if compared.is_empty() { return none }
 
   // A branch that was shut for either month has no rate per day, so all of its change is from days.
-  open_in_both = pairs.filter(pair => pair.earlier.days_open > 0 and pair.later.days_open > 0)
+  open_in_both = compared.filter(both => both.earlier.days_open > 0 and both.later.days_open > 0)
   expected = open_in_both.sum(at_earlier_rate)
-  actual = open_in_both.sum(pair => Money(pair.later.sales))
-  earlier = pairs.sum(pair => Money(pair.earlier.sales))
-  later = pairs.sum(pair => Money(pair.later.sales))
+  actual = open_in_both.sum(both => Money(both.later.sales))
+  earlier = compared.sum(both => Money(both.earlier.sales))
+  later = compared.sum(both => Money(both.later.sales))
   LikeForLike {
     branch_count: bridge.count_branches(own),
     earlier,
@@ -55,15 +56,15 @@ pub fn measure(lines: [Line]) -> LikeForLike? {
   }
 }
 
-fn pair_of(line: Line) -> Pair {
+fn both_months_of(line: Line) -> BothMonths {
   (:accepted(earlier), :accepted(later)) =
     (line.earlier, line.later) else panic("a line that's like for like is accepted in both months")
-  Pair { earlier, later }
+  BothMonths { earlier, later }
 }
 
 // What the branch would have sold in the later month's days. This is done line by line, since a day
 // at a large branch or in a busy month is worth more than others.
-fn at_earlier_rate(pair: Pair) -> Money {
-  Money(pair.earlier.sales).mul_div(pair.later.days_open, pair.earlier.days_open, :half_even)
+fn at_earlier_rate(both: BothMonths) -> Money {
+  Money(both.earlier.sales).mul_div(both.later.days_open, both.earlier.days_open, :half_even)
     else panic("31 times the largest sales still fit")
 }
