@@ -4,8 +4,7 @@ import calls
 import widgets/dialog
 import widgets/toasts
 import ../../src/returns { Sheet }
-import ../../src/review
-import ./moved_cards
+import ./own_decisions
 import ./return_figures { has_large_swing }
 import ./wording
 
@@ -22,9 +21,7 @@ pub view AcceptAll(waiting: [Sheet]) {
       on.click={
         label = "Accept {wording.returns(@versions.size)}"
         if await dialog.confirm("Accept all?", detail: outlook(waiting), accept: label) {
-          seen = @decision.seen
-          count = await Server.review.accept_all(seen)
-          moved_cards.note_own_decisions(seen.value)
+          count = await own_decisions.accept_all(@decision.seen)
           toasts.show("Accepted {wording.returns(count)}.", kind: :success)
         }
       }

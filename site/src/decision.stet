@@ -4,41 +4,44 @@ import widgets/dialog
 import widgets/toasts
 import ../../share/months
 import ../../src/returns { Sheet }
-import ../../src/review
 import ./moved_cards
+import ./own_decisions
 
-// If the return has changed since it was shown, Stet says so, and they can press again.
-pub view DecisionButtons(sheet: Sheet) {
+type Choice = accept | ask_why
+
+// If the return has changed since it was shown, Stet says so, and they can press again. On the
+// list to review, a press is also stopped if the card has just moved.
+pub view DecisionButtons(sheet: Sheet, is_on_list: Bool) {
   live decision = calls.deciding_on(sheet.version)
   live name = "{sheet.branch_name}, {months.full_name(sheet.version.month)}"
   live is_accepted = sheet.standing is :accepted(_)
   live verb = if @is_accepted { "Reopen" } else { "Send back" }
   var is_asking_why = false
 
+  // The dialog's own button doesn't come through here, since the dialog names its return.
+  fn press(choice: Choice) {
+    if is_on_list { moved_cards.check_is_settled(sheet.version, @name) }
+    match choice {
+      :accept => {
+        done = "Accepted {@name}."
+        await own_decisions.accept(@decision.seen)
+        toasts.show(done, kind: :success)
+      }
+      :ask_why => @is_asking_why = true
+    }
+  }
+
   <div class="row">
     if sheet.may_accept {
-      <button
-        class="primary"
-        aria-label="Accept {@name}"
-        on.click={
-          moved_cards.check_is_settled(sheet, @name)
-          (seen, done) = (@decision.seen, "Accepted {@name}.")
-          await Server.review.accept(seen)
-          moved_cards.note_own_decisions([seen.value])
-          toasts.show(done, kind: :success)
-        }
-      >
+      <button class="primary" aria-label="Accept {@name}" on.click={await press(:accept)}>
         "Accept"
       </button>
     }
     if sheet.may_send_back {
       <button
-        id={moved_cards.marker(sheet.version.branch_id, sheet.version.month)}
+        id={moved_cards.landmark_id(sheet.version)}
         aria-label="{@verb} {@name}"
-        on.click={
-          moved_cards.check_is_settled(sheet, @name)
-          @is_asking_why = true
-        }
+        on.click={await press(:ask_why)}
       >
         {@verb}
       </button>
@@ -55,9 +58,7 @@ pub view DecisionButtons(sheet: Sheet) {
     <dialog.Dialog aria-label="Give a reason" on.close={@is_asking_why = false}>
       <form
         on.submit={
-          seen = @decision.seen
-          await Server.review.send_back(seen, form)
-          moved_cards.note_own_decisions([seen.value])
+          await own_decisions.send_back(@decision.seen, form)
           @is_asking_why = false
         }
       >

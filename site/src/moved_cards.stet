@@ -4,58 +4,59 @@ import calls
 import page { Rect }
 import time { YearMonth }
 import ../../src/returns { Sheet, Version }
+import ./own_decisions
 
 const settling_time = 2s
 
-// When someone else's change last moved each card, by its marker.
-var moved_at = Map<Text, MonotonicTime>()
-var own_decisions = Set<Version>()
+// A branch's id and a month.
+type ReturnKey = (Text, YearMonth)
 
-// The id of a card's last button, which moves whenever any of its buttons does.
-pub fn marker(branch_id: Str, month: YearMonth) -> HtmlName { "return-{branch_id}-{month}" }
+fn key_of(version: Version) -> ReturnKey { (version.branch_id, version.month) }
 
-fn marker_of(sheet: Sheet) -> Text { "{marker(sheet.version.branch_id, sheet.version.month)}" }
-fn is_list_drawn() -> Bool { page.exists(".cards") }
+// When someone else's change last moved each return's card.
+var moved_at = Map<ReturnKey, MonotonicTime>()
 
-pub fn check_is_settled(sheet: Sheet, name: Str) {
-  at = @moved_at.get(marker_of(sheet)) else return
-  if is_list_drawn() and Clock.monotonic() - at <= settling_time {
+pub fn check_is_settled(version: Version, name: Str) {
+  at = @moved_at.get(key_of(version)) else return
+  if Clock.monotonic() - at <= settling_time {
     fail calls.invalid(
       "Someone else's change has just moved {name} here, so nothing was decided. Check that it's the return you meant, and press again."
     )
   }
 }
 
-// Call this once they're saved, so that the cards that close the gap can be pressed at once.
-pub fn note_own_decisions(versions: [Version]) {
-  for version in versions { @own_decisions.add(version) }
-}
-
-// The cards are measured, since the list alone doesn't say which will move. A longer note moves the
-// buttons beside it, and a shorter page may scroll.
-pub view MoveWatcher(waiting: List<Sheet>) {
+// Goes around the cards, and measures them, since the list alone doesn't say which will move. A
+// longer note moves the buttons beside it, and a shorter page may scroll.
+pub view WatchedCards(waiting: List<Sheet>, children: view()) {
   var drawn = List<Sheet>()
 
   task watch {
     restart on waiting
 
-    // After Back, this view may start over while the old cards are still on the screen.
-    if is_list_drawn() and not is_own_doing(@drawn, waiting) {
+    // Nothing moves when the list first appears. An empty `drawn` doesn't show that, since after
+    // Back this view may start over while its old cards are still on the screen.
+    is_redrawing = page.exists("#watched-cards")
+    if is_redrawing and not is_own_doing(@drawn, waiting) {
       before = places_of(waiting)
       await next_draw()
       after = places_of(waiting)
       now = Clock.monotonic()
       for i, sheet in waiting {
-        if has_moved(before[i], after[i]) { @moved_at[marker_of(sheet)] = now }
+        if has_moved(before[i], after[i]) { @moved_at[key_of(sheet.version)] = now }
       }
     }
 
     @drawn = waiting
   }
+
+  <div id="watched-cards" class="cards">children()</div>
 }
 
+// A card is measured by its last button, which moves whenever any of its buttons does.
+pub fn landmark_id(version: Version) -> HtmlName { "return-{version.branch_id}-{version.month}" }
+
 fn places_of(sheets: [Sheet]) -> List<Rect?> {
-  sheets.map(sheet => page.rect("#{marker_of(sheet)}"))
+  sheets.map(sheet => page.rect("#{landmark_id(sheet.version)}"))
 }
 
 // A new card counts as moved, since it may be where another was a moment ago. Less than a pixel
@@ -68,16 +69,16 @@ fn has_moved(before: Rect?, after: Rect?) -> Bool {
 // Whether the lists differ only by this page's decisions. One takes its return off the list, and
 // changes what's said of it on its branch's other cards.
 fn is_own_doing(was: [Sheet], now: [Sheet]) -> Bool {
-  own = @own_decisions
-  decided = Set.of(was.filter(sheet => own.has(sheet.version)).map(marker_of))
-  was.filter(sheet => not own.has(sheet.version)).map(sheet => leaving_out(decided, sheet))
+  decided = Set.of(
+    was.filter(sheet => own_decisions.has(sheet.version)).map(sheet => key_of(sheet.version))
+  )
+  was
+      .filter(sheet => not own_decisions.has(sheet.version))
+      .map(sheet => leaving_out(decided, sheet))
     == now.map(sheet => leaving_out(decided, sheet))
 }
 
-fn leaving_out(decided: Set<Text>, sheet: Sheet) -> Sheet {
+fn leaving_out(decided: Set<ReturnKey>, sheet: Sheet) -> Sheet {
   id = sheet.version.branch_id
-  Sheet {
-    ..sheet,
-    benchmarks: sheet.benchmarks.filter(it => not decided.has(marker(id, it.month))),
-  }
+  Sheet { ..sheet, benchmarks: sheet.benchmarks.filter(it => not decided.has((id, it.month))) }
 }

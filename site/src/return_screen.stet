@@ -36,7 +36,7 @@ view ReturnScreen(branch_id: Text, month: YearMonth) at "/branches/{branch_id}/{
       } else {
         <ReadOnlyReturn sheet={@sheet}/>
       }
-      if @sheet.may_send_back { <DecisionButtons sheet={@sheet}/> }
+      if @sheet.may_send_back { <DecisionButtons sheet={@sheet} is_on_list={false}/> }
     </div>
     <History sheet={@sheet}/>
   </div>

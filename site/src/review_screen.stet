@@ -5,7 +5,7 @@ import ../../src/review
 import ./accept_all { AcceptAll }
 import ./decision { DecisionButtons }
 import ./layout { Shell }
-import ./moved_cards { MoveWatcher }
+import ./moved_cards { WatchedCards }
 import ./return_figures { FiguresSummary }
 
 view ReviewScreen() at "/review" in Shell {
@@ -20,12 +20,11 @@ view ReviewScreen() at "/review" in Shell {
     <AcceptAll waiting={@waiting}/>
   </header>
   if @waiting.is_empty() { <p class="empty">"Nothing is waiting for you."</p> }
-  <MoveWatcher waiting={@waiting}/>
-  <div class="cards">
+  <WatchedCards waiting={@waiting}>
     for sheet in @waiting key "{sheet.version.branch_id} {sheet.version.month}" {
       <WaitingCard sheet={sheet}/>
     }
-  </div>
+  </WatchedCards>
 }
 
 view WaitingCard(sheet: Sheet) {
@@ -41,6 +40,6 @@ view WaitingCard(sheet: Sheet) {
       </p>
     </hgroup>
     <FiguresSummary sheet={sheet}/>
-    <DecisionButtons sheet={sheet}/>
+    <DecisionButtons sheet={sheet} is_on_list={true}/>
   </article>
 }
