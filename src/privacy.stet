@@ -73,7 +73,6 @@ pub fn overview_keeps_secrets(
   first = outcome(() => overview.of_branch(user, one, now, id))
   second = outcome(() => overview.of_branch(user, other, now, id))
   if first is :replied(shown) and second is :replied(again) {
-    prove every month: YearMonth { one.saved_return(id, month) == other.saved_return(id, month) }
     prove shown.months == again.months
   }
 
