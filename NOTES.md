@@ -61,7 +61,7 @@ Comparisons:
 The area, its people and its branches:
 
 - There is one area to a server, and every area manager sees all of it.
-- A month ends at midnight in the area's time zone. It's then *due*, from the area's first month on,
+- A month ends at midnight in the area's time zone. It's then due, from the area's first month on,
   and each branch that traded in it owes a return.
 - Moving the first month later hides earlier returns without deleting them.
 - Amounts are entered and shown with two decimals, in any currency.

@@ -2,7 +2,7 @@
 
 Fair Totals collects monthly sales from the branches of a business, and compares months fairly while some branches are still late. If one branch hasn't reported, a plain total makes it look as if sales have fallen. This web app keeps what really changed apart from what isn't known yet.
 
-A *return* is one branch's sales and days open for one month. A branch manager hands it in, and an area manager accepts it or *sends it back* to be corrected. Until it's accepted, it's *missing*, and it's never treated as zero sales. A comparison of two months then gives two answers:
+A *return* is one branch's sales and days open for one month. It's *due* once that month has ended. A branch manager hands it in, and it waits for an area manager, who accepts it or *sends it back* to be corrected. The app marks it "Large swing" if it's far from the branch's earlier months. Until it's accepted, it's *missing*, and it's never treated as zero sales. A comparison of two months then gives two answers:
 
 - ***Like for like*** is the change in sales at just the branches that can be compared fairly. Those have an accepted return for both months, and traded every day of both. It's shown with and without the effect of being open for more or fewer days.
 - ***The bridge*** explains the whole difference between the two months' totals. It starts at the earlier total, and adds five *parts* to reach the later one: like for like, openings, closures, and each month's missing returns.
@@ -67,7 +67,7 @@ Beside it, "Who is missing" names Birch, whose last accepted sales were £2,000.
 
 The proofs cover the server, from what's saved to what it replies. **Nothing about the page is proved,** including what it shows, which buttons it offers, and that it asks the server for what was on the screen. Its tests read back the figures, lists, charts and downloads, and try stale screens, moving cards, people acting at once, lost replies and restarts.
 
-**Comparisons.** It's proved that an area manager, and nobody else, can compare any two periods of equal length, up to twelve months, that are due and don't overlap. Each total is the sum of the accepted sales, and a period whose returns are all missing has no total. The parts of the bridge add up to the difference between the totals, and a period's totals and parts are the sums of its pairs'. Like for like has just the branches described above, and a missing return adds nothing to it, to openings or to closures. Each shortcut, such as "Year to date", picks the right months. The percentages, the figures per day open, the like-for-like change in the headline, the reason for a refusal, and which month it is in the area's time zone are only tested.
+**Comparisons.** It's proved that an area manager, and nobody else, can compare any two periods of equal length, up to twelve months, that are due and don't overlap. Each total is the sum of the accepted sales, and a period whose returns are all missing has no total. The parts of the bridge add up to the difference between the totals, and a period's totals and parts are the sums of its pairs'. Like for like has just the branches described above, and a missing return adds nothing to it, to openings or to closures. Each shortcut, such as "Year to date", picks the right months. The percentages, the figures per day open, the like-for-like change in the headline, the reason given for refusing a comparison, and which month it is in the area's time zone are only tested.
 
 **Who is missing.** It's proved that the list to chase has just the branches that owe a return, once each, with just the months that they owe, and the largest last accepted sales first. A comparison lists its missing branches in the same way, and includes returns that are waiting. The order of ties, the managers' names and reminders are only tested.
 
@@ -78,7 +78,7 @@ The proofs cover the server, from what's saved to what it replies. **Nothing abo
 - Nobody accepts or reopens a return that they were the last to hand in, or one of a branch that they manage at that moment. Nor do they change that branch's dates once it has a return. This goes by account, so it doesn't stop someone who has two.
 - No return is deleted, and each change adds one line to its history, which says who did what and when.
 
-It's also proved that a valid return or decision from an up-to-date screen is taken and changes no other return, and that a decision on a return that has since changed is refused. "Accept all" accepts just the returns that the page asks for, as accepting them one at a time would, or else it's refused. Editing a branch never leaves a waiting or accepted return with more days open than it traded, and a branch with returns isn't removed. Whatever a branch's dates are, those who may see it can list and open each of its returns that's due. Which earlier months a return is set beside is proved too.
+It's also proved that a valid decision from an up-to-date screen is taken, as is a valid return within that limit of 20, that neither changes any other return, and that a decision on a return that has since changed is refused. "Accept all" accepts just the returns that the page asks for, as accepting them one at a time would, or else it's refused. Editing a branch never leaves a waiting or accepted return with more days open than it traded, and a branch with returns isn't removed. Whatever a branch's dates are, those who may see it can list and open each of its returns that's due. Which earlier months a return is set beside is proved too.
 
 It's only tested that the list to review is complete, that the names and reasons that come with a return are right, that valid changes to a branch are taken, and that no two branches share a name. So is what counts as a "Large swing", and that "Accept all" counts rightly in its confirmation, mails nobody, and saves nothing when it's refused.
 
